@@ -1,0 +1,61 @@
+// What one pin did during a recording.
+import ./times { Ticks }
+
+// A floating pin (z) is just as unknown as an x. They're kept apart only to tell the student.
+pub table Level | letter: Str | is_known: Bool | description: Str {
+  low           | "0"         | true           | "low"
+  high          | "1"         | true           | "high"
+  unknown       | "x"         | false          | "unknown (x)"
+  floating      | "z"         | false          | "floating (z)"
+}
+
+pub type Edge = rising | falling | changing
+
+// A step from or to an unknown level is no edge at all.
+pub table is_edge(edge: Edge, before: Level, after: Level) -> Bool {
+  :rising or :changing  | :low  | :high => true
+  :falling or :changing | :high | :low  => true
+  _                     | _     | _     => false
+}
+
+pub data Change { time: Ticks, level: Level }
+
+pub data Span { from: Ticks, to: Ticks } where from <= to
+
+pub fn Span.length(self) -> Ticks { @to - @from }
+
+// The level is unknown until the first change.
+pub type Wave { pub readonly changes: List<Change> = [] }
+  // Each change comes later than the one before it, and is to another level.
+  claim every i in 0..@changes.size {
+    every j in i + 1..@changes.size { @changes[i].time < @changes[j].time }
+  }
+  claim every i in 1..@changes.size { @changes[i - 1].level != @changes[i].level }
+
+pub fn Wave.new() -> Wave { Wave {} }
+
+// Of several levels at one time only the last is kept, as the others lasted for no time.
+pub fn Wave.record(edit self, time: Ticks, level: Level) {
+  require @changes.is_empty() or @changes[@changes.size - 1].time <= time
+  claim @changes.last() is some(last) and last.level == level and last.time <= time
+
+  if @changes.last() is some(last) and last.time == time { _ = @changes.pop() }
+  if @changes.last() is some(last) and last.level == level { return }
+  @changes.push(Change { time, level })
+}
+
+// Whether the change at this index is such an edge. The first never is, since the recording
+// doesn't show what came before it.
+pub fn Wave.has_edge(self, index: Int, edge: Edge) -> Bool {
+  0 < index < @changes.size and is_edge(edge, @changes[index - 1].level, @changes[index].level)
+}
+
+// How many changes have happened once this time has come.
+pub fn Wave.count_until(self, time: Ticks) -> Size {
+  @changes.partition_point(change => change.time <= time)
+}
+
+pub fn Wave.level_at(self, time: Ticks) -> Level {
+  count = @count_until(time)
+  if count == 0 { :unknown } else { @changes[count - 1].level }
+}
