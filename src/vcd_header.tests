@@ -1,0 +1,53 @@
+import ./vcd_tokens { Damaged }
+
+fn header_of(dump: Str) -> Header {
+  var tokens = Tokens(dump.bytes)
+  read(edit tokens)
+}
+
+fn problem_in(dump: Str) -> Text {
+  _ = header_of(dump) catch Damaged(damage) { return "{damage.line}: {damage.message}" }
+  "none"
+}
+
+test "variables are named by their scopes" {
+  header = header_of("""
+    META samplerate: 16000000
+    $date today $end
+    $comment a $var in a comment $end
+    $timescale
+      62.5 ns
+    $end
+    $scope module board $end $scope module port $end
+    $var wire 8 $ data [7:0] $end
+    $upscope $end
+    $var wire 1 # Channel 0 $end
+    $upscope $end
+    $var real 64 ! volts $end
+    $enddefinitions $end
+    """)
+  expect header.scale == 62_500_000
+  expect header.variables == [
+    Variable { path: "board.port.data[7:0]", code: "$", width: 8, has_levels: true },
+    Variable { path: "board.Channel_0", code: "#", width: 1, has_levels: true },
+    Variable { path: "volts", code: "!", width: 1, has_levels: false },
+  ]
+}
+
+expect header_of("\u{feff}$timescale 100s $end\r\n$enddefinitions $end").scale == 10.pow(17)
+
+test problem_in {
+  ""                                         => "1: this isn't a value change dump"
+  "time,led\n0,1\n"                          => "2: this isn't a value change dump"
+  "$enddefinitions $end"                     => "1: there's no $timescale, so the times have no unit"
+  "$timescale 1ns $end"                      => "1: the file ends before $enddefinitions"
+  "$timescale 0ns $end"                      => "1: expected a $timescale such as 10 ns"
+  "$timescale 1 0ns $end"                    => "1: expected a $timescale such as 10 ns"
+  "$timescale 1ns $end\n$timescale 1us $end" => "2: there's a second $timescale"
+  "\n$comment never\nends"                   => "2: '$comment' has no $end"
+  "$upscope $end"                            => "1: this $upscope has no $scope"
+  "$scope $end"                              => "1: a $scope needs a kind and a name"
+  "$var wire 1 ! $end"                       => "1: a $var needs a kind, a width, a code and a name"
+  "$var wire 0 ! a $end"                     => "1: a $var needs a kind, a width, a code and a name"
+  "$date $end\n#0"                           => "2: expected a declaration or $enddefinitions, but found '#0'"
+}
