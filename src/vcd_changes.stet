@@ -1,0 +1,129 @@
+// The timestamps and values that follow a dump's declarations.
+import ./times { Scale, Ticks }
+import ./vcd_header { Header, Width }
+import ./vcd_tokens { Tokens, quote }
+import ./waves { Level, Span, Wave }
+
+// One bit of a variable, counted from the right of its value.
+pub data Pin { code: Text, width: Width, bit: Size } where bit < width
+
+pub data Recording { scale: Scale, span: Span, waves: List<Wave> }
+
+// Reads the rest of the dump, and keeps a wave for each of these pins, in their order.
+pub fn read(edit tokens: Tokens, header: Header, pins: [Pin]) -> Recording {
+  var reader = Reader(header, pins)
+  while tokens.next() is some(word) { reader.read_item(word, edit tokens) }
+
+  span = reader.span else fail tokens.damaged("nothing was recorded")
+  Recording { scale: header.scale, span, waves: take reader.waves }
+}
+
+type Reader {
+  pins: List<Pin>,
+  waves: List<Wave>,
+  pins_by_code: Map<List<u8>, List<Size>>,  // Every declared code is here, even with no pins.
+  span: Span? = none,                       // from the first timestamp to the latest
+}
+
+fn Reader.new(header: Header, pins: [Pin]) -> Reader {
+  var pins_by_code = Map<List<u8>, List<Size>>()
+  for variable in header.variables { pins_by_code[copy variable.code.bytes] = [] }
+  for index, pin in pins { pins_by_code.get_or_insert(pin.code.bytes, []).push(index) }
+  Reader { pins, waves: pins.map(_ => Wave()), pins_by_code }
+}
+
+fn Reader.read_item(edit self, word: [u8], edit tokens: Tokens) {
+  match word[0] {
+    '#' => @read_timestamp(word, tokens)
+    '$' => @read_command(word, edit tokens)
+    'b' | 'B' => {
+      code = tokens.next() else fail tokens.damaged("{quote(word)} has no code")
+      @set(code, word[1..], tokens)
+    }
+    'r' | 'R' | 's' | 'S' => {
+      code = tokens.next() else fail tokens.damaged("{quote(word)} has no code")
+      indexes = @pins_by_code.get(code) else fail undeclared(code, tokens)
+      if not indexes.is_empty() { fail tokens.damaged("{quote(word)} isn't a level of a pin") }
+    }
+    else => {
+      if word.size == 1 or level_of(word[0]) is none {
+        fail tokens.damaged("expected a timestamp or a value, but found {quote(word)}")
+      }
+
+      @set(word[1..], word[..1], tokens)
+    }
+  }
+}
+
+fn Reader.read_timestamp(edit self, word: [u8], tokens: Tokens) {
+  time = parse_ticks(word[1..])
+    else fail tokens.damaged("{quote(word)} isn't a whole number of ticks below 2^63")
+
+  so_far = @span else Span { from: time, to: time }
+  if time < so_far.to {
+    fail tokens.damaged("time goes back from #{so_far.to} to #{time}")
+  }
+
+  @span = Span { from: so_far.from, to: time }
+}
+
+fn parse_ticks(digits: [u8]) -> Ticks? { Ticks.of(try Int.of(try digits.to_u64())) }
+
+fn Reader.read_command(edit self, keyword: [u8], edit tokens: Tokens) {
+  match keyword.utf8_lossy() {
+    "$dumpvars" | "$dumpall" | "$dumpon" | "$end" => {}  // These only surround ordinary values.
+    "$dumpoff" => {
+      time = @now()
+      for edit wave in @waves { wave.record(time, :unknown) }
+    }
+
+    // Two dumps in one file would give each other's codes the wrong meaning.
+    "$timescale" | "$var" | "$enddefinitions" => {
+      fail tokens.damaged("{quote(keyword)} comes after $enddefinitions")
+    }
+    else => { _ = tokens.section(keyword) }
+  }
+}
+
+// A value that comes before any timestamp starts the recording at 0.
+fn Reader.now(edit self) -> Ticks {
+  span = @span else Span { from: 0, to: 0 }
+  @span = span
+  span.to
+}
+
+fn Reader.set(edit self, code: [u8], value: [u8], tokens: Tokens) {
+  time = @now()
+  indexes = @pins_by_code.get(code) else fail undeclared(code, tokens)
+  for index in indexes {
+    level = bit_of(value, @pins[index]) else fail tokens.damaged(
+      "{quote(value)} isn't a value of the variable with code {quote(code)}"
+    )
+
+    @waves[index].record(time, level)
+  }
+}
+
+fn undeclared(code: [u8], tokens: Tokens) -> vcd_tokens.Damaged {
+  tokens.damaged("no $var has the code {quote(code)}")
+}
+
+// A short value is extended to the left with 0, or with its first digit if that isn't 0 or 1.
+fn bit_of(value: [u8], pin: Pin) -> Level? {
+  if value.size > pin.width or value.any(digit => level_of(digit) is none) { return none }
+  if pin.bit < value.size { return level_of(value[value.size - 1 - pin.bit]) }
+
+  first = try level_of(try value.first())
+  if first.is_known { :low } else { first }
+}
+
+// VHDL simulators add u, w, l, h and -. None of those is a driven level.
+fn level_of(digit: u8) -> Level? {
+  match digit.lower_ascii() {
+    '0' => :low
+    '1' => :high
+    'z' => :floating
+    'x' | 'u' | 'w' | 'l' | 'h' | '-' => :unknown
+    else => none
+  }
+}

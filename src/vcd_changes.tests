@@ -1,0 +1,67 @@
+import ./drawings { drawing_of }
+import ./vcd_tokens { Damaged }
+
+const declarations = """
+  $timescale 1ms $end $var wire 1 ! led $end $var wire 4 # bus $end $var wire 1 b other $end
+  $var real 64 $ volts $end $enddefinitions $end
+  """
+
+// Draws the led and bit 2 of the bus, after the time at which the recording starts.
+fn outcome_of(changes: Str) -> Text {
+  dump = "{declarations}\n{changes}"
+  var tokens = Tokens(dump.bytes)
+  pins = [Pin { code: "!", width: 1, bit: 0 }, Pin { code: "#", width: 4, bit: 2 }]
+  recording = read(edit tokens, vcd_header.read(edit tokens), pins) catch Damaged(damage) {
+    return "{damage.line}: {damage.message}"
+  }
+
+  drawings = recording.waves.map(wave => drawing_of(wave, recording.span.to))
+  "#{recording.span.from} {drawings.join(" ")}"
+}
+
+test "values last until they change, or the recording ends" {
+  expect outcome_of("#0 $dumpvars 0! b100 # $end #2 1! #3 Z! b1011 # #4") == "#0 001zz 11100"
+}
+
+test "a recording starts at its first timestamp, or at 0 if a value comes before that" {
+  expect outcome_of("#2 1! #3") == "#2 xx11 xxxx"
+  expect outcome_of("1! #2 0!") == "#0 110 xxx"
+}
+
+test "a short value is extended to the left" {
+  expect outcome_of("#0 b1 # #1 bx1 # #2 bz # #3 B0x #") == "#0 xxxx 0xz0"
+}
+
+test "the last value at a time counts" {
+  expect outcome_of("#0 x! 0! #1 1! #1 0! #2 b1 !") == "#0 001 xxx"
+}
+
+test "VHDL's weak and undefined levels are unknown" {
+  expect outcome_of("#0 U! #1 1! #2 H! #3 L! #4 W! #5 -!") == "#0 x1xxxx xxxxxx"
+}
+
+test "nothing is known while the dump is off" {
+  expect outcome_of("#0 1! b0 # #1 $dumpoff $end #3 $dumpon 0! $end") == "#0 1xx0 0xxx"
+}
+
+test "comments and other variables are passed over" {
+  expect outcome_of("#0 0! $comment 1! #9 $end r3.3 $ 1b #1") == "#0 00 xx"
+}
+
+test outcome_of {
+  ""                      => "2: nothing was recorded"
+  "#5\n#4"                => "4: time goes back from #5 to #4"
+  "#1.5"                  => "3: '#1.5' isn't a whole number of ticks below 2^63"
+  "#-1"                   => "3: '#-1' isn't a whole number of ticks below 2^63"
+  "#9223372036854775808"  => "3: '#9223372036854775808' isn't a whole number of ticks below 2^63"
+  "1?"                    => "3: no $var has the code '?'"
+  "r1 ?"                  => "3: no $var has the code '?'"
+  "2!"                    => "3: expected a timestamp or a value, but found '2!'"
+  "#0 1"                  => "3: expected a timestamp or a value, but found '1'"
+  "b10"                   => "3: 'b10' has no code"
+  "b10 !"                 => "3: '10' isn't a value of the variable with code '!'"
+  "b2000 #"               => "3: '2000' isn't a value of the variable with code '#'"
+  "b #"                   => "3: '' isn't a value of the variable with code '#'"
+  "r0.5 !"                => "3: 'r0.5' isn't a level of a pin"
+  "#0 $timescale 1s $end" => "3: '$timescale' comes after $enddefinitions"
+}
