@@ -1,0 +1,129 @@
+// An exercise sheet, which names a lab's signals and says how they have to be timed.
+import ./times { Femtoseconds, Limits }
+import ./waves { Edge, Level }
+
+pub data Sheet { title: Text?, signals: List<Signal>, requirements: List<Requirement> }
+
+// A recording may call the signal by its name or, failing that, by one of the others.
+pub data Signal { name: Text, other_names: List<Text> }
+
+pub type Count = Int where it >= 1
+
+pub data Requirement {
+  quantity: Quantity,
+  limits: Limits,
+  count: Count = 1,  // the fewest measurements that will do
+}
+
+// What a requirement measures. Each signal is an index into the sheet's.
+pub type Quantity = width(signal: Size, level: Level)
+
+pub fn Quantity.signals(self) -> List<Size> {
+  match self {
+    :width(signal, _) => [signal]
+  }
+}
+
+pub data Mistake { line: Int, message: Text }
+
+pub fn parse(text: Str) -> Sheet {
+  var sheet = Sheet { title: none, signals: [], requirements: [] }
+  lines = text.trim_prefix("\u{feff}").lines()
+  for index, line in lines {
+    var words = Words { line: index + 1, rest: line.words().map(word => copy word).reversed() }
+    sheet.add_line(edit words)
+  }
+
+  // Such a sheet would pass every recording.
+  if sheet.requirements.is_empty() {
+    fail Mistake { line: max(lines.size, 1), message: "the sheet has no requirements" }
+  }
+
+  sheet
+}
+
+fn Sheet.add_line(edit self, edit words: Words) {
+  keyword = words.next() else return
+  if keyword.starts_with("#") { return }
+
+  match keyword {
+    "title" => {
+      if @title is not none { fail words.mistake("the sheet already has a title") }
+      @title = ([words.expect_word("a title")] + words.all_the_rest()).join(" ")
+    }
+    "signal" => {
+      name = words.expect_word("a signal's name")
+      if @find_signal(name) is not none { fail words.mistake("'{name}' is already a signal") }
+      @signals.push(Signal { name, other_names: words.all_the_rest() })
+    }
+    "width" => {
+      quantity = Quantity.width(words.signal(self), words.level())
+      @requirements.push(words.requirement(quantity))
+    }
+    else => fail words.unexpected("title, signal or width", keyword)
+  }
+
+  if words.next() is some(extra) { fail words.unexpected("the end of the line", extra) }
+}
+
+fn Sheet.find_signal(self, name: Str) -> Size? {
+  @signals.find_where(signal => signal.name.equals_no_case_ascii(name))
+}
+
+// What's left of one line, with its next word last.
+type Words { line: Int, rest: List<Text> }
+
+fn Words.next(edit self) -> Text? { @rest.pop() }
+
+fn Words.all_the_rest(edit self) -> List<Text> { replace(edit @rest, []).reversed() }
+
+fn Words.mistake(self, message: Str) -> Mistake { Mistake { line: @line, message } }
+
+fn Words.unexpected(self, wanted: Str, found: Str) -> Mistake {
+  @mistake("expected {wanted}, but found '{found}'")
+}
+
+fn Words.expect_word(edit self, wanted: Str) -> Text {
+  @next() else fail @mistake("expected {wanted}, but the line ends")
+}
+
+// Reads the next word if it's this one.
+fn Words.accept(edit self, word: Str) -> Bool {
+  is_next = @rest.last() is some(next) and next == word
+  if is_next { _ = @next() }
+  is_next
+}
+
+fn Words.value<T: Owned>(edit self, wanted: Str, parse_word: fn(Str) -> T?) -> T {
+  word = @expect_word(wanted)
+  parse_word(word) else fail @unexpected(wanted, word)
+}
+
+fn Words.signal(edit self, sheet: Sheet) -> Size {
+  @value("a signal that's declared above", name => sheet.find_signal(name))
+}
+
+fn Words.level(edit self) -> Level {
+  @value("high or low", word => if word is "high" | "low" { Level.from_name(word) } else { none })
+}
+
+fn Words.time(edit self) -> Femtoseconds {
+  @value("a time such as 2.5ms, in whole femtoseconds", word => times.parse(word))
+}
+
+fn Words.limits(edit self) -> Limits {
+  shortest = @time()
+  _ = @value("'to'", word => if word == "to" { some(true) } else { none })
+  longest = @time()
+  if shortest > longest { fail @mistake("the first time is longer than the second") }
+  Limits { shortest, longest }
+}
+
+fn Words.count(edit self) -> Count {
+  if not @accept("count") { return 1 }
+  @value("a count of 1 or more", word => Count.of(try word.to_int()))
+}
+
+fn Words.requirement(edit self, quantity: Quantity) -> Requirement {
+  Requirement { quantity, limits: @limits(), count: @count() }
+}

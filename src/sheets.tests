@@ -1,0 +1,40 @@
+fn mistake_in(line: Str) -> Text {
+  _ = parse("signal led\nsignal button\n{line}") catch Mistake(mistake) {
+    return "{mistake.line}: {mistake.message}"
+  }
+
+  "none"
+}
+
+test "a sheet has a title, signals and requirements" {
+  sheet = parse("""
+    # A comment.
+    title Lab #3:  blinking
+
+    signal button
+    signal led PB5 D13
+    width LED high 1fs to 2ps
+    width button low 5fs to 5fs count 3
+    """)
+  expect sheet.title == "Lab #3: blinking"
+  expect sheet.signals[1] == Signal { name: "led", other_names: ["PB5", "D13"] }
+  expect sheet.requirements == [
+    Requirement { quantity: :width(1, :high), limits: Limits { shortest: 1, longest: 2000 } },
+    Requirement { quantity: :width(0, :low), limits: Limits { shortest: 5, longest: 5 }, count: 3 },
+  ]
+}
+
+test mistake_in {
+  ""                               => "2: the sheet has no requirements"
+  "pulse led"                      => "3: expected title, signal or width, but found 'pulse'"
+  "title a\ntitle b"               => "4: the sheet already has a title"
+  "signal"                         => "3: expected a signal's name, but the line ends"
+  "signal LED"                     => "3: 'LED' is already a signal"
+  "width lamp"                     => "3: expected a signal that's declared above, but found 'lamp'"
+  "width led unknown"              => "3: expected high or low, but found 'unknown'"
+  "width led low 5 ms"             => "3: expected a time such as 2.5ms, in whole femtoseconds, but found '5'"
+  "width led low 1s 2s"            => "3: expected 'to', but found '2s'"
+  "width led low 2s to 1s"         => "3: the first time is longer than the second"
+  "width led low 1s to 2s count 0" => "3: expected a count of 1 or more, but found '0'"
+  "width led low 1s to 2s twice"   => "3: expected the end of the line, but found 'twice'"
+}
