@@ -1,0 +1,105 @@
+// Finds a sheet's signals among a recording's variables. It never guesses between two of them.
+import ./sheets { Signal }
+import ./vcd_changes { Pin }
+import ./vcd_header { Variable }
+
+pub data Found { path: Text, pin: Pin }
+
+pub type Match =
+  | found(Found)
+  | missing
+  | ambiguous(paths: List<Text>)
+  | not_a_pin(path: Text)  // a whole bus, or something that has no levels
+  | shared(path: Text)     // another of the sheet's signals is the same pin
+
+// Returns a match for each signal.
+pub fn match_signals(signals: [Signal], variables: [Variable]) -> List<Match> {
+  matches = signals.map(signal => match_signal(signal, variables))
+
+  // A button that's also the output would answer each of its own presses at once.
+  matches.map(each => {
+    if each is :found(found) and matches.count(other => other.is_at(found.pin)) > 1 {
+      Match.shared(found.path)
+    } else {
+      each
+    }
+  })
+}
+
+fn Match.is_at(self, pin: Pin) -> Bool { self is :found(found) and found.pin == pin }
+
+fn match_signal(signal: Signal, variables: [Variable]) -> Match {
+  for name in [signal.name] + signal.other_names {
+    outcome = match_name(name, variables)
+    if outcome is not :missing { return outcome }
+  }
+
+  :missing
+}
+
+fn match_name(name: Str, variables: [Variable]) -> Match {
+  // Variables that share a code are one wire, seen from several scopes.
+  var pins = Map<Pin, Text>(), unusable: Text? = none
+  for variable in variables {
+    if find_pin(name, variable) is some(found) {
+      _ = pins.get_or_insert(found.pin, found.path)
+    } else if is_named(variable, name) {
+      unusable = variable.path
+    }
+  }
+
+  if pins.size > 1 { return :ambiguous(pins.values()) }
+  for pin, path in pins { return :found(Found { path, pin }) }
+  if unusable is some(path) { :not_a_pin(path) } else { :missing }
+}
+
+fn find_pin(name: Str, variable: Variable) -> Found? {
+  if not variable.has_levels { return none }
+  Variable { path, code, width, .. } = variable
+  if width == 1 and is_named(variable, name) {
+    return Found { path, pin: Pin { code, width, bit: 0 } }
+  }
+
+  // Otherwise the name may pick one bit of a bus, as PORTB[5] does.
+  (bus_name, inside) = try cut_brackets(name)
+  number = try parse_bit_number(inside)
+  bus = bus_of(variable)
+  if not ends_with_name(bus.path, bus_name) { return none }
+  if not (min(bus.left, bus.right) <= number <= max(bus.left, bus.right)) { return none }
+  Found { path: "{bus.path}[{number}]", pin: Pin { code, width, bit: (number - bus.right).abs() } }
+}
+
+fn is_named(variable: Variable, name: Str) -> Bool {
+  ends_with_name(variable.path, name) or ends_with_name(bus_of(variable).path, name)
+}
+
+// A name can leave out any of the outer scopes.
+fn ends_with_name(path: Str, name: Str) -> Bool {
+  start = path.size - name.size
+  start >= 0
+    and path.bytes[start..].equals_no_case_ascii(name)
+    and (start == 0 or path[start - 1] == '.')
+}
+
+// A variable's path without its brackets, and the numbers of the bits at its two ends.
+data Bus { path: Text, left: Int, right: Int }
+
+fn bus_of(variable: Variable) -> Bus {
+  declared_bus(variable) else Bus { path: variable.path, left: variable.width - 1, right: 0 }
+}
+
+fn declared_bus(variable: Variable) -> Bus? {
+  (path, inside) = try cut_brackets(variable.path)
+  (first, second) = inside.cut(':')
+  left = try parse_bit_number(first)
+  right = try parse_bit_number(second else first)
+  if (left - right).abs() == variable.width - 1 { Bus { path, left, right } } else { none }
+}
+
+fn parse_bit_number(digits: Str) -> Int? { Int.of(try digits.to_u64()) }
+
+// Splits "PORTB[5]" into "PORTB" and "5".
+fn cut_brackets(name: Str) -> (Str, Str)? {
+  (before, inside) = (try name.strip_suffix("]")).cut_last('[')
+  (before, try inside)
+}

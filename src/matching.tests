@@ -1,0 +1,46 @@
+import ./vcd_tokens { Tokens }
+
+const declarations = """
+  $timescale 1ms $end
+  $scope module board $end
+  $var wire 1 a LED $end $var wire 1 b D0 $end $var wire 1 c clock $end $var real 64 d volts $end
+  $var wire 8 e PORTB $end $var wire 4 f up [4:7] $end $var wire 4 g down [7:4] $end
+  $var wire 1 h split [0] $end $var wire 1 i split [1] $end
+  $scope module timer $end $var wire 1 a led $end $var wire 1 j clock $end $upscope $end
+  $upscope $end $enddefinitions $end
+  """
+
+// Commas separate signals, and spaces one signal's names.
+fn matched(signals: Str) -> Text {
+  var tokens = Tokens(declarations.bytes)
+  listed = signals.split(',').map(signal => {
+    names = signal.words().map(name => copy name)
+    Signal { name: names[0], other_names: names[1..] }
+  })
+
+  match_signals(listed, vcd_header.read(edit tokens).variables)
+    .map(each => match each {
+      :found(found) => "{found.path} {found.pin.code}{found.pin.bit}"
+      :missing => "missing"
+      :ambiguous(paths) => paths.join(" or ")
+      :not_a_pin(path) => "{path} isn't a pin"
+      :shared(path) => "{path} is shared"
+    })
+    .join(", ")
+}
+
+test matched {
+  "led"                          => "board.LED a0"
+  "ed"                           => "missing"
+  "lamp D0"                      => "board.D0 b0"
+  "led D0"                       => "board.LED a0"
+  "clock D0"                     => "board.clock or board.timer.clock"
+  "timer.clock, board.clock"     => "board.timer.clock j0, board.clock c0"
+  "volts"                        => "board.volts isn't a pin"
+  "portb"                        => "board.PORTB isn't a pin"
+  "portb[0], portb[7], portb[8]" => "board.PORTB[0] e0, board.PORTB[7] e7, missing"
+  "up[4], down[4], up[3]"        => "board.up[4] f3, board.down[4] g0, missing"
+  "split[1]"                     => "board.split[1] i0"
+  "split"                        => "board.split[0] or board.split[1]"
+  "led, D0, timer.led"           => "board.LED is shared, board.D0 b0, board.timer.led is shared"
+}
