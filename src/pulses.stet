@@ -1,0 +1,86 @@
+// Measurements of one wave.
+import ./times { Ticks }
+import ./waves { Change, Level, Span, Wave }
+
+// The recording shows both edges of the pulse that starts at this change.
+pub spec fn is_whole_pulse(changes: [Change], index: Int, level: Level) -> Bool {
+  0 < index < changes.size - 1
+    and changes[index].level == level
+    and changes[index - 1].level is :low | :high
+    and changes[index + 1].level is :low | :high
+}
+
+pub spec fn runs_between(span: Span, first: Change, last: Change) -> Bool {
+  span.from == first.time and span.to == last.time
+}
+
+pub fn widths(wave: Wave, level: Level) -> List<Span> {
+  require level.is_known
+
+  // Only whole pulses are measured, and each of them is, once.
+  claim every span in result {
+    any i in 0..wave.changes.size {
+      is_whole_pulse(wave.changes, i, level)
+        and runs_between(span, wave.changes[i], wave.changes[i + 1])
+    }
+  }
+
+  claim every i in 0..wave.changes.size {
+    if is_whole_pulse(wave.changes, i, level) {
+      any span in result { runs_between(span, wave.changes[i], wave.changes[i + 1]) }
+    }
+  }
+
+  claim every k in 1..result.size { result[k - 1].to <= result[k].from }
+
+  var spans = List<Span>()
+  for index, change in wave.changes {
+    if change.level == level
+        and wave.has_edge(index, :changing)
+        and wave.has_edge(index + 1, :changing) {
+      spans.push(Span { from: change.time, to: wave.changes[index + 1].time })
+    }
+  }
+
+  spans
+}
+
+// How many pulses were under way when the wave's level was first known, or when the recording
+// ended.
+pub fn count_cut_off(wave: Wave, level: Level) -> Size {
+  first = wave.changes.find_where(change => change.level.is_known) else return 0
+  last = wave.changes.size - 1
+  Int(wave.changes[first].level == level) + Int(last != first and wave.changes[last].level == level)
+}
+
+pub data Lapse { span: Span, level: Level }
+
+// Once the level has been known, it stays known.
+pub spec fn stays_known(changes: [Change]) -> Bool {
+  every i in 0..changes.size {
+    every j in i + 1..changes.size {
+      if changes[i].level is :low | :high { changes[j].level is :low | :high }
+    }
+  }
+}
+
+// The stretches in which the level is unknown, after it was first known. Before that, the board
+// may still be starting.
+pub fn lapses(wave: Wave, end: Ticks) -> List<Lapse> {
+  claim result.is_empty() == stays_known(wave.changes)
+
+  var found = List<Lapse>(), was_known = false
+  for index, change in wave.changes {
+    invariant was_known == any i in 0..index { wave.changes[i].level.is_known }
+    invariant found.is_empty() == stays_known(wave.changes[..index])
+
+    if change.level.is_known {
+      was_known = true
+    } else if was_known {
+      to = wave.changes.get(index + 1)?.time else end
+      found.push(Lapse { span: Span { from: change.time, to }, level: change.level })
+    }
+  }
+
+  found
+}
