@@ -1,5 +1,6 @@
 // Lets a test draw a wave, with one letter for each tick, as in "xx0011z".
-import ./waves { Level, Wave }
+import ./vcd_changes { Recording }
+import ./waves { Level, Span, Wave }
 
 pub fn drawn(drawing: Str) -> Wave {
   var wave = Wave()
@@ -14,4 +15,10 @@ pub fn drawn(drawing: Str) -> Wave {
 
 pub fn drawing_of(wave: Wave, end: Size) -> Text {
   List.filled_by(end + 1, time => wave.level_at(time).letter).join("")
+}
+
+// A recording in milliseconds. The drawings have to be the same size.
+pub fn recording_of(drawings: [Str]) -> Recording {
+  span = Span { from: 0, to: drawings[0].size - 1 }
+  Recording { scale: 10.pow(12), span, waves: drawings.map(drawing => drawn(drawing)) }
 }

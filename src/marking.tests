@@ -1,0 +1,29 @@
+import ./drawings { recording_of }
+
+fn summary(requirement: Str, drawings: [Str]) -> Text {
+  sheet = sheets.parse("signal led\nsignal button\n{requirement}") catch e { panic("{e.message}") }
+  outcome = mark(sheet.requirements[0], recording_of(drawings))
+  if outcome.passes() { return "passes" }
+  first = outcome.first_failure() else return "too few"
+  "{first.fault} {first.span.from}-{first.span.to}"
+}
+
+fn pulses_of_2_or_3_ms(led: Str) -> Text { summary("width led high 2ms to 3ms count 2", [led]) }
+
+test pulses_of_2_or_3_ms {
+  "01101110"        => "passes"
+  "zz01101110"      => "passes"
+  "101101110111111" => "passes"
+  "0110111"         => "too few"
+  "0000"            => "too few"
+  "xxxx"            => "too few"
+  "0110101110"      => "too_short 4-5"
+  "011110110"       => "too_long 1-5"
+  "0110x01110"      => "unknown(0, unknown) 4-5"
+  "0z010"           => "unknown(0, floating) 1-2"
+}
+
+test "a limit is never rounded to the nearest tick" {
+  expect summary("width led high 2.000000000001ms to 9ms", ["0110"]) == "too_short 1-3"
+  expect summary("width led high 1ms to 1.999999999999ms", ["0110"]) == "too_long 1-3"
+}
