@@ -12,21 +12,23 @@ pub type Match =
   | not_a_pin(path: Text)  // a whole bus, or something that has no levels
   | shared(path: Text)     // another of the sheet's signals is the same pin
 
+pub fn Match.pin(self) -> Pin? {
+  if self is :found(found) { found.pin } else { none }
+}
+
 // Returns a match for each signal.
 pub fn match_signals(signals: [Signal], variables: [Variable]) -> List<Match> {
   matches = signals.map(signal => match_signal(signal, variables))
 
   // A button that's also the output would answer each of its own presses at once.
   matches.map(each => {
-    if each is :found(found) and matches.count(other => other.is_at(found.pin)) > 1 {
+    if each is :found(found) and matches.count(other => other.pin() == found.pin) > 1 {
       Match.shared(found.path)
     } else {
       each
     }
   })
 }
-
-fn Match.is_at(self, pin: Pin) -> Bool { self is :found(found) and found.pin == pin }
 
 fn match_signal(signal: Signal, variables: [Variable]) -> Match {
   for name in [signal.name] + signal.other_names {

@@ -9,8 +9,9 @@ pub data Pin { code: Text, width: Width, bit: Size } where bit < width
 
 pub data Recording { scale: Scale, span: Span, waves: List<Wave> }
 
-// Reads the rest of the dump, and keeps a wave for each of these pins, in their order.
-pub fn read(edit tokens: Tokens, header: Header, pins: [Pin]) -> Recording {
+// Reads the rest of the dump, and keeps a wave for each of these pins, in their order. The wave of
+// a pin that's none is never known.
+pub fn read(edit tokens: Tokens, header: Header, pins: [Pin?]) -> Recording {
   var reader = Reader(header, pins)
   while tokens.next() is some(word) { reader.read_item(word, edit tokens) }
 
@@ -18,18 +19,23 @@ pub fn read(edit tokens: Tokens, header: Header, pins: [Pin]) -> Recording {
   Recording { scale: header.scale, span, waves: take reader.waves }
 }
 
+data Probe { pin: Pin, wave_index: Size }
+
 type Reader {
-  pins: List<Pin>,
   waves: List<Wave>,
-  pins_by_code: Map<List<u8>, List<Size>>,  // Every declared code is here, even with no pins.
-  span: Span? = none,                       // from the first timestamp to the latest
+  probes_by_code: Map<List<u8>, List<Probe>>,  // Every declared code is here, even with no probes.
+  span: Span? = none,                          // from the first timestamp to the latest
 }
 
-fn Reader.new(header: Header, pins: [Pin]) -> Reader {
-  var pins_by_code = Map<List<u8>, List<Size>>()
-  for variable in header.variables { pins_by_code[copy variable.code.bytes] = [] }
-  for index, pin in pins { pins_by_code.get_or_insert(pin.code.bytes, []).push(index) }
-  Reader { pins, waves: pins.map(_ => Wave()), pins_by_code }
+fn Reader.new(header: Header, pins: [Pin?]) -> Reader {
+  var probes_by_code = Map<List<u8>, List<Probe>>()
+  for variable in header.variables { probes_by_code[copy variable.code.bytes] = [] }
+  for wave_index, wanted in pins {
+    pin = wanted else continue
+    probes_by_code.get_or_insert(pin.code.bytes, []).push(Probe { pin, wave_index })
+  }
+
+  Reader { waves: pins.map(_ => Wave()), probes_by_code }
 }
 
 fn Reader.read_item(edit self, word: [u8], edit tokens: Tokens) {
@@ -42,8 +48,8 @@ fn Reader.read_item(edit self, word: [u8], edit tokens: Tokens) {
     }
     'r' | 'R' | 's' | 'S' => {
       code = tokens.next() else fail tokens.damaged("{quote(word)} has no code")
-      indexes = @pins_by_code.get(code) else fail undeclared(code, tokens)
-      if not indexes.is_empty() { fail tokens.damaged("{quote(word)} isn't a level of a pin") }
+      probes = @probes_by_code.get(code) else fail undeclared(code, tokens)
+      if not probes.is_empty() { fail tokens.damaged("{quote(word)} isn't a level of a pin") }
     }
     else => {
       if word.size == 1 or level_of(word[0]) is none {
@@ -94,13 +100,13 @@ fn Reader.now(edit self) -> Ticks {
 
 fn Reader.set(edit self, code: [u8], value: [u8], tokens: Tokens) {
   time = @now()
-  indexes = @pins_by_code.get(code) else fail undeclared(code, tokens)
-  for index in indexes {
-    level = bit_of(value, @pins[index]) else fail tokens.damaged(
+  probes = @probes_by_code.get(code) else fail undeclared(code, tokens)
+  for probe in probes {
+    level = bit_of(value, probe.pin) else fail tokens.damaged(
       "{quote(value)} isn't a value of the variable with code {quote(code)}"
     )
 
-    @waves[index].record(time, level)
+    @waves[probe.wave_index].record(time, level)
   }
 }
 

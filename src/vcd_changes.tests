@@ -10,7 +10,7 @@ const declarations = """
 fn outcome_of(changes: Str) -> Text {
   dump = "{declarations}\n{changes}"
   var tokens = Tokens(dump.bytes)
-  pins = [Pin { code: "!", width: 1, bit: 0 }, Pin { code: "#", width: 4, bit: 2 }]
+  pins: List<Pin?> = [Pin { code: "!", width: 1, bit: 0 }, Pin { code: "#", width: 4, bit: 2 }]
   recording = read(edit tokens, vcd_header.read(edit tokens), pins) catch Damaged(damage) {
     return "{damage.line}: {damage.message}"
   }

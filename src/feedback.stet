@@ -1,0 +1,149 @@
+// The words that a student reads.
+import printf
+import ./marking { Failure, Mark }
+import ./matching { Match }
+import ./sheets { Quantity, Requirement, Sheet, Signal }
+import ./submissions { Submission }
+import ./times { Scale, Ticks }
+
+const max_listed_names = 12
+
+pub fn report(sheet: Sheet, submission: Submission) -> Text {
+  var lines = List<Text>()
+  if sheet.title is some(title) { lines.append([title, ""]) }
+  lines.append(signal_lines(sheet, submission))
+  lines.push("")
+
+  for mark in submission.marks {
+    verdict = if mark.passes() { "PASS" } else { "FAIL" }
+    lines.push("{verdict}  {describe(mark.requirement, sheet)}")
+    for detail in details(mark, sheet, submission) { lines.push("      {detail}") }
+  }
+
+  met = submission.marks.count(mark => mark.passes())
+  lines.append([
+    "",
+    "{met} of {submission.marks.size.with_noun("requirement", "requirements")} met.",
+  ])
+
+  // The names come from a student's file, and are shown on someone else's terminal.
+  lines.map(line => printf.replace_control_chars(line) + "\n").join("")
+}
+
+fn signal_lines(sheet: Sheet, submission: Submission) -> List<Text> {
+  var lines = List<Text>()
+  for index, signal in sheet.signals {
+    lines.push("{signal.name}: {describe_match(submission.matches[index], signal)}")
+  }
+
+  if submission.matches.has(:missing) {
+    paths = submission.variables.map(variable => variable.path)
+    lines.push("The recording has {if paths.is_empty() { "no signals" } else { listed(paths) }}.")
+  }
+
+  lines
+}
+
+fn describe_match(outcome: Match, signal: Signal) -> Text {
+  match outcome {
+    :found(found) => "recorded as {found.path}"
+    :missing => "nothing is named {([signal.name] + signal.other_names).join(" or ")}"
+    :ambiguous(paths) => "could be any of {listed(paths)}"
+    :not_a_pin(path) => "{path} isn't a single digital pin"
+    :shared(path) => "{path} is the same pin as another of the sheet's signals"
+  }
+}
+
+fn listed(names: [Text]) -> Text {
+  shown = names.first_items(max_listed_names)
+  if shown.size == names.size {
+    shown.join(", ")
+  } else {
+    "{shown.join(", ")} and {names.size - shown.size} more"
+  }
+}
+
+fn describe(requirement: Requirement, sheet: Sheet) -> Text {
+  limits = "{times.show(requirement.limits.shortest)} to {times.show(requirement.limits.longest)}"
+  match requirement.quantity {
+    :width(signal, level) => "{sheet.signals[signal].name} is {level.description} for {limits}"
+  }
+}
+
+fn noun(quantity: Quantity) -> Str {
+  match quantity {
+    :width(_, _) => "pulse"
+  }
+}
+
+fn counted(count: Int, quantity: Quantity) -> Text {
+  count.with_noun(noun(quantity), "{noun(quantity)}s")
+}
+
+fn show_ticks(ticks: Ticks, scale: Scale) -> Text { times.show(times.length(ticks, scale)) }
+
+fn details(mark: Mark, sheet: Sheet, submission: Submission) -> List<Text> {
+  Requirement { quantity, limits, count } = mark.requirement
+  unmatched = quantity.signals().filter(signal => submission.matches[signal] is not :found(_))
+  if not unmatched.is_empty() {
+    return unmatched.map(signal => "No pin was matched to {sheet.signals[signal].name}.")
+  }
+
+  scale = submission.recording.scale
+  var lines: List<Text> = [measurements(mark, scale)]
+  if mark.cut_off > 0 {
+    lines.push("Left out {counted(mark.cut_off, quantity)} that the recording cuts off.")
+  }
+
+  if not mark.has_enough() { lines.push("Needs at least {counted(count, quantity)}.") }
+  for signal in quantity.signals() {
+    wave = submission.recording.waves[signal]
+    if wave.changes.size <= 1 {
+      level = wave.level_at(submission.recording.span.to)
+      lines.push("{sheet.signals[signal].name} stays {level.description}.")
+    }
+  }
+
+  if mark.first_failure() is some(failure) {
+    which = if mark.failures.size == 1 {
+      "Failure"
+    } else {
+      "First of {mark.failures.size.with_commas()} failures,"
+    }
+
+    what = describe_failure(failure, mark.requirement, sheet, scale)
+    lines.push("{which} at {show_ticks(failure.span.from, scale)}: {what}.")
+  }
+
+  allowed = limits.in_ticks(scale)
+  if allowed.fewest > allowed.most {
+    lines.push("The recording's ticks of {show_ticks(1, scale)} are too coarse for these limits.")
+  }
+
+  lines
+}
+
+fn measurements(mark: Mark, scale: Scale) -> Text {
+  amount = "Measured {counted(mark.measured.size, mark.requirement.quantity)}"
+  lengths = mark.measured.map(span => span.length())
+  (some(least), some(most)) = (lengths.min(), lengths.max()) else return "{amount}."
+  if least == most { return "{amount} of {show_ticks(least, scale)}." }
+  "{amount}, from {show_ticks(least, scale)} to {show_ticks(most, scale)}."
+}
+
+fn describe_failure(
+  failure: Failure,
+  requirement: Requirement,
+  sheet: Sheet,
+  scale: Scale,
+) -> Text {
+  length = times.length(failure.span.length(), scale)
+  measurement = "a {noun(requirement.quantity)} of {times.show(length)}"
+  match failure.fault {
+    :too_short => "{measurement} is {times.show(requirement.limits.shortest - length)} too short"
+    :too_long => "{measurement} is {times.show(length - requirement.limits.longest)} too long"
+    :unknown(signal, level) => {
+      "{sheet.signals[signal].name} is {level.description} for {times.show(length)}"
+    }
+  }
+}

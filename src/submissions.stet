@@ -1,0 +1,30 @@
+// One student's dump, marked against a whole sheet.
+import ./marking { Mark }
+import ./matching { Match }
+import ./sheets { Sheet }
+import ./vcd_changes { Recording }
+import ./vcd_header { Variable }
+import ./vcd_tokens { Tokens }
+
+pub data Submission {
+  variables: List<Variable>,
+  matches: List<Match>,  // one for each of the sheet's signals
+  recording: Recording,  // with a wave for each of them
+  marks: List<Mark>,     // one for each requirement
+}
+
+// A signal that has no pin is never known, so its requirements fail with nothing measured.
+pub fn mark_dump(sheet: Sheet, dump: [u8]) -> Submission {
+  claim if succeeds {
+    result.marks == sheet.requirements.map(each => marking.mark(each, result.recording))
+  }
+
+  var tokens = Tokens(dump)
+  header = vcd_header.read(edit tokens)
+  matches = matching.match_signals(sheet.signals, header.variables)
+  recording = vcd_changes.read(edit tokens, header, matches.map(each => each.pin()))
+  marks = sheet.requirements.map(each => marking.mark(each, recording))
+  Submission { variables: header.variables, matches, recording, marks }
+}
+
+pub fn Submission.passes(self) -> Bool { @marks.all(mark => mark.passes()) }
