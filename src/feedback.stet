@@ -67,12 +67,14 @@ fn describe(requirement: Requirement, sheet: Sheet) -> Text {
   limits = "{times.show(requirement.limits.shortest)} to {times.show(requirement.limits.longest)}"
   match requirement.quantity {
     :width(signal, level) => "{sheet.signals[signal].name} is {level.description} for {limits}"
+    :period(signal, edge) => "{sheet.signals[signal].name} {edge.verb} every {limits}"
   }
 }
 
 fn noun(quantity: Quantity) -> Str {
   match quantity {
     :width(_, _) => "pulse"
+    :period(_, _) => "period"
   }
 }
 

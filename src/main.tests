@@ -54,6 +54,15 @@ test "feedback gives the first failure and its size" with scenarios {
     """)
 }
 
+test "feedback describes a period" with scenarios {
+  sheet = "signal D13\nperiod D13 falling 0.99s to 1.01s"
+  expect_feedback(sheet, dump_of("#0 1! #5 0! #10 1! #9005 0!"), """
+    FAIL  D13 falls every 990ms to 1.01s
+          Measured 1 period of 900ms.
+          Failure at 500us: a period of 900ms is 90ms too short.
+    """)
+}
+
 test "feedback names an unknown level" with scenarios {
   dump = dump_of("#0 0! #100 z! #150 0!")
   expect_feedback(blink_sheet, dump, "Failure at 10ms: led is floating (z) for 5ms.")

@@ -13,7 +13,7 @@ pub data Mark {
   requirement: Requirement,
   measured: List<Span>,
   failures: List<Failure>,
-  cut_off: Size,  // how many measurements an end of the recording prevented
+  cut_off: Size = 0,  // how many measurements an end of the recording prevented
 }
 
 pub fn Mark.has_enough(self) -> Bool { @measured.size >= @requirement.count }
@@ -37,6 +37,8 @@ pub fn mark(requirement: Requirement, recording: Recording) -> Mark {
   claim match requirement.quantity {
     :width(signal, level) => result.measured == pulses.widths(waves[signal], level)
       and result.passes() == (is_in_order and stays_known(waves[signal].changes))
+    :period(signal, edge) => result.measured == pulses.periods(waves[signal], edge)
+      and result.passes() == (is_in_order and stays_known(waves[signal].changes))
   }
 
   // Nobody passes with a bad pulse anywhere in the recording.
@@ -59,6 +61,12 @@ pub fn mark(requirement: Requirement, recording: Recording) -> Mark {
       failures = out_of_limits(measured, requirement.limits, recording.scale)
         + unknown_levels(recording, signal)
       Mark { requirement, measured, failures, cut_off: pulses.count_cut_off(wave, level) }
+    }
+    :period(signal, edge) => {
+      measured = pulses.periods(recording.waves[signal], edge)
+      failures = out_of_limits(measured, requirement.limits, recording.scale)
+        + unknown_levels(recording, signal)
+      Mark { requirement, measured, failures }
     }
   }
 }

@@ -27,3 +27,13 @@ test "a limit is never rounded to the nearest tick" {
   expect summary("width led high 2.000000000001ms to 9ms", ["0110"]) == "too_short 1-3"
   expect summary("width led high 1ms to 1.999999999999ms", ["0110"]) == "too_long 1-3"
 }
+
+fn periods_of_3_ms(led: Str) -> Text { summary("period led rising 3ms to 3ms", [led]) }
+
+test periods_of_3_ms {
+  "000000100110100000" => "passes"
+  "1001"               => "too few"
+  "0100101"            => "too_short 4-6"
+  "010001"             => "too_long 1-5"
+  "0100100x"           => "unknown(0, unknown) 7-7"
+}

@@ -1,6 +1,6 @@
 // Measurements of one wave.
 import ./times { Ticks }
-import ./waves { Change, Level, Span, Wave }
+import ./waves { Change, Edge, Level, Span, Wave }
 
 // The recording shows both edges of the pulse that starts at this change.
 pub spec fn is_whole_pulse(changes: [Change], index: Int, level: Level) -> Bool {
@@ -51,6 +51,78 @@ pub fn count_cut_off(wave: Wave, level: Level) -> Size {
   first = wave.changes.find_where(change => change.level.is_known) else return 0
   last = wave.changes.size - 1
   Int(wave.changes[first].level == level) + Int(last != first and wave.changes[last].level == level)
+}
+
+// There's such an edge at `first`, and from there until `last` only known levels and other edges.
+spec fn is_open_period(wave: Wave, first: Int, last: Int, edge: Edge) -> Bool {
+  first < last <= wave.changes.size and wave.has_edge(first, edge) and every k in first + 1..last {
+    wave.changes[k].level.is_known and not wave.has_edge(k, edge)
+  }
+}
+
+spec fn is_whole_period(wave: Wave, first: Int, last: Int, edge: Edge) -> Bool {
+  is_open_period(wave, first, last, edge) and wave.has_edge(last, edge)
+}
+
+spec fn is_period_of(span: Span, wave: Wave, edge: Edge) -> Bool {
+  any j in 0..wave.changes.size {
+    any i in 0..j {
+      is_whole_period(wave, i, j, edge) and runs_between(span, wave.changes[i], wave.changes[j])
+    }
+  }
+}
+
+// The spans have each whole period among the wave's first `count` changes.
+spec fn covers_periods(spans: [Span], wave: Wave, count: Int, edge: Edge) -> Bool {
+  every j in 0..count {
+    every i in 0..j {
+      if is_whole_period(wave, i, j, edge) {
+        any span in spans { runs_between(span, wave.changes[i], wave.changes[j]) }
+      }
+    }
+  }
+}
+
+pub fn periods(wave: Wave, edge: Edge) -> List<Span> {
+  // Only whole periods are measured, and each of them is, once.
+  claim every span in result { is_period_of(span, wave, edge) }
+  claim covers_periods(result, wave, wave.changes.size, edge)
+  claim every k in 1..result.size { result[k - 1].to <= result[k].from }
+
+  var spans = List<Span>(), previous: Size? = none
+  for index, change in wave.changes {
+    invariant if previous is some(start) {
+      start < index and is_open_period(wave, start, index, edge)
+    }
+
+    invariant every i in 0..index {
+      if is_open_period(wave, i, index, edge) { previous == i }
+    }
+
+    invariant every span in spans { is_period_of(span, wave, edge) }
+    invariant covers_periods(spans, wave, index, edge)
+    invariant every span in spans {
+      any i in 0..index { span.to == wave.changes[i].time }
+    }
+
+    invariant if previous is some(start) {
+      every span in spans { span.to <= wave.changes[start].time }
+    }
+
+    invariant every k in 1..spans.size { spans[k - 1].to <= spans[k].from }
+
+    if not change.level.is_known {
+      previous = none
+    } else if wave.has_edge(index, edge) {
+      if previous is some(start) {
+        spans.push(Span { from: wave.changes[start].time, to: change.time })
+      }
+
+      previous = index
+    }
+  }
+
+  spans
 }
 
 pub data Lapse { span: Span, level: Level }

@@ -28,3 +28,14 @@ test unknown_stretches {
   "x0xx1zzz" => "2-4 5-7"
   "01x"      => "2-2"
 }
+
+fn periods_in(drawing: Str, edge: Edge) -> Text { pairs(periods(drawn(drawing), edge)) }
+
+test periods_in {
+  "10110100110", :rising  => "2-5 5-8"
+  "10110100110", :falling => "1-4 4-6 6-10"
+  "0110001", :changing    => "1-3 3-6"
+  "1001", :rising         => ""
+  "x10101", :rising       => "3-5"
+  "010x0101", :rising     => "5-7"
+}

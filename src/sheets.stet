@@ -16,11 +16,11 @@ pub data Requirement {
 }
 
 // What a requirement measures. Each signal is an index into the sheet's.
-pub type Quantity = width(signal: Size, level: Level)
+pub type Quantity = width(signal: Size, level: Level) | period(signal: Size, edge: Edge)
 
 pub fn Quantity.signals(self) -> List<Size> {
   match self {
-    :width(signal, _) => [signal]
+    :width(signal, _) | :period(signal, _) => [signal]
   }
 }
 
@@ -60,7 +60,11 @@ fn Sheet.add_line(edit self, edit words: Words) {
       quantity = Quantity.width(words.signal(self), words.level())
       @requirements.push(words.requirement(quantity))
     }
-    else => fail words.unexpected("title, signal or width", keyword)
+    "period" => {
+      quantity = Quantity.period(words.signal(self), words.edge())
+      @requirements.push(words.requirement(quantity))
+    }
+    else => fail words.unexpected("title, signal, width or period", keyword)
   }
 
   if words.next() is some(extra) { fail words.unexpected("the end of the line", extra) }
@@ -105,6 +109,10 @@ fn Words.signal(edit self, sheet: Sheet) -> Size {
 
 fn Words.level(edit self) -> Level {
   @value("high or low", word => if word is "high" | "low" { Level.from_name(word) } else { none })
+}
+
+fn Words.edge(edit self) -> Edge {
+  @value("rising, falling or changing", word => Edge.from_name(word))
 }
 
 fn Words.time(edit self) -> Femtoseconds {

@@ -26,12 +26,13 @@ test "a sheet has a title, signals and requirements" {
 
 test mistake_in {
   ""                               => "2: the sheet has no requirements"
-  "pulse led"                      => "3: expected title, signal or width, but found 'pulse'"
+  "pulse led"                      => "3: expected title, signal, width or period, but found 'pulse'"
   "title a\ntitle b"               => "4: the sheet already has a title"
   "signal"                         => "3: expected a signal's name, but the line ends"
   "signal LED"                     => "3: 'LED' is already a signal"
   "width lamp"                     => "3: expected a signal that's declared above, but found 'lamp'"
   "width led unknown"              => "3: expected high or low, but found 'unknown'"
+  "period led high"                => "3: expected rising, falling or changing, but found 'high'"
   "width led low 5 ms"             => "3: expected a time such as 2.5ms, in whole femtoseconds, but found '5'"
   "width led low 1s 2s"            => "3: expected 'to', but found '2s'"
   "width led low 2s to 1s"         => "3: the first time is longer than the second"

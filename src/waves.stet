@@ -9,7 +9,11 @@ pub table Level | letter: Str | is_known: Bool | description: Str {
   floating      | "z"         | false          | "floating (z)"
 }
 
-pub type Edge = rising | falling | changing
+pub table Edge | verb: Str {
+  rising       | "rises"
+  falling      | "falls"
+  changing     | "changes"
+}
 
 // A step from or to an unknown level is no edge at all.
 pub table is_edge(edge: Edge, before: Level, after: Level) -> Bool {
