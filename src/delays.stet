@@ -72,12 +72,16 @@ pub type Reaction =
 // An output that has `patience` ticks to answer each press, in a recording that stops at `end`.
 pub data Responder { output: Wave, edge: Edge, patience: i128, end: Ticks } where patience >= 0
 
+pub spec fn Responder.answers_in_time(self, press: Int) -> Bool {
+  any i in 0..@output.changes.size {
+    @output.has_edge(i, @edge) and press <= @output.changes[i].time <= press + @patience
+  }
+}
+
 pub fn Responder.reaction(self, press: Ticks, previous: Ticks?, next: Ticks?) -> Reaction {
   claim match result {
     :answered(delay) => delay.from == press and is_first_edge(@output, @edge, press, delay.to)
-    :repeated => any i in 0..@output.changes.size {
-      @output.has_edge(i, @edge) and press <= @output.changes[i].time <= press + @patience
-    }
+    :repeated => @answers_in_time(press)
     :cut_off => @end - press < @patience
     :unanswered(_) | :obscured(_, _) => true
   }

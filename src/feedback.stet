@@ -68,6 +68,10 @@ fn describe(requirement: Requirement, sheet: Sheet) -> Text {
   match requirement.quantity {
     :width(signal, level) => "{sheet.signals[signal].name} is {level.description} for {limits}"
     :period(signal, edge) => "{sheet.signals[signal].name} {edge.verb} every {limits}"
+    :delay(delay) => {
+      answer = "{sheet.signals[delay.output].name} {delay.answer.verb}"
+      "{answer} {limits} after {sheet.signals[delay.button].name} {delay.press.verb}"
+    }
   }
 }
 
@@ -75,6 +79,7 @@ fn noun(quantity: Quantity) -> Str {
   match quantity {
     :width(_, _) => "pulse"
     :period(_, _) => "period"
+    :delay(_) => "delay"
   }
 }
 
@@ -95,6 +100,12 @@ fn details(mark: Mark, sheet: Sheet, submission: Submission) -> List<Text> {
   var lines: List<Text> = [measurements(mark, scale)]
   if mark.cut_off > 0 {
     lines.push("Left out {counted(mark.cut_off, quantity)} that the recording cuts off.")
+  }
+
+  if mark.bounces > 0 {
+    lines.push(
+      "Left out {mark.bounces.with_noun("bounce or repeat", "bounces or repeats")} of the button."
+    )
   }
 
   if not mark.has_enough() { lines.push("Needs at least {counted(count, quantity)}.") }
@@ -146,6 +157,13 @@ fn describe_failure(
     :too_long => "{measurement} is {times.show(length - requirement.limits.longest)} too long"
     :unknown(signal, level) => {
       "{sheet.signals[signal].name} is {level.description} for {times.show(length)}"
+    }
+    :unanswered(delay) => {
+      longest = times.show(requirement.limits.longest)
+      "{sheet.signals[delay.output].name} has no {delay.answer.name} edge within {longest} of the press"
+    }
+    :obscured(signal, level) => {
+      "{sheet.signals[signal].name} is {level.description} when it should answer the press"
     }
   }
 }

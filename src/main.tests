@@ -63,6 +63,21 @@ test "feedback describes a period" with scenarios {
     """)
 }
 
+test "feedback describes a press that got no answer" with scenarios {
+  sheet = "signal key\nsignal led\ndelay key falling debounce 5ms led rising 0s to 20ms"
+  dump = dump_of(
+    "#0 1k 0l #100 0k #101 1k #102 0k #150 1l #200 1k 0l #500 0k #900 1k #990 0k #1000",
+    "$var wire 1 k key $end $var wire 1 l led $end",
+  )
+  expect_feedback(sheet, dump, """
+    FAIL  led rises 0s to 20ms after key falls
+          Measured 1 delay of 5ms.
+          Left out 1 delay that the recording cuts off.
+          Left out 1 bounce or repeat of the button.
+          Failure at 50ms: led has no rising edge within 20ms of the press.
+    """)
+}
+
 test "feedback names an unknown level" with scenarios {
   dump = dump_of("#0 0! #100 z! #150 0!")
   expect_feedback(blink_sheet, dump, "Failure at 10ms: led is floating (z) for 5ms.")

@@ -1,11 +1,17 @@
 // Decides whether a recording meets a requirement.
+import ./delays { Responder, is_first_edge }
 import ./pulses { is_whole_pulse, stays_known }
-import ./sheets { Requirement }
-import ./times { Limits, Scale, TickLimits }
+import ./sheets { Delay, Requirement }
+import ./times { Limits, Scale, Ticks }
 import ./vcd_changes { Recording }
 import ./waves { Level, Span, Wave }
 
-pub type Fault = too_short | too_long | unknown(signal: Size, level: Level)
+pub type Fault =
+  | too_short
+  | too_long
+  | unknown(signal: Size, level: Level)
+  | unanswered(Delay)
+  | obscured(signal: Size, level: Level)  // An output was unknown when it had a press to answer.
 
 pub data Failure { span: Span, fault: Fault }
 
@@ -14,6 +20,7 @@ pub data Mark {
   measured: List<Span>,
   failures: List<Failure>,
   cut_off: Size = 0,  // how many measurements an end of the recording prevented
+  bounces: Size = 0,  // how many of a button's edges weren't taken as presses of their own
 }
 
 pub fn Mark.has_enough(self) -> Bool { @measured.size >= @requirement.count }
@@ -39,6 +46,7 @@ pub fn mark(requirement: Requirement, recording: Recording) -> Mark {
       and result.passes() == (is_in_order and stays_known(waves[signal].changes))
     :period(signal, edge) => result.measured == pulses.periods(waves[signal], edge)
       and result.passes() == (is_in_order and stays_known(waves[signal].changes))
+    :delay(delay) => result == mark_delay(requirement, delay, recording)
   }
 
   // Nobody passes with a bad pulse anywhere in the recording.
@@ -68,7 +76,99 @@ pub fn mark(requirement: Requirement, recording: Recording) -> Mark {
         + unknown_levels(recording, signal)
       Mark { requirement, measured, failures }
     }
+    :delay(delay) => mark_delay(requirement, delay, recording)
   }
+}
+
+// The output has its edge in time, or the recording stops while there's still a tick left for it.
+spec fn is_excused(press: Int, delay: Delay, limits: Limits, recording: Recording) -> Bool {
+  output = recording.waves[delay.output]
+  (recording.span.to + 1 - press) * recording.scale <= limits.longest
+    or any i in 0..output.changes.size {
+      output.has_edge(i, delay.answer)
+        and press <= output.changes[i].time
+        and (output.changes[i].time - press) * recording.scale <= limits.longest
+    }
+}
+
+proof fn excused_in_ticks(
+  press: Ticks,
+  responder: Responder,
+  delay: Delay,
+  limits: Limits,
+  recording: Recording,
+) {
+  require delay.output < recording.waves.size
+  require responder.output == recording.waves[delay.output] and responder.edge == delay.answer
+  require responder.patience * recording.scale <= limits.longest
+  claim if responder.answers_in_time(press) or recording.span.to - press < responder.patience {
+    is_excused(press, delay, limits, recording)
+  }
+}
+
+fn mark_delay(requirement: Requirement, delay: Delay, recording: Recording) -> Mark {
+  claim if result.passes() {
+    result.measured.size >= requirement.count
+      and result.measured.all(
+        span => is_within(requirement.limits, span.to - span.from, recording.scale)
+      )
+      and stays_known(recording.waves[delay.button].changes)
+      and stays_known(recording.waves[delay.output].changes)
+  }
+
+  claim every span in result.measured {
+    is_first_edge(recording.waves[delay.output], delay.answer, span.from, span.to)
+  }
+
+  // Nobody passes with a press that the board ignored.
+  spec changes = recording.waves[delay.button].changes
+  claim if result.passes() {
+    every i in 1..changes.size {
+      if recording.waves[delay.button].has_edge(i, delay.press)
+          and (changes[i].time - changes[i - 1].time) * recording.scale >= delay.debounce {
+        is_excused(changes[i].time, delay, requirement.limits, recording)
+      }
+    }
+  }
+
+  button = recording.waves[delay.button]
+  output = recording.waves[delay.output]
+  presses =
+    delays.presses(button, delay.press, times.ticks_to_cover(delay.debounce, recording.scale))
+  patience = requirement.limits.in_ticks(recording.scale).most
+  responder = Responder { output, edge: delay.answer, patience, end: recording.span.to }
+
+  var measured = List<Span>(), missed = List<Failure>(), cut_off = 0
+  var bounces = delays.presses(button, delay.press, 0).size - presses.size
+  for index, reaction in responder.reactions(presses) {
+    invariant if missed.is_empty() and measured.all(span => span.to - span.from <= patience) {
+      every k in 0..index {
+        responder.answers_in_time(presses[k]) or recording.span.to - presses[k] < patience
+      }
+    }
+
+    match reaction {
+      :answered(span) => measured.push(span)
+      :repeated => bounces += 1
+      :unanswered(span) => missed.push(Failure { span, fault: :unanswered(delay) })
+      :obscured(span, level) => missed.push(Failure { span, fault: :obscured(delay.output, level) })
+      :cut_off => cut_off += 1
+    }
+  }
+
+  prove every k in 0..presses.size {
+    if missed.is_empty() and measured.all(span => span.to - span.from <= patience) {
+      is_excused(presses[k], delay, requirement.limits, recording)
+    }
+  } by {
+    excused_in_ticks(presses[k], responder, delay, requirement.limits, recording)
+  }
+
+  failures = out_of_limits(measured, requirement.limits, recording.scale)
+    + missed
+    + unknown_levels(recording, delay.button)
+    + unknown_levels(recording, delay.output)
+  Mark { requirement, measured, failures, cut_off, bounces }
 }
 
 fn out_of_limits(measured: [Span], limits: Limits, scale: Scale) -> List<Failure> {

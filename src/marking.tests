@@ -5,7 +5,8 @@ fn summary(requirement: Str, drawings: [Str]) -> Text {
   outcome = mark(sheet.requirements[0], recording_of(drawings))
   if outcome.passes() { return "passes" }
   first = outcome.first_failure() else return "too few"
-  "{first.fault} {first.span.from}-{first.span.to}"
+  fault = if first.fault is :unanswered(_) { "unanswered" } else { "{first.fault}" }
+  "{fault} {first.span.from}-{first.span.to}"
 }
 
 fn pulses_of_2_or_3_ms(led: Str) -> Text { summary("width led high 2ms to 3ms count 2", [led]) }
@@ -36,4 +37,21 @@ test periods_of_3_ms {
   "0100101"            => "too_short 4-6"
   "010001"             => "too_long 1-5"
   "0100100x"           => "unknown(0, unknown) 7-7"
+}
+
+fn answers_in_1_or_2_ms(button: Str, led: Str) -> Text {
+  summary("delay button falling debounce 2ms led rising 1ms to 2ms count 2", [led, button])
+}
+
+test answers_in_1_or_2_ms {
+  "1100110000", "0001000010"       => "passes"
+  "1100110001110", "0001000010000" => "passes"
+  "11010110100", "00011110110"     => "passes"
+  "1101000000", "0001010000"       => "too few"
+  "1100110000", "0010000010"       => "too_short 2-2"
+  "1100110000", "0001000001"       => "too_long 6-9"
+  "1100110000", "0001111111"       => "unanswered 6-8"
+  "1100110000", "zzz1000010"       => "obscured(0, floating) 2-2"
+  "110011000x", "0001000010"       => "unknown(1, unknown) 9-9"
+  "1100110000", "0001x00010"       => "unknown(0, unknown) 4-5"
 }

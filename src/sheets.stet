@@ -16,11 +16,23 @@ pub data Requirement {
 }
 
 // What a requirement measures. Each signal is an index into the sheet's.
-pub type Quantity = width(signal: Size, level: Level) | period(signal: Size, edge: Edge)
+pub type Quantity =
+  | width(signal: Size, level: Level)
+  | period(signal: Size, edge: Edge)
+  | delay(Delay)
+
+pub data Delay {
+  button: Size,
+  press: Edge,
+  output: Size,
+  answer: Edge,
+  debounce: Femtoseconds = 0,  // how long the button has to rest before an edge is a press
+}
 
 pub fn Quantity.signals(self) -> List<Size> {
   match self {
     :width(signal, _) | :period(signal, _) => [signal]
+    :delay(delay) => [delay.button, delay.output]
   }
 }
 
@@ -64,7 +76,8 @@ fn Sheet.add_line(edit self, edit words: Words) {
       quantity = Quantity.period(words.signal(self), words.edge())
       @requirements.push(words.requirement(quantity))
     }
-    else => fail words.unexpected("title, signal, width or period", keyword)
+    "delay" => @requirements.push(words.delay_requirement(self))
+    else => fail words.unexpected("title, signal, width, period or delay", keyword)
   }
 
   if words.next() is some(extra) { fail words.unexpected("the end of the line", extra) }
@@ -134,4 +147,13 @@ fn Words.count(edit self) -> Count {
 
 fn Words.requirement(edit self, quantity: Quantity) -> Requirement {
   Requirement { quantity, limits: @limits(), count: @count() }
+}
+
+fn Words.delay_requirement(edit self, sheet: Sheet) -> Requirement {
+  button = @signal(sheet)
+  press = @edge()
+  debounce = if @accept("debounce") { @time() } else { 0 }
+  output = @signal(sheet)
+  if output == button { fail @mistake("a delay needs two different signals") }
+  @requirement(:delay(Delay { button, press, output, answer: @edge(), debounce }))
 }

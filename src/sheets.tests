@@ -24,15 +24,23 @@ test "a sheet has a title, signals and requirements" {
   ]
 }
 
+test "a delay may have a debounce time" {
+  sheet = parse("signal a\nsignal b\ndelay b falling debounce 2ps a changing 0s to 1ps count 2")
+  delay = Delay { button: 1, press: :falling, output: 0, answer: :changing, debounce: 2000 }
+  limits = Limits { shortest: 0, longest: 1000 }
+  expect sheet.requirements == [Requirement { quantity: :delay(delay), limits, count: 2 }]
+}
+
 test mistake_in {
   ""                               => "2: the sheet has no requirements"
-  "pulse led"                      => "3: expected title, signal, width or period, but found 'pulse'"
+  "pulse led"                      => "3: expected title, signal, width, period or delay, but found 'pulse'"
   "title a\ntitle b"               => "4: the sheet already has a title"
   "signal"                         => "3: expected a signal's name, but the line ends"
   "signal LED"                     => "3: 'LED' is already a signal"
   "width lamp"                     => "3: expected a signal that's declared above, but found 'lamp'"
   "width led unknown"              => "3: expected high or low, but found 'unknown'"
   "period led high"                => "3: expected rising, falling or changing, but found 'high'"
+  "delay led rising led falling"   => "3: a delay needs two different signals"
   "width led low 5 ms"             => "3: expected a time such as 2.5ms, in whole femtoseconds, but found '5'"
   "width led low 1s 2s"            => "3: expected 'to', but found '2s'"
   "width led low 2s to 1s"         => "3: the first time is longer than the second"
