@@ -54,6 +54,12 @@ pub fn show(time: Femtoseconds) -> Text {
   }
 }
 
+// Writes a scale with no point in it, since few readers of dumps accept one.
+pub fn show_whole(scale: Scale) -> Text {
+  unit = Unit.all.first_where(unit => scale % 10.pow(unit.places) == 0) else panic("fs divides it")
+  "{scale / 10.pow(unit.places)} {unit.name}"
+}
+
 pub fn length(ticks: Ticks, scale: Scale) -> Femtoseconds {
   claim result == ticks * scale
 

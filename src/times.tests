@@ -31,6 +31,9 @@ test show {
   3_600_000_000_000_000_000 => "3600s"
 }
 
+expect show_whole(62_500_000) == "62500 ps"
+expect show_whole(10.pow(17)) == "100 s"
+
 test "a time that's shown reads back the same" (ticks: Ticks, scale: Scale) {
   time = length(ticks, scale)
   expect parse(show(time)) == time

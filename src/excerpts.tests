@@ -1,0 +1,69 @@
+// A dump with a tick for each letter of the drawings.
+fn dump_of(led: Str, key: Str) -> Text {
+  var dump =
+    "$timescale 12.5ns $end $var wire 1 ! D13 $end $var wire 1 ? key $end $enddefinitions $end"
+  for time in 0..led.size { dump.add(" #{time} {Char(led[time])}! {Char(key[time])}?") }
+  dump
+}
+
+fn excerpt_of(requirements: Str, led: Str, key: Str) -> Excerpt? {
+  sheet = sheets.parse("signal led D13\nsignal key\nsignal absent\n{requirements}")
+  of_first_failure(sheet, submissions.mark_dump(sheet, dump_of(led, key).bytes))
+}
+
+fn window_of(requirements: Str, led: Str, key: Str) -> (Int, Int)? {
+  window = (try excerpt_of(requirements, led, key)).window
+  (window.from, window.to)
+}
+
+test "an excerpt has the failed requirement's signals, at their own times" {
+  excerpt = excerpt_of(
+    "delay key falling led rising 0s to 12.5ns",
+    "00000000010z00000000",
+    "11111110011111111111",
+  )
+  expect excerpt?.dump == """
+    $comment The first failure is from #7 to #9. $end
+    $timescale 12500 ps $end
+    $scope module excerpt $end
+    $var wire 1 a key $end
+    $var wire 1 b led $end
+    $upscope $end
+    $enddefinitions $end
+    #2
+    0b
+    1a
+    #7
+    0a
+    #9
+    1a
+    1b
+    #10
+    0b
+    #11
+    zb
+    #12
+    0b
+    #14
+
+    """
+}
+
+test "the first failure is the earliest, wherever the sheet lists it" {
+  requirements = "period led rising 0s to 1s\nwidth led high 0s to 0s\nwidth key high 0s to 0s"
+  expect window_of(requirements, "000000000010", "000001000000") == (2, 9)
+}
+
+test "too few measurements show the recording from its start" {
+  expect window_of("width led high 0s to 1s", "0001", "0000") == (0, 3)
+}
+
+test "a pass or a missing signal has no excerpt" {
+  expect window_of("width led high 0s to 1s", "010", "000") is none
+  expect window_of("delay absent rising led rising 0s to 1s", "01x", "000") is none
+}
+
+test "an excerpt of a busy signal stays small" {
+  led = "01".repeat(200) + "x" + "01".repeat(200)
+  expect window_of("width led high 0s to 1s", led, led) == (380, 500)
+}
