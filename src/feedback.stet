@@ -5,6 +5,7 @@ import ./matching { Match }
 import ./sheets { Quantity, Requirement, Sheet, Signal }
 import ./submissions { Submission }
 import ./times { Scale, Ticks }
+import ./waves { Span }
 
 const max_listed_names = 12
 
@@ -28,6 +29,11 @@ pub fn report(sheet: Sheet, submission: Submission) -> Text {
 
   // The names come from a student's file, and are shown on someone else's terminal.
   lines.map(line => printf.replace_control_chars(line) + "\n").join("")
+}
+
+pub fn excerpt_line(file_name: Str, window: Span, scale: Scale) -> Text {
+  times_shown = "{show_ticks(window.from, scale)} to {show_ticks(window.to, scale)}"
+  "{printf.replace_control_chars(file_name)} shows the first failure, from {times_shown}.\n"
 }
 
 fn signal_lines(sheet: Sheet, submission: Submission) -> List<Text> {

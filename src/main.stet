@@ -1,9 +1,10 @@
-// pinmark SHEET RECORDING
+// pinmark SHEET RECORDING [--excerpt FILE]
 //
 // Only this module reads and writes. The rest of the program takes bytes and returns text.
 import cli
 import io
 import system
+import ./excerpts
 import ./feedback
 import ./sheets { Sheet }
 import ./submissions { Submission }
@@ -13,9 +14,12 @@ import ./submissions { Submission }
 data Options {
   sheet: cli.File,      // the exercise sheet
   recording: cli.File,  // the student's value change dump
+  excerpt: cli.File?,   // where to write the excerpt of a failure (default: excerpt.vcd)
 }
 
-Options is cli.Cli { sheet as "SHEET", recording as "RECORDING" }
+Options is cli.Cli {
+  sheet as "SHEET", recording as "RECORDING", excerpt as "--excerpt FILE"
+}
 
 data Stop { exit_code: u8, message: Text }
 
@@ -39,11 +43,41 @@ fn print(text: Str) {
   io.with_stdout(add => add(text)) catch e { fail lost_output("the feedback was lost: {e}") }
 }
 
+fn refuse_to_overwrite(input: Path, excerpt_path: Path) {
+  claim if succeeds { io.is_same_file(input, excerpt_path) returned false }
+
+  is_same = io.is_same_file(input, excerpt_path) catch e { fail bad_input(e.unquoted()) }
+  if is_same {
+    fail bad_input("the excerpt would overwrite an input, so name another file with --excerpt")
+  }
+}
+
 // Returns whether the recording meets every requirement.
 fn run(options: Options) -> Bool {
+  // The only file that's written is one that was found to be neither input.
+  claim before io.save(saved, _, _) {
+    refuse_to_overwrite(options.sheet.path(), saved) returned _
+      and refuse_to_overwrite(options.recording.path(), saved) returned _
+  }
+
+  claim never uses files except [files.read, io.save]
+
+  excerpt_path: Path = if options.excerpt is some(file) { file.path() } else { "excerpt.vcd" }
+  refuse_to_overwrite(options.sheet.path(), excerpt_path)
+  refuse_to_overwrite(options.recording.path(), excerpt_path)
+
   sheet = read_sheet(options.sheet)
   submission = mark_file(sheet, options.recording)
   print(feedback.report(sheet, submission))
+  if excerpts.of_first_failure(sheet, submission) is some(excerpt) {
+    io.save(excerpt_path, excerpt.dump) catch e {
+      fail lost_output("no excerpt was written: {e.unquoted()}")
+    }
+
+    file_name = options.excerpt?.text() else "excerpt.vcd"
+    print(feedback.excerpt_line(file_name, excerpt.window, submission.recording.scale))
+  }
+
   submission.passes()
 }
 

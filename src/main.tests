@@ -1,5 +1,5 @@
 // These tests run the real main on a simulated machine.
-import server/scenarios { CommandResult, run_command, write_file }
+import server/scenarios { CommandResult, read_file, run_command, write_file }
 
 const blink_sheet = """
   title Blink
@@ -117,5 +117,43 @@ test "an input that can't be used gets no mark" with scenarios {
     expect run_command("lab bo.vcd") == refusal("bo.vcd: no such file or folder")
     expect run_command("lab2 ann.vcd") == refusal("lab2: no such file or folder")
     expect run_command("lab").exit_code == 2
+  })
+}
+
+const long_pulse = "#0 0! #10000 1! #12000 0! #90000"
+
+test "a failure's excerpt is written, and fails in the same way" with scenarios {
+  with_files(blink_sheet, dump_of(long_pulse), () => {
+    expect run_command("lab ann.vcd").stdout
+      .ends_with("met.\nexcerpt.vcd shows the first failure, from 599.9ms to 1.6001s.\n")
+    expect run_command("lab excerpt.vcd --excerpt again.vcd").stdout
+      .contains("Failure at 1s: a pulse of 200ms is 95ms too long.")
+    expect read_file("again.vcd") == read_file("excerpt.vcd")
+  })
+}
+
+test "a pass writes no excerpt" with scenarios {
+  with_files("signal D13\nwidth D13 high 0s to 1s", dump_of(long_pulse), () => {
+    expect run_command("lab ann.vcd").exit_code == 0
+    expect read_file("excerpt.vcd") is none
+  })
+}
+
+test "an excerpt never replaces an input" with scenarios {
+  with_files(blink_sheet, dump_of(long_pulse), () => {
+    write_file("excerpt.vcd", dump_of(long_pulse))
+    arguments = each("ann.vcd --excerpt ./ann.vcd", "ann.vcd --excerpt lab", "excerpt.vcd")
+    expect run_command("lab {arguments}")
+      == refusal("the excerpt would overwrite an input, so name another file with --excerpt")
+    expect read_file("lab") == blink_sheet
+    expect read_file("ann.vcd") == dump_of(long_pulse) == read_file("excerpt.vcd")
+  })
+}
+
+test "feedback is printed even if the excerpt can't be written" with scenarios {
+  with_files(blink_sheet, dump_of(long_pulse), () => {
+    outcome = run_command("lab ann.vcd --excerpt nowhere/a.vcd")
+    expect outcome.exit_code == 3 and outcome.stdout.ends_with("0 of 1 requirement met.\n")
+    expect outcome.stderr.starts_with("pinmark: no excerpt was written: nowhere/a.vcd")
   })
 }

@@ -28,6 +28,11 @@ expect_text out '1 of 1 requirement met'
 
 expect_exit 1 "$PROGRAM" lab bad.vcd
 expect_text out '1ms too long'
+expect_text excerpt.vcd 'from #1 to #4'
+
+ln -s bad.vcd link.vcd
+expect_exit 2 "$PROGRAM" lab bad.vcd --excerpt link.vcd
+expect_text err 'would overwrite an input'
 
 expect_exit 2 "$PROGRAM" lab missing.vcd
 expect_text err 'no such file or folder'
