@@ -17,7 +17,7 @@ const kinds_without_levels: List<Text> = ["real", "realtime", "shortreal", "stri
 
 // Reads as far as the end of $enddefinitions.
 pub fn read(edit tokens: Tokens) -> Header {
-  var scale: Scale? = none, scopes = List<Text>(), variables = List<Variable>()
+  var scale: Scale? = none, scopes = Scopes {}, variables = List<Variable>()
   var keyword = first_keyword(edit tokens)
   loop {
     words = tokens.section(keyword)
@@ -28,9 +28,9 @@ pub fn read(edit tokens: Tokens) -> Header {
       }
       "$scope" => {
         if words.is_empty() { fail tokens.damaged("a $scope needs a kind and a name") }
-        scopes.push(words[1..].join("_"))
+        scopes.enter(words[1..].join("_"))
       }
-      "$upscope" => if scopes.pop() is none { fail tokens.damaged("this $upscope has no $scope") }
+      "$upscope" => if not scopes.leave() { fail tokens.damaged("this $upscope has no $scope") }
       "$var" => {
         variable = parse_variable(words, scopes)
           else fail tokens.damaged("a $var needs a kind, a width, a code and a name")
@@ -48,6 +48,30 @@ pub fn read(edit tokens: Tokens) -> Header {
 
   known_scale = scale else fail tokens.damaged("there's no $timescale, so the times have no unit")
   Header { scale: known_scale, variables }
+}
+
+// The open scopes, as in "board.timer.", and where each one starts in that text.
+type Scopes { prefix: Text = "", starts: List<Size> = [] }
+
+// Every variable has a copy of its scopes, so without this a megabyte of nested ones takes
+// gigabytes.
+const max_prefix_bytes = 500
+
+fn Scopes.enter(edit self, name: Str) {
+  @starts.push(@prefix.size)
+  @prefix.add("{name}.")
+}
+
+// Returns false if no scope is open.
+fn Scopes.leave(edit self) -> Bool {
+  start = @starts.pop() else return false
+  @prefix.truncate(start)
+  true
+}
+
+fn Scopes.path_of(self, name: Str) -> Text {
+  ellipsis = if @prefix.size > max_prefix_bytes { "…" } else { "" }
+  "{ellipsis}{@prefix.last_bytes(max_prefix_bytes)}{name}"
 }
 
 fn is_keyword(word: [u8]) -> Bool { word.starts_with("$") and word != "$end".bytes }
@@ -71,13 +95,12 @@ fn parse_scale(words: [Text]) -> Scale? {
   Scale.of(try Int.of(try times.parse(text)))
 }
 
-fn parse_variable(words: [Text], scopes: [Text]) -> Variable? {
+fn parse_variable(words: [Text], scopes: Scopes) -> Variable? {
   [kind, size, code, _, ..] = words else return none
   has_levels = not kinds_without_levels.has(kind)
   width = if has_levels { try Width.of(try size.to_int()) } else { 1 }
 
   // A channel's name may have spaces in it, and its bit numbers may stand apart from it.
   name = words[3..].join("_").replace("_[", "[")
-  path = if scopes.is_empty() { name } else { "{scopes.join(".")}.{name}" }
-  Variable { path, code, width, has_levels }
+  Variable { path: scopes.path_of(name), code, width, has_levels }
 }

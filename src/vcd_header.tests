@@ -36,6 +36,12 @@ test "variables are named by their scopes" {
 
 expect header_of("\u{feff}$timescale 100s $end\r\n$enddefinitions $end").scale == 10.pow(17)
 
+test "a very long path keeps only its inner scopes" {
+  scopes = "$scope module unit $end ".repeat(1000)
+  header = header_of("$timescale 1s $end {scopes} $var wire 1 ! led $end $enddefinitions $end")
+  expect header.variables[0].path == "…{"unit.".repeat(100)}led"
+}
+
 test problem_in {
   ""                                         => "1: this isn't a value change dump"
   "time,led\n0,1\n"                          => "2: this isn't a value change dump"
