@@ -120,6 +120,13 @@ fn mark_delay(requirement: Requirement, delay: Delay, recording: Recording) -> M
     is_first_edge(recording.waves[delay.output], delay.answer, span.from, span.to)
   }
 
+  claim every span in result.measured {
+    any i in 0..recording.waves[delay.button].changes.size {
+      recording.waves[delay.button].has_edge(i, delay.press)
+        and recording.waves[delay.button].changes[i].time == span.from
+    }
+  }
+
   // Nobody passes with a press that the board ignored.
   spec changes = recording.waves[delay.button].changes
   claim if result.passes() {

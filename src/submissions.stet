@@ -27,4 +27,8 @@ pub fn mark_dump(sheet: Sheet, dump: [u8]) -> Submission {
   Submission { variables: header.variables, matches, recording, marks }
 }
 
-pub fn Submission.passes(self) -> Bool { @marks.all(mark => mark.passes()) }
+pub fn Submission.passes(self) -> Bool {
+  claim result == every mark in @marks { mark.passes() }
+
+  @marks.all(mark => mark.passes())
+}

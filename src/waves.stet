@@ -9,6 +9,8 @@ pub table Level | letter: Str | is_known: Bool | description: Str {
   floating      | "z"         | false          | "floating (z)"
 }
 
+claim every level: Level { level.is_known == (level is :low | :high) }
+
 pub table Edge | verb: Str {
   rising       | "rises"
   falling      | "falls"
@@ -51,6 +53,14 @@ pub fn Wave.record(edit self, time: Ticks, level: Level) {
 // Whether the change at this index is such an edge. The first never is, since the recording
 // doesn't show what came before it.
 pub fn Wave.has_edge(self, index: Int, edge: Edge) -> Bool {
+  // The claims about periods and delays rest on this one.
+  claim result
+    == (0 < index < @changes.size and match (@changes[index - 1].level, @changes[index].level) {
+      (:low, :high) => edge is not :falling
+      (:high, :low) => edge is not :rising
+      else => false
+    })
+
   0 < index < @changes.size and is_edge(edge, @changes[index - 1].level, @changes[index].level)
 }
 
