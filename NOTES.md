@@ -17,3 +17,34 @@
 5. A press that my board didn't answer in time fails, unless the recording stopped too soon to tell.
 6. The excerpt is small, and shows what my recording showed at the first failure.
 7. Marking never overwrites my recording or the sheet.
+
+## Other rules
+Recordings
+- A recording runs from its first timestamp to its last. A value before any timestamp is at 0.
+- Of several values at one timestamp, only the last counts. A signal's first value isn't an edge.
+- x, z, VHDL's u, w, l, h and -, and any time after `$dumpoff` until a new value, are all unknown.
+- A scale may be any whole number of femtoseconds below 2^63, and a timestamp any below 2^63.
+- A dump gets no mark if it has no `$timescale`, goes back in time, uses an undeclared code or is
+  otherwise damaged. The digits of a bus that the sheet doesn't use aren't checked.
+
+Names
+- A signal has no pin if it's missing, if its name fits two different wires, if it's a whole bus or
+  an analog value, or if another signal is the same wire. Then only its own requirements fail.
+- Spaces in a recorded name become underscores. Only the last 500 bytes of its scopes are kept.
+
+Delays
+- An edge at the same tick as the press answers it, with a delay of 0. An output that's already at
+  the level that it should go to hasn't answered.
+- A press fails if the output is unknown at it or just before it, even while the board is starting.
+- Presses that one edge answers in time are one measurement, from the first of them.
+- A late edge is measured as too long, unless another press came first. Then the earlier press is
+  unanswered.
+- A press with no answer is left out if the recording ends before the last tick that's in time.
+
+Excerpts
+- The first failure is the one that starts earliest, and a tie goes to the earlier requirement. Too
+  few measurements comes last, and its excerpt starts where the recording does.
+- An excerpt has the failed requirement's signals, by the sheet's names and at their original times.
+  Of each it has at most 20 changes up to the failure's start, and 100 after.
+- A pass, or a failure only for want of a pin, writes no excerpt and leaves an older one alone.
+- If the excerpt's file is one of the inputs, nothing is marked, and the exit code is 2.
