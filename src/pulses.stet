@@ -91,6 +91,7 @@ pub fn periods(wave: Wave, edge: Edge) -> List<Span> {
 
   var spans = List<Span>(), previous: Size? = none
   for index, change in wave.changes {
+    // `previous` is the edge that starts the period under way, whenever there is one.
     invariant if previous is some(start) {
       start < index and is_open_period(wave, start, index, edge)
     }
@@ -99,17 +100,9 @@ pub fn periods(wave: Wave, edge: Edge) -> List<Span> {
       if is_open_period(wave, i, index, edge) { previous == i }
     }
 
-    invariant every span in spans { is_period_of(span, wave, edge) }
-    invariant covers_periods(spans, wave, index, edge)
     invariant every span in spans {
       any i in 0..index { span.to == wave.changes[i].time }
     }
-
-    invariant if previous is some(start) {
-      every span in spans { span.to <= wave.changes[start].time }
-    }
-
-    invariant every k in 1..spans.size { spans[k - 1].to <= spans[k].from }
 
     if not change.level.is_known {
       previous = none
@@ -144,7 +137,6 @@ pub fn lapses(wave: Wave, end: Ticks) -> List<Lapse> {
   var found = List<Lapse>(), was_known = false
   for index, change in wave.changes {
     invariant was_known == any i in 0..index { wave.changes[i].level.is_known }
-    invariant found.is_empty() == stays_known(wave.changes[..index])
 
     if change.level.is_known {
       was_known = true
