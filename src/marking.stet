@@ -33,8 +33,10 @@ spec fn is_within(limits: Limits, ticks: Int, scale: Int) -> Bool {
   limits.shortest <= ticks * scale <= limits.longest
 }
 
-// The recording has a wave for each of the sheet's signals.
 pub fn mark(requirement: Requirement, recording: Recording) -> Mark {
+  require requirement.quantity.signals().all(signal => signal < recording.waves.size)
+  require recording.waves.all(wave => wave.changes.all(change => change.time <= recording.span.to))
+
   spec waves = recording.waves
   spec is_in_order = result.measured.size >= requirement.count
     and result.measured.all(
