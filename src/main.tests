@@ -27,6 +27,19 @@ fn expect_feedback(sheet: Str, dump: Str, lines: Str) {
   })
 }
 
+const readme: [u8] = embed "../README.md"
+const example_sheet: [u8] = embed "../example/lab3.sheet"
+const example_dump: [u8] = embed "../example/student.vcd"
+
+test "the README's example prints what the README shows" with scenarios {
+  shown = readme.utf8_lossy().split_text("```").list()[1].trim_prefix("text\n")
+  scenarios.run(main, autostart: false, () => {
+    write_file("lab3.sheet", example_sheet)
+    write_file("student.vcd", example_dump)
+    expect run_command("lab3.sheet student.vcd") == CommandResult { exit_code: 1, stdout: shown }
+  })
+}
+
 test "a good recording passes" with scenarios {
   with_files(blink_sheet, dump_of("#0 1! #10 0! #100 1! #1050 0! #2000 1! #3050 0! #4000"), () => {
     expect run_command("lab ann.vcd") == CommandResult {
