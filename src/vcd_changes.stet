@@ -50,6 +50,7 @@ fn Reader.read_item(edit self, word: [u8], edit tokens: Tokens) {
       code = tokens.next() else fail tokens.damaged("{quote(word)} has no code")
       probes = @probes_by_code.get(code) else fail undeclared(code, tokens)
       if not probes.is_empty() { fail tokens.damaged("{quote(word)} isn't a level of a pin") }
+      _ = @now()  // This is a value too, so it may start the recording.
     }
     else => {
       if word.size == 1 or level_of(word[0]) is none {

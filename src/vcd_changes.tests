@@ -26,6 +26,7 @@ test "values last until they change, or the recording ends" {
 test "a recording starts at its first timestamp, or at 0 if a value comes before that" {
   expect outcome_of("#2 1! #3") == "#2 xx11 xxxx"
   expect outcome_of("1! #2 0!") == "#0 110 xxx"
+  expect outcome_of("{each("1b", "r3.3 $", "sidle $")} #2 0!") == "#0 xx0 xxx"
 }
 
 test "a short value is extended to the left" {
@@ -44,24 +45,38 @@ test "nothing is known while the dump is off" {
   expect outcome_of("#0 1! b0 # #1 $dumpoff $end #3 $dumpon 0! $end") == "#0 1xx0 0xxx"
 }
 
+test "the values inside a command count like any others" {
+  command = each("$dumpvars", "$dumpall", "$dumpon")
+  expect outcome_of("#0 0! #1 {command} 1! b100 # $end #3 0!") == "#0 0110 x111"
+}
+
+test "a value inside $dumpoff is a new value" {
+  expect outcome_of("#0 1! b0 # #1 $dumpoff x! bz # $end #2") == "#0 1xx 0zz"
+}
+
 test "comments and other variables are passed over" {
   expect outcome_of("#0 0! $comment 1! #9 $end r3.3 $ 1b #1") == "#0 00 xx"
+  expect outcome_of("#0 0! R1e-3 $ sidle $ Sbusy $ $vcdclose #9 $end #1") == "#0 00 xx"
 }
 
 test outcome_of {
-  ""                      => "2: nothing was recorded"
-  "#5\n#4"                => "4: time goes back from #5 to #4"
-  "#1.5"                  => "3: '#1.5' isn't a whole number of ticks below 2^63"
-  "#-1"                   => "3: '#-1' isn't a whole number of ticks below 2^63"
-  "#9223372036854775808"  => "3: '#9223372036854775808' isn't a whole number of ticks below 2^63"
-  "1?"                    => "3: no $var has the code '?'"
-  "r1 ?"                  => "3: no $var has the code '?'"
-  "2!"                    => "3: expected a timestamp or a value, but found '2!'"
-  "#0 1"                  => "3: expected a timestamp or a value, but found '1'"
-  "b10"                   => "3: 'b10' has no code"
-  "b10 !"                 => "3: '10' isn't a value of the variable with code '!'"
-  "b2000 #"               => "3: '2000' isn't a value of the variable with code '#'"
-  "b #"                   => "3: '' isn't a value of the variable with code '#'"
-  "r0.5 !"                => "3: 'r0.5' isn't a level of a pin"
-  "#0 $timescale 1s $end" => "3: '$timescale' comes after $enddefinitions"
+  ""                        => "2: nothing was recorded"
+  "#5\n#4"                  => "4: time goes back from #5 to #4"
+  "#1.5"                    => "3: '#1.5' isn't a whole number of ticks below 2^63"
+  "#-1"                     => "3: '#-1' isn't a whole number of ticks below 2^63"
+  "#9223372036854775808"    => "3: '#9223372036854775808' isn't a whole number of ticks below 2^63"
+  "1?"                      => "3: no $var has the code '?'"
+  "r1 ?"                    => "3: no $var has the code '?'"
+  "2!"                      => "3: expected a timestamp or a value, but found '2!'"
+  "#0 1"                    => "3: expected a timestamp or a value, but found '1'"
+  "b10"                     => "3: 'b10' has no code"
+  "b10 !"                   => "3: '10' isn't a value of the variable with code '!'"
+  "b2000 #"                 => "3: '2000' isn't a value of the variable with code '#'"
+  "b #"                     => "3: '' isn't a value of the variable with code '#'"
+  "r0.5 !"                  => "3: 'r0.5' isn't a level of a pin"
+  "r0.5"                    => "3: 'r0.5' has no code"
+  "#0 $comment 1!"          => "3: '$comment' has no $end"
+  "#0 $var wire 1 ! a $end" => "3: '$var' comes after $enddefinitions"
+  "#0 $enddefinitions $end" => "3: '$enddefinitions' comes after $enddefinitions"
+  "#0 $timescale 1s $end"   => "3: '$timescale' comes after $enddefinitions"
 }
