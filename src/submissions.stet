@@ -19,6 +19,11 @@ pub fn mark_dump(sheet: Sheet, dump: [u8]) -> Submission {
     result.marks == sheet.requirements.map(each => marking.mark(each, result.recording))
   }
 
+  // The marks are at the scale that the dump declares.
+  claim if succeeds {
+    any vcd_header.read(_) returned header { result.recording.scale == header.scale }
+  }
+
   var tokens = Tokens(dump)
   header = vcd_header.read(edit tokens)
   matches = matching.match_signals(sheet.signals, header.variables)

@@ -185,3 +185,21 @@ test "marks and excerpts agree with the model" (seed: u64) {
     }
   }
 }
+
+fn passes_with_pulse(sheet: Sheet, timescale: Str, ticks: Int) -> Bool {
+  header = "$timescale {timescale} $end $var wire 1 ! led $end $enddefinitions $end"
+  mark_dump(sheet, "{header} #0 0! #1 1! #{1 + ticks} 0!".bytes).passes()
+}
+
+test "at every scale, a time on a limit passes and one tick outside it fails" {
+  (unit, zeros) = each(("fs", 0), ("ps", 3), ("ns", 6), ("us", 9), ("ms", 12), ("s", 15))
+  number = each(1, 10, 100, 9223)
+
+  // A float can't tell the larger of these from its neighbors.
+  ticks = each(2, 2.pow(62))
+  shortest = i128(ticks) * number * 10.pow(zeros)
+  longest = i128(ticks + 1) * number * 10.pow(zeros)
+  sheet = sheets.parse("signal led\nwidth led high {shortest}fs to {longest}fs")
+  expect [-1, 0, 1, 2].map(offset => passes_with_pulse(sheet, "{number} {unit}", ticks + offset))
+    == [false, true, true, false]
+}

@@ -12,6 +12,10 @@ pub data Recording { scale: Scale, span: Span, waves: List<Wave> }
 // Reads the rest of the dump, and keeps a wave for each of these pins, in their order. The wave of
 // a pin that's none is never known.
 pub fn read(edit tokens: Tokens, header: Header, pins: [Pin?]) -> Recording {
+  claim if succeeds {
+    result.scale == header.scale and result.waves.size == pins.size
+  }
+
   var reader = Reader(header, pins)
   while tokens.next() is some(word) { reader.read_item(word, edit tokens) }
 

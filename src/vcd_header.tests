@@ -36,6 +36,10 @@ test "variables are named by their scopes" {
 
 expect header_of("\u{feff}$timescale 100s $end\r\n$enddefinitions $end").scale == 10.pow(17)
 
+test "a scale is any whole number of femtoseconds below 2^63" (scale: Scale) {
+  expect header_of("$timescale {scale}fs $end $enddefinitions $end").scale == scale
+}
+
 test "a very long path keeps only its inner scopes" {
   scopes = "$scope module unit $end ".repeat(1000)
   header = header_of("$timescale 1s $end {scopes} $var wire 1 ! led $end $enddefinitions $end")
@@ -48,6 +52,8 @@ test problem_in {
   "$enddefinitions $end"                     => "1: there's no $timescale, so the times have no unit"
   "$timescale 1ns $end"                      => "1: the file ends before $enddefinitions"
   "$timescale 0ns $end"                      => "1: expected a $timescale such as 10 ns"
+  "$timescale 0.5fs $end"                    => "1: expected a $timescale such as 10 ns"
+  "$timescale 9224s $end"                    => "1: expected a $timescale such as 10 ns"
   "$timescale 1 0ns $end"                    => "1: expected a $timescale such as 10 ns"
   "$timescale 1ns $end\n$timescale 1us $end" => "2: there's a second $timescale"
   "\n$comment never\nends"                   => "2: '$comment' has no $end"

@@ -45,6 +45,10 @@ pub fn Wave.record(edit self, time: Ticks, level: Level) {
   require @changes.is_empty() or @changes[@changes.size - 1].time <= time
   claim @changes.last() is some(last) and last.level == level and last.time <= time
 
+  // The past stays as it was, and there's a change at this very time unless the level was the same.
+  spec past = (old @changes).filter(change => change.time < time)
+  claim @changes == if past.last()?.level == level { past } else { past + [Change { time, level }] }
+
   if @changes.last() is some(last) and last.time == time { _ = @changes.pop() }
   if @changes.last() is some(last) and last.level == level { return }
   @changes.push(Change { time, level })
@@ -66,10 +70,25 @@ pub fn Wave.has_edge(self, index: Int, edge: Edge) -> Bool {
 
 // How many changes have happened once this time has come.
 pub fn Wave.count_until(self, time: Ticks) -> Size {
+  claim result <= @changes.size
+  claim every i in 0..@changes.size { (i < result) == (@changes[i].time <= time) }
+
   @changes.partition_point(change => change.time <= time)
 }
 
+// The latest of the changes by this time is to this level, or there's none and it's unknown.
+pub spec fn has_level(changes: [Change], time: Int, level: Level) -> Bool {
+  if changes.is_empty() or time < changes[0].time { return level == :unknown }
+  any i in 0..changes.size {
+    changes[i].level == level
+      and changes[i].time <= time
+      and (i == changes.size - 1 or time < changes[i + 1].time)
+  }
+}
+
 pub fn Wave.level_at(self, time: Ticks) -> Level {
+  claim has_level(@changes, time, result)
+
   count = @count_until(time)
   if count == 0 { :unknown } else { @changes[count - 1].level }
 }
