@@ -1,4 +1,5 @@
 // A small dump of the signals that failed first, around that failure.
+import ./marking { Mark }
 import ./sheets { Requirement, Sheet }
 import ./submissions { Submission }
 import ./times { Ticks }
@@ -9,12 +10,19 @@ import ./waves { Change, Span, Wave }
 const max_changes_before = 20
 const max_changes_after = 100
 
-pub data Excerpt { window: Span, dump: Text }
+pub data Excerpt { culprit: Culprit, window: Span, dump: Text }
 
 // Returns none if nothing failed but for signals that have no pin, which leave nothing to show.
 pub fn of_first_failure(sheet: Sheet, submission: Submission) -> Excerpt? {
+  claim match result {
+    some(excerpt) => is_first(excerpt.culprit, submission)
+    none => every mark in submission.marks { not can_be_shown(submission, mark) }
+  }
+
   recording = submission.recording
-  (requirement, failure) = try first_failure(submission)
+  culprit = try first_failure(submission)
+  requirement = submission.marks[culprit.index].requirement
+  failure = culprit.span
   signals = requirement.quantity.signals()
   var window = surroundings(failure, requirement, recording)
   for signal in signals {
@@ -34,7 +42,7 @@ pub fn of_first_failure(sheet: Sheet, submission: Submission) -> Excerpt? {
 
   dump.add("$upscope $end\n$enddefinitions $end\n")
   add_values(edit dump, values.sorted(), window.to)
-  Excerpt { window, dump }
+  Excerpt { culprit, window, dump }
 }
 
 fn add_values(edit dump: Text, values: [(Ticks, Text)], end: Ticks) {
@@ -48,21 +56,62 @@ fn add_values(edit dump: Text, values: [(Ticks, Text)], end: Ticks) {
   if now != end { dump.add("#{end}\n") }
 }
 
-// The earliest in the recording. Too few measurements is a failure of the whole recording, which
-// is shown only if there's no other.
-fn first_failure(submission: Submission) -> (Requirement, Span)? {
-  marks = submission.marks.filter_map(mark => {
-    is_matched =
-      mark.requirement.quantity.signals().all(signal => submission.matches[signal] is :found(_))
-    if is_matched and not mark.passes() {
-      (mark.requirement, mark.first_failure()?.span)
-    } else {
-      none
+// A requirement that isn't met, by its place on the sheet, and where it goes wrong.
+pub data Culprit { index: Size, span: Span }
+
+// The requirement isn't met, though each of its signals has a pin.
+pub spec fn can_be_shown(submission: Submission, mark: Mark) -> Bool {
+  not mark.passes() and every signal in mark.requirement.quantity.signals() {
+    submission.matches.get(signal) is some(:found(_))
+  }
+}
+
+// No failure starts earlier, or at the same time in an earlier requirement. Too few measurements is
+// a failure of the whole recording, which comes after every other.
+pub spec fn is_first(culprit: Culprit, submission: Submission) -> Bool {
+  marks = submission.marks
+  if culprit.index >= marks.size or not can_be_shown(submission, marks[culprit.index]) {
+    return false
+  }
+
+  if marks[culprit.index].failures.is_empty() {
+    return culprit.span == submission.recording.span and every i in 0..marks.size {
+      if can_be_shown(submission, marks[i]) { i >= culprit.index and marks[i].failures.is_empty() }
     }
+  }
+
+  marks[culprit.index].failures.any(failure => failure.span == culprit.span)
+    and every i in 0..marks.size {
+      every failure in marks[i].failures {
+        if can_be_shown(submission, marks[i]) {
+          culprit.span.from < failure.span.from
+            or (culprit.span.from == failure.span.from and culprit.index <= i)
+        }
+      }
+    }
+}
+
+fn first_failure(submission: Submission) -> Culprit? {
+  claim match result {
+    some(culprit) => is_first(culprit, submission)
+    none => every mark in submission.marks { not can_be_shown(submission, mark) }
+  }
+
+  index = try submission.marks.find_min_by(mark => {
+    start = mark.first_failure()?.span.from
+    (not has_something_to_show(submission, mark), start is none, start else 0)
   })
 
-  (requirement, span) = try marks.min_by(((_, span)) => (span is none, span?.from else 0))
-  (requirement, span else submission.recording.span)
+  mark = submission.marks[index]
+  if not has_something_to_show(submission, mark) { return none }
+  Culprit { index, span: mark.first_failure()?.span else submission.recording.span }
+}
+
+fn has_something_to_show(submission: Submission, mark: Mark) -> Bool {
+  claim result == can_be_shown(submission, mark)
+
+  not mark.passes()
+    and mark.requirement.quantity.signals().all(signal => submission.matches[signal] is :found(_))
 }
 
 // Enough on each side to show a correct measurement, and the rest that made an edge a press.

@@ -54,6 +54,19 @@ test "the first failure is the earliest, wherever the sheet lists it" {
   expect window_of(requirements, "000000000010", "000001000000") == (2, 9)
 }
 
+// The sheet's name for the first signal in the excerpt.
+fn first_shown(requirements: Str) -> Text? {
+  dump = (try excerpt_of(requirements, "00100", "00110")).dump
+  (try dump.cut_text("$var wire 1 a ").1).cut(' ').0
+}
+
+test "a tie goes to the earlier requirement" {
+  expect first_shown("width led high 0s to 0s\nwidth key high 0s to 0s") == "led"
+  expect first_shown("width key high 0s to 0s\nwidth led high 0s to 0s") == "key"
+  expect first_shown("width led low 0s to 1s\nwidth key low 0s to 1s") == "led"
+  expect first_shown("width key low 0s to 1s\nwidth led low 0s to 1s") == "key"
+}
+
 test "too few measurements show the recording from its start" {
   expect window_of("width led high 0s to 1s", "0001", "0000") == (0, 3)
 }
