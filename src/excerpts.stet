@@ -2,15 +2,66 @@
 import ./marking { Mark }
 import ./sheets { Requirement, Sheet }
 import ./submissions { Submission }
-import ./times { Ticks }
+import ./times { Scale, Ticks }
 import ./vcd_changes { Recording }
-import ./waves { Change, Span, Wave }
+import ./waves { Change, Span, Wave, has_level }
 
 // Of each signal, an excerpt has at most this many changes up to the failure's start, and after it.
 const max_changes_before = 20
 const max_changes_after = 100
 
-pub data Excerpt { culprit: Culprit, window: Span, dump: Text }
+// A requirement that isn't met, by its place on the sheet, and where it goes wrong.
+pub data Culprit { index: Size, span: Span }
+
+// A signal's level at the start of an excerpt's window, and then its changes.
+pub data Trace { name: Text, changes: List<Change> }
+
+pub type Excerpt {
+  pub readonly culprit: Culprit,
+  pub readonly window: Span,
+  pub readonly scale: Scale,
+  pub readonly traces: List<Trace>,
+}
+  claim @traces.size <= 2 and every trace in @traces { trace.changes.size <= 121 }
+
+// The trace has the wave's level at the window's start, each of its changes from there to the
+// window's end, and nothing else.
+pub spec fn is_faithful(trace: [Change], wave: Wave, window: Span) -> Bool {
+  trace.size > 0
+    and trace[0].time == window.from
+    and has_level(wave.changes, window.from, trace[0].level)
+    and trace[1..] == wave.changes[wave.count_until(window.from)..wave.count_until(window.to)]
+}
+
+// The window has at most 20 of the wave's changes up to the failure's start, and 100 after it.
+pub spec fn has_few_changes(wave: Wave, window: Span, start: Ticks) -> Bool {
+  wave.count_until(start) - wave.count_until(window.from) <= 20
+    and wave.count_until(window.to) - wave.count_until(start) <= 100
+}
+
+// The window has all the changes after the failure's start that it may have of this wave.
+pub spec fn is_full(wave: Wave, window: Span, start: Ticks) -> Bool {
+  wave.count_until(window.to) - wave.count_until(start) == 100
+}
+
+// The excerpt has the failed requirement's signals as they were recorded, from before the failure
+// to its end, unless a signal is too busy for that.
+pub spec fn shows_its_culprit(excerpt: Excerpt, sheet: Sheet, submission: Submission) -> Bool {
+  Excerpt { culprit, window, scale, traces } = excerpt
+  recording = submission.recording
+  signals = submission.marks[culprit.index].requirement.quantity.signals()
+  scale == recording.scale
+    and recording.span.from <= window.from <= culprit.span.from <= window.to <= recording.span.to
+    and (window.from < culprit.span.from or window.from == recording.span.from)
+    and (window.to >= min(culprit.span.to, recording.span.to)
+      or any signal in signals { is_full(recording.waves[signal], window, culprit.span.from) })
+    and traces.size == signals.size
+    and every i in 0..signals.size {
+      traces[i].name == sheet.signals[signals[i]].name
+        and is_faithful(traces[i].changes, recording.waves[signals[i]], window)
+        and has_few_changes(recording.waves[signals[i]], window, culprit.span.from)
+    }
+}
 
 // Returns none if nothing failed but for signals that have no pin, which leave nothing to show.
 pub fn of_first_failure(sheet: Sheet, submission: Submission) -> Excerpt? {
@@ -19,35 +70,59 @@ pub fn of_first_failure(sheet: Sheet, submission: Submission) -> Excerpt? {
     none => every mark in submission.marks { not can_be_shown(submission, mark) }
   }
 
+  claim if result is some(excerpt) { shows_its_culprit(excerpt, sheet, submission) }
+
   recording = submission.recording
   culprit = try first_failure(submission)
   requirement = submission.marks[culprit.index].requirement
-  failure = culprit.span
   signals = requirement.quantity.signals()
-  var window = surroundings(failure, requirement, recording)
-  for signal in signals {
-    window = narrowed(window, failure.from, recording.waves[signal])
+  var window = surroundings(culprit.span, requirement, recording)
+  for index, signal in signals {
+    invariant every i in 0..index {
+      has_few_changes(recording.waves[signals[i]], window, culprit.span.from)
+    }
+
+    window = narrowed(window, culprit.span.from, recording.waves[signal])
   }
 
+  traces = signals.map(signal => Trace {
+    name: sheet.signals[signal].name,
+    changes: clipped(recording.waves[signal], window),
+  })
+
+  Excerpt { culprit, window, scale: recording.scale, traces }
+}
+
+pub fn Excerpt.dump(self) -> Text {
+  claim result.size <= 7000 + @traces.sum(trace => trace.name.size)
+
+  failure = @culprit.span
   var dump = "$comment The first failure is from #{failure.from} to #{failure.to}. $end\n"
-  dump.add("$timescale {times.show_whole(recording.scale)} $end\n$scope module excerpt $end\n")
+  dump.add("$timescale {times.show_whole(@scale)} $end\n$scope module excerpt $end\n")
   var values = List<(Ticks, Text)>()
-  for index, signal in signals {
+  for index, trace in @traces {
+    invariant dump.size <= 200 + 20 * index + @traces[..index].sum(each => each.name.size)
+    invariant values.size <= 121 * index and values.all(each => each.1.size <= 3)
+
     code = Char(u8('a' + index))
-    dump.add("$var wire 1 {code} {sheet.signals[signal].name} $end\n")
-    for change in clipped(recording.waves[signal], window) {
-      values.push((change.time, "{change.level.letter}{code}\n"))
-    }
+    dump.add("$var wire 1 {code} {trace.name} $end\n")
+    values.append(trace.changes.map(change => (change.time, "{change.level.letter}{code}\n")))
   }
 
   dump.add("$upscope $end\n$enddefinitions $end\n")
-  add_values(edit dump, values.sorted(), window.to)
-  Excerpt { culprit, window, dump }
+  add_values(edit dump, values.sorted(), @window.to)
+  dump
 }
 
 fn add_values(edit dump: Text, values: [(Ticks, Text)], end: Ticks) {
+  claim if values.all(each => each.1.size <= 3) {
+    dump.size <= (old dump).size + 25 * values.size + 22
+  }
+
   var now: Ticks? = none
-  for (time, value) in values {
+  for index, (time, value) in values {
+    invariant if values.all(each => each.1.size <= 3) { dump.size <= (old dump).size + 25 * index }
+
     if now != time { dump.add("#{time}\n") }
     now = time
     dump.add(value)
@@ -55,9 +130,6 @@ fn add_values(edit dump: Text, values: [(Ticks, Text)], end: Ticks) {
 
   if now != end { dump.add("#{end}\n") }
 }
-
-// A requirement that isn't met, by its place on the sheet, and where it goes wrong.
-pub data Culprit { index: Size, span: Span }
 
 // The requirement isn't met, though each of its signals has a pin.
 pub spec fn can_be_shown(submission: Submission, mark: Mark) -> Bool {
@@ -129,7 +201,8 @@ fn narrowed(window: Span, start: Ticks, wave: Wave) -> Span {
   require window.from <= start <= window.to
   claim window.from <= result.from <= start <= result.to <= window.to
   claim if window.from < start { result.from < start }
-  claim wave.count_until(result.to) - wave.count_until(result.from) <= 120
+  claim has_few_changes(wave, result, start)
+  claim result.to == window.to or is_full(wave, result, start)
 
   count = wave.count_until(start)
   earliest = wave.changes.get(count - max_changes_before - 1)?.time else window.from
@@ -139,6 +212,9 @@ fn narrowed(window: Span, start: Ticks, wave: Wave) -> Span {
 
 // The level at the window's start, and each change within it.
 fn clipped(wave: Wave, window: Span) -> List<Change> {
+  claim is_faithful(result, wave, window)
+  claim result.size == 1 + wave.count_until(window.to) - wave.count_until(window.from)
+
   inside = wave.changes[wave.count_until(window.from)..wave.count_until(window.to)]
   [Change { time: window.from, level: wave.level_at(window.from) }] + inside
 }

@@ -22,7 +22,7 @@ test "an excerpt has the failed requirement's signals, at their own times" {
     "00000000010z00000000",
     "11111110011111111111",
   )
-  expect excerpt?.dump == """
+  expect excerpt?.dump() == """
     $comment The first failure is from #7 to #9. $end
     $timescale 12500 ps $end
     $scope module excerpt $end
@@ -56,7 +56,7 @@ test "the first failure is the earliest, wherever the sheet lists it" {
 
 // The sheet's name for the first signal in the excerpt.
 fn first_shown(requirements: Str) -> Text? {
-  dump = (try excerpt_of(requirements, "00100", "00110")).dump
+  dump = (try excerpt_of(requirements, "00100", "00110")).dump()
   (try dump.cut_text("$var wire 1 a ").1).cut(' ').0
 }
 
@@ -79,4 +79,16 @@ test "a pass or a missing signal has no excerpt" {
 test "an excerpt of a busy signal stays small" {
   led = "01".repeat(200) + "x" + "01".repeat(200)
   expect window_of("width led high 0s to 1s", led, led) == (380, 500)
+}
+
+test "an excerpt of a delay stays small, whichever of its signals is busy" {
+  busy = "01".repeat(200) + "x" + "01".repeat(200)
+  quiet = "1".repeat(busy.size)
+  (led, key) = each((busy, quiet), (quiet, busy))
+  excerpt = excerpt_of("delay key changing debounce 1s led rising 0s to 1s", led, key)
+    else panic("an unknown level fails")
+  expect excerpt.window == Span { from: 380, to: 500 }
+
+  // That's 7 lines of declarations, 121 timestamps, and 121 values and 1 of the two signals.
+  expect excerpt.dump().lines().size == 250
 }

@@ -70,12 +70,12 @@ fn run(options: Options) -> Bool {
   submission = mark_file(sheet, options.recording)
   print(feedback.report(sheet, submission))
   if excerpts.of_first_failure(sheet, submission) is some(excerpt) {
-    io.save(excerpt_path, excerpt.dump) catch e {
+    io.save(excerpt_path, excerpt.dump()) catch e {
       fail lost_output("no excerpt was written: {e.unquoted()}")
     }
 
     file_name = options.excerpt?.text() else "excerpt.vcd"
-    print(feedback.excerpt_line(file_name, excerpt.window, submission.recording.scale))
+    print(feedback.excerpt_line(file_name, excerpt.window, excerpt.scale))
   }
 
   submission.passes()

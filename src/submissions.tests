@@ -177,7 +177,7 @@ test "marks and excerpts agree with the model" (seed: u64) {
 
     excerpt = excerpts.of_first_failure(sheet, submission)
     expect (excerpt is none) == submission.passes()
-    dump = excerpt?.dump else continue
+    dump = excerpt?.dump() else continue
     again = mark_dump(sheet, dump.bytes)
     expect_same_levels(again, [led, key], mark.requirement.quantity.signals(), start)
     if mark.first_failure() is some(failure) {
