@@ -1,4 +1,5 @@
 // Measurements from a press of a button to the edge with which an output answers it.
+import ./pulses { stays_known }
 import ./times { Ticks }
 import ./waves { Edge, Level, Span, Wave }
 
@@ -7,6 +8,12 @@ import ./waves { Edge, Level, Span, Wave }
 pub spec fn is_press(button: Wave, index: Int, edge: Edge, debounce: Int) -> Bool {
   button.has_edge(index, edge)
     and button.changes[index].time - button.changes[index - 1].time >= debounce
+}
+
+pub spec fn are_in_order(presses: [Ticks]) -> Bool {
+  every j in 0..presses.size {
+    every i in 0..j { presses[i] < presses[j] }
+  }
 }
 
 pub fn presses(button: Wave, edge: Edge, debounce: i128) -> List<Ticks> {
@@ -19,6 +26,8 @@ pub fn presses(button: Wave, edge: Edge, debounce: i128) -> List<Ticks> {
   claim every i in 0..button.changes.size {
     if is_press(button, i, edge, debounce) { result.has(button.changes[i].time) }
   }
+
+  claim are_in_order(result)
 
   var found = List<Ticks>()
   for index, change in button.changes {
@@ -44,9 +53,35 @@ pub spec fn is_first_edge(output: Wave, edge: Edge, press: Int, time: Int) -> Bo
     }
 }
 
+// Such an edge follows the press, and it isn't also the first to follow the press before.
+pub spec fn has_own_answer(output: Wave, edge: Edge, press: Ticks, previous: Ticks?) -> Bool {
+  changes = output.changes
+  (any i in 0..changes.size { output.has_edge(i, edge) and press <= changes[i].time })
+    and if previous is some(earlier) {
+      any i in 0..changes.size {
+        output.has_edge(i, edge) and earlier <= changes[i].time < press
+      }
+    }
+}
+
+// The output has been high or low at some time before the press.
+pub spec fn has_started(output: Wave, press: Int) -> Bool {
+  any change in output.changes { change.time < press and change.level is :low | :high }
+}
+
 fn response(output: Wave, edge: Edge, press: Ticks) -> Response {
   claim if result is :edge(time) { is_first_edge(output, edge, press, time) }
   claim if result is :unknown(time, _) { time >= press }
+  claim if result is :unknown(_, _) {
+    not (has_started(output, press) and stays_known(output.changes))
+  }
+
+  claim if not has_started(output, press) { result is :unknown(time, _) and time == press }
+  claim if result is :nothing {
+    every i in 0..output.changes.size {
+      if output.has_edge(i, edge) { output.changes[i].time < press }
+    }
+  }
 
   start = output.changes.partition_point(change => change.time < press)
   before = if start == 0 { Level.unknown } else { output.changes[start - 1].level }
@@ -78,12 +113,31 @@ pub spec fn Responder.answers_in_time(self, press: Int) -> Bool {
   }
 }
 
+// The output is known from before the press on, and answers in time if there's time to tell.
+pub spec fn Responder.heeds(self, press: Int) -> Bool {
+  stays_known(@output.changes)
+    and has_started(@output, press)
+    and (@answers_in_time(press) or @end - press < @patience)
+}
+
+pub spec fn Responder.stops_at_end(self) -> Bool {
+  every change in @output.changes { change.time <= @end }
+}
+
 pub fn Responder.reaction(self, press: Ticks, previous: Ticks?, next: Ticks?) -> Reaction {
   claim match result {
     :answered(delay) => delay.from == press and is_first_edge(@output, @edge, press, delay.to)
     :repeated => @answers_in_time(press)
     :cut_off => @end - press < @patience
     :unanswered(_) | :obscured(_, _) => true
+  }
+
+  claim if @heeds(press) { result is :answered(_) | :repeated | :cut_off }
+  claim if not has_started(@output, press) { result is :obscured(_, _) }
+
+  spec is_previous_heeded = if previous is some(earlier) { earlier < press and @heeds(earlier) }
+  claim if @stops_at_end() and @heeds(press) and is_previous_heeded {
+    (result is :answered(_)) == has_own_answer(@output, @edge, press, previous)
   }
 
   match response(@output, @edge, press) {
@@ -113,6 +167,16 @@ pub fn Responder.reaction(self, press: Ticks, previous: Ticks?, next: Ticks?) ->
 
 // Returns a reaction for each press.
 pub fn Responder.reactions(self, times_pressed: [Ticks]) -> List<Reaction> {
+  claim result.size == times_pressed.size
+  claim if @stops_at_end()
+      and are_in_order(times_pressed)
+      and times_pressed.all(press => @heeds(press)) {
+    every k in 0..result.size {
+      (result[k] is :answered(_))
+        == has_own_answer(@output, @edge, times_pressed[k], times_pressed.get(k - 1))
+    }
+  }
+
   List.filled_by(times_pressed.size, index => {
     @reaction(times_pressed[index], times_pressed.get(index - 1), times_pressed.get(index + 1))
   })

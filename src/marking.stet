@@ -1,5 +1,5 @@
 // Decides whether a recording meets a requirement.
-import ./delays { Responder, is_first_edge }
+import ./delays { Responder, has_own_answer, has_started, is_first_edge }
 import ./pulses { is_whole_pulse, stays_known }
 import ./sheets { Delay, Requirement }
 import ./times { Limits, Scale, Ticks }
@@ -102,35 +102,60 @@ proof fn excused_in_ticks(
 ) {
   require delay.output < recording.waves.size
   require responder.output == recording.waves[delay.output] and responder.edge == delay.answer
-  require responder.patience * recording.scale <= limits.longest
-  claim if responder.answers_in_time(press) or recording.span.to - press < responder.patience {
-    is_excused(press, delay, limits, recording)
+  require responder.patience == limits.in_ticks(recording.scale).most
+  claim is_excused(press, delay, limits, recording)
+    == (responder.answers_in_time(press) or recording.span.to - press < responder.patience)
+}
+
+// The button's edges that come after a long enough rest.
+fn presses_of(delay: Delay, recording: Recording) -> List<Ticks> {
+  spec changes = recording.waves[delay.button].changes
+  claim every time: Ticks {
+    result.has(time) == any i in 1..changes.size {
+      changes[i].time == time
+        and recording.waves[delay.button].has_edge(i, delay.press)
+        and (changes[i].time - changes[i - 1].time) * recording.scale >= delay.debounce
+    }
   }
+
+  debounce = times.ticks_to_cover(delay.debounce, recording.scale)
+  delays.presses(recording.waves[delay.button], delay.press, debounce)
 }
 
 fn mark_delay(requirement: Requirement, delay: Delay, recording: Recording) -> Mark {
-  claim if result.passes() {
-    result.measured.size >= requirement.count
+  spec changes = recording.waves[delay.button].changes
+  spec output = recording.waves[delay.output]
+  spec all_presses = presses_of(delay, recording)
+  spec is_attentive = stays_known(output.changes) and every press in all_presses {
+    has_started(output, press) and is_excused(press, delay, requirement.limits, recording)
+  }
+
+  claim result.passes()
+    == (is_attentive
+      and stays_known(changes)
+      and result.measured.size >= requirement.count
       and result.measured.all(
         span => is_within(requirement.limits, span.to - span.from, recording.scale)
-      )
-      and stays_known(recording.waves[delay.button].changes)
-      and stays_known(recording.waves[delay.output].changes)
+      ))
+
+  // Each measurement runs from a press of its own to the output's first such edge from then on.
+  claim every span in result.measured {
+    all_presses.has(span.from) and is_first_edge(output, delay.answer, span.from, span.to)
   }
 
-  claim every span in result.measured {
-    is_first_edge(recording.waves[delay.output], delay.answer, span.from, span.to)
+  claim every j in 0..result.measured.size {
+    every i in 0..j { result.measured[i].from < result.measured[j].from }
   }
 
-  claim every span in result.measured {
-    any i in 0..recording.waves[delay.button].changes.size {
-      recording.waves[delay.button].has_edge(i, delay.press)
-        and recording.waves[delay.button].changes[i].time == span.from
+  // Of the presses that one edge answers, the first is measured and the others aren't.
+  claim if is_attentive and output.changes.all(change => change.time <= recording.span.to) {
+    every k in 0..all_presses.size {
+      result.measured.any(span => span.from == all_presses[k])
+        == has_own_answer(output, delay.answer, all_presses[k], all_presses.get(k - 1))
     }
   }
 
   // Nobody passes with a press that the board ignored.
-  spec changes = recording.waves[delay.button].changes
   claim if result.passes() {
     every i in 1..changes.size {
       if recording.waves[delay.button].has_edge(i, delay.press)
@@ -140,20 +165,38 @@ fn mark_delay(requirement: Requirement, delay: Delay, recording: Recording) -> M
     }
   }
 
-  button = recording.waves[delay.button]
-  output = recording.waves[delay.output]
-  presses =
-    delays.presses(button, delay.press, times.ticks_to_cover(delay.debounce, recording.scale))
+  presses = presses_of(delay, recording)
   patience = requirement.limits.in_ticks(recording.scale).most
-  responder = Responder { output, edge: delay.answer, patience, end: recording.span.to }
+  responder = Responder {
+    output: recording.waves[delay.output],
+    edge: delay.answer,
+    patience,
+    end: recording.span.to,
+  }
+
+  reactions = responder.reactions(presses)
 
   var measured = List<Span>(), missed = List<Failure>(), cut_off = 0
-  var bounces = delays.presses(button, delay.press, 0).size - presses.size
-  for index, reaction in responder.reactions(presses) {
+  var bounces = delays.presses(recording.waves[delay.button], delay.press, 0).size - presses.size
+  for index, reaction in reactions {
     invariant if missed.is_empty() and measured.all(span => span.to - span.from <= patience) {
       every k in 0..index {
-        responder.answers_in_time(presses[k]) or recording.span.to - presses[k] < patience
+        has_started(responder.output, presses[k])
+          and (responder.answers_in_time(presses[k]) or recording.span.to - presses[k] < patience)
       }
+    }
+
+    invariant if presses.all(press => responder.heeds(press)) { missed.is_empty() }
+    invariant every span in measured {
+      any k in 0..index { span.from == presses[k] and reactions[k] is :answered(_) }
+    }
+
+    invariant every k in 0..index {
+      if reactions[k] is :answered(_) { measured.any(span => span.from == presses[k]) }
+    }
+
+    invariant every j in 0..measured.size {
+      every i in 0..j { measured[i].from < measured[j].from }
     }
 
     match reaction {
@@ -166,12 +209,13 @@ fn mark_delay(requirement: Requirement, delay: Delay, recording: Recording) -> M
   }
 
   prove every k in 0..presses.size {
-    if missed.is_empty() and measured.all(span => span.to - span.from <= patience) {
-      is_excused(presses[k], delay, requirement.limits, recording)
-    }
+    is_excused(presses[k], delay, requirement.limits, recording)
+      == (responder.answers_in_time(presses[k]) or recording.span.to - presses[k] < patience)
   } by {
     excused_in_ticks(presses[k], responder, delay, requirement.limits, recording)
   }
+
+  prove if is_attentive { presses.all(press => responder.heeds(press)) }
 
   failures = out_of_limits(measured, requirement.limits, recording.scale)
     + missed
@@ -182,6 +226,20 @@ fn mark_delay(requirement: Requirement, delay: Delay, recording: Recording) -> M
 
 fn out_of_limits(measured: [Span], limits: Limits, scale: Scale) -> List<Failure> {
   claim result.is_empty() == measured.all(span => is_within(limits, span.to - span.from, scale))
+
+  // Each bad measurement is a failure, and no student is told of one that isn't so.
+  claim every span in measured {
+    is_within(limits, span.to - span.from, scale) or result.any(failure => failure.span == span)
+  }
+
+  claim every failure in result {
+    length = (failure.span.to - failure.span.from) * scale
+    measured.has(failure.span) and match failure.fault {
+      :too_short => length < limits.shortest
+      :too_long => length > limits.longest
+      else => false
+    }
+  }
 
   allowed = limits.in_ticks(scale)
   measured.filter(span => not (allowed.fewest <= span.length() <= allowed.most)).map(span => {
