@@ -9,6 +9,9 @@ import ./feedback
 import ./sheets { Sheet }
 import ./submissions { Submission }
 
+// No other route changes a file, so the claims on `run` cover every write.
+claim never uses files except [files.read, run]
+
 // Marks the timing in a value change dump against an exercise sheet. Exits with 0 if every
 // requirement is met, 1 if not, 2 if an input can't be used, and 3 if output can't be written.
 data Options {
@@ -21,7 +24,7 @@ Options is cli.Cli {
   sheet as "SHEET", recording as "RECORDING", excerpt as "--excerpt FILE"
 }
 
-data Stop { exit_code: u8, message: Text }
+data Stop { exit_code: u8, message: Text } where exit_code is 2 | 3
 
 fn bad_input(message: Str) -> Stop { Stop { exit_code: 2, message } }
 
@@ -62,6 +65,21 @@ fn run(options: Options) -> Bool {
 
   claim never uses files except [files.read, io.save]
 
+  // What's written is the excerpt of this submission, and it's written whenever there is one.
+  claim before io.save(_, contents, _) {
+    any mark_file(sheet, _) returned submission {
+      excerpts.of_first_failure(sheet, submission) is some(excerpt)
+        and contents == excerpt.dump().bytes
+    }
+  }
+
+  claim if succeeds {
+    any mark_file(sheet, _) returned submission {
+      result == submission.passes()
+        and (excerpts.of_first_failure(sheet, submission) is none or io.save returned _)
+    }
+  }
+
   excerpt_path: Path = if options.excerpt is some(file) { file.path() } else { "excerpt.vcd" }
   refuse_to_overwrite(options.sheet.path(), excerpt_path)
   refuse_to_overwrite(options.recording.path(), excerpt_path)
@@ -82,6 +100,13 @@ fn run(options: Options) -> Bool {
 }
 
 fn main() -> u8 {
+  // A script that collects marks can tell a pass from a failure, and both from a run that stopped.
+  claim every run(_) returned passes {
+    result == if passes { 0 } else { 1 }
+  }
+
+  claim if run failed _ { result is 2 | 3 }
+
   options = cli.read<Options>("pinmark") catch e { return cli.report(e) }
   passes = run(options) catch stop {
     return io.report(stop.exit_code, "pinmark: {system.unquoted_line(stop.message)}")

@@ -152,6 +152,32 @@ test "a pass writes no excerpt" with scenarios {
   })
 }
 
+test "a pass, or a failure for want of a pin, leaves an older excerpt alone" with scenarios {
+  (name, exit_code) = each(("D13", 0), ("D12", 1))
+  with_files("signal {name}\nwidth {name} high 0s to 1s", dump_of(long_pulse), () => {
+    write_file("excerpt.vcd", "older")
+    expect run_command("lab ann.vcd").exit_code == exit_code
+    expect read_file("excerpt.vcd") == "older"
+  })
+}
+
+test "an excerpt goes only to the file that's named" with scenarios {
+  with_files(blink_sheet, dump_of(long_pulse), () => {
+    write_file("out.vcd", "older")
+    expect run_command("lab ann.vcd --excerpt out.vcd").stdout
+      .ends_with("met.\nout.vcd shows the first failure, from 599.9ms to 1.6001s.\n")
+    expect read_file("out.vcd") is some(excerpt) and excerpt.contains("from #10000 to #12000")
+    expect read_file("excerpt.vcd") is none
+  })
+}
+
+test "a crash or a failing disk leaves the inputs, and no part of an excerpt" with scenarios {
+  with_files(blink_sheet, dump_of(long_pulse), () => {
+    write_file("excerpt.vcd", "older")
+    scenarios.check_all_or_nothing("lab ann.vcd")
+  })
+}
+
 test "an excerpt never replaces an input" with scenarios {
   with_files(blink_sheet, dump_of(long_pulse), () => {
     write_file("excerpt.vcd", dump_of(long_pulse))

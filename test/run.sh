@@ -30,9 +30,26 @@ expect_exit 1 "$PROGRAM" lab bad.vcd
 expect_text out '1ms too long'
 expect_text excerpt.vcd 'from #1 to #4'
 
+# No other name for an input gets it overwritten.
+cp lab lab.kept
+cp bad.vcd bad.kept
 ln -s bad.vcd link.vcd
-expect_exit 2 "$PROGRAM" lab bad.vcd --excerpt link.vcd
+ln bad.vcd hard.vcd
+ln -s . here
+for excerpt in link.vcd hard.vcd here/bad.vcd here/lab "$PWD/bad.vcd"; do
+  expect_exit 2 "$PROGRAM" lab bad.vcd --excerpt "$excerpt"
+  expect_text err 'would overwrite an input'
+done
+
+expect_exit 2 "$PROGRAM" lab link.vcd --excerpt bad.vcd
 expect_text err 'would overwrite an input'
+expect_exit 3 "$PROGRAM" lab bad.vcd --excerpt nowhere/../bad.vcd
+cmp lab lab.kept
+cmp bad.vcd bad.kept
+
+# A pass that nobody could read isn't reported as a pass.
+expect_exit 3 sh -c '"$PROGRAM" lab good.vcd >&-'
+expect_text err 'the feedback was lost'
 
 expect_exit 2 "$PROGRAM" lab missing.vcd
 expect_text err 'no such file or folder'
