@@ -16,13 +16,29 @@ pub fn Match.pin(self) -> Pin? {
   if self is :found(found) { found.pin } else { none }
 }
 
+// The widths aren't compared, since a dump could declare one code with two of them.
+fn Match.is_wire_of(self, pin: Pin) -> Bool {
+  self is :found(found) and found.pin.code == pin.code and found.pin.bit == pin.bit
+}
+
 // Returns a match for each signal.
 pub fn match_signals(signals: [Signal], variables: [Variable]) -> List<Match> {
+  claim result.size == signals.size
+
+  // No two signals are given the same wire.
+  claim every j in 0..result.size {
+    every i in 0..j {
+      if result[i] is :found(first) and result[j] is :found(second) {
+        first.pin.code != second.pin.code or first.pin.bit != second.pin.bit
+      }
+    }
+  }
+
   matches = signals.map(signal => match_signal(signal, variables))
 
   // A button that's also the output would answer each of its own presses at once.
   matches.map(each => {
-    if each is :found(found) and matches.count(other => other.pin() == found.pin) > 1 {
+    if each is :found(found) and matches.count(other => other.is_wire_of(found.pin)) > 1 {
       Match.shared(found.path)
     } else {
       each

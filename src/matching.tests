@@ -6,6 +6,8 @@ const declarations = """
   $var wire 1 a LED $end $var wire 1 b D0 $end $var wire 1 c clock $end $var real 64 d volts $end
   $var wire 8 e PORTB $end $var wire 4 f up [4:7] $end $var wire 4 g down [7:4] $end
   $var wire 1 h split [0] $end $var wire 1 i split [1] $end
+  $var wire 1 k key $end $var wire 2 k echo $end $var wire 2 m odd [7:0] $end
+  $var event 1 n tick $end
   $scope module timer $end $var wire 1 a led $end $var wire 1 j clock $end $upscope $end
   $upscope $end $enddefinitions $end
   """
@@ -42,5 +44,10 @@ test matched {
   "up[4], down[4], up[3]"        => "board.up[4] f3, board.down[4] g0, missing"
   "split[1]"                     => "board.split[1] i0"
   "split"                        => "board.split[0] or board.split[1]"
+  "key, echo[0], echo[1]"        => "board.key is shared, board.echo[0] is shared, board.echo[1] k1"
+  "odd[7]"                       => "missing"
+  "tick"                         => "board.tick isn't a pin"
+  "volts D0"                     => "board.volts isn't a pin"
+  "up[7], down[7], up[8]"        => "board.up[7] f0, board.down[7] g3, missing"
   "led, D0, timer.led"           => "board.LED is shared, board.D0 b0, board.timer.led is shared"
 }
