@@ -39,6 +39,9 @@ pub fn Quantity.signals(self) -> List<Size> {
 pub data Mistake { line: Int, message: Text }
 
 pub fn parse(text: Str) -> Sheet {
+  // No sheet passes a recording by asking nothing of it.
+  claim if succeeds { not result.requirements.is_empty() }
+
   var sheet = Sheet { title: none, signals: [], requirements: [] }
   lines = text.trim_prefix("\u{feff}").lines()
   for index, line in lines {
@@ -46,7 +49,6 @@ pub fn parse(text: Str) -> Sheet {
     sheet.add_line(edit words)
   }
 
-  // Such a sheet would pass every recording.
   if sheet.requirements.is_empty() {
     fail Mistake { line: max(lines.size, 1), message: "the sheet has no requirements" }
   }
@@ -66,6 +68,12 @@ fn Sheet.add_line(edit self, edit words: Words) {
     "signal" => {
       name = words.expect_word("a signal's name")
       if @find_signal(name) is not none { fail words.mistake("'{name}' is already a signal") }
+
+      // The name goes into an excerpt's declarations.
+      if name == "$end" {
+        fail words.mistake("'$end' can't be a signal's name, since dumps reserve it")
+      }
+
       @signals.push(Signal { name, other_names: words.all_the_rest() })
     }
     "width" => {

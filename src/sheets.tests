@@ -31,11 +31,18 @@ test "a delay may have a debounce time" {
   expect sheet.requirements == [Requirement { quantity: :delay(delay), limits, count: 2 }]
 }
 
+test "a sheet may come from Windows" {
+  sheet = parse("\u{feff}signal led\r\n\t#comment\r\nperiod\tled changing 1fs to 1fs\r\n")
+  limits = Limits { shortest: 1, longest: 1 }
+  expect sheet.requirements == [Requirement { quantity: :period(0, :changing), limits }]
+}
+
 test mistake_in {
   ""                               => "2: the sheet has no requirements"
   "pulse led"                      => "3: expected title, signal, width, period or delay, but found 'pulse'"
   "title a\ntitle b"               => "4: the sheet already has a title"
   "signal"                         => "3: expected a signal's name, but the line ends"
+  "signal $end D13"                => "3: '$end' can't be a signal's name, since dumps reserve it"
   "signal LED"                     => "3: 'LED' is already a signal"
   "width lamp"                     => "3: expected a signal that's declared above, but found 'lamp'"
   "width led unknown"              => "3: expected high or low, but found 'unknown'"
