@@ -7,9 +7,13 @@ import ./feedback
 type Kind = width | period | delay
 type Direction = rising | falling | changing
 
-// A tick is 3ns and the sheet's times are in ns, so they fall both on ticks and between them.
+const units: List<Text> = ["fs", "ps", "ns", "us", "ms", "s"]
+const names: List<Text> = ["led", "key"]
+
+// A tick is 3 of the sheet's unit, so its times fall both on ticks and between them.
 data Exercise {
   kind: Kind,
+  output: Int,  // the signal that's measured, as 0 or 1. A delay's button is the other one.
   is_high: Bool,
   press: Direction,
   answer: Direction,
@@ -19,7 +23,11 @@ data Exercise {
   count: Int,
 }
 
-data Verdict { measured: List<(Int, Int)>, passes: Bool }
+data Verdict {
+  measured: List<(Int, Int)>,
+  passes: Bool,
+  failure_starts: List<Int> = [],  // in order
+}
 
 fn is_known(level: u8) -> Bool { level is '0' | '1' }
 
@@ -30,6 +38,15 @@ fn has_edge(levels: Str, tick: Int, direction: Direction) -> Bool {
 }
 
 fn goes_unknown(levels: Str) -> Bool { ["0x", "0z", "1x", "1z"].any(step => levels.contains(step)) }
+
+// The ticks at which an unknown level begins, after the first known one.
+fn lapse_starts(levels: Str) -> List<Int> {
+  List.filled_by(levels.size, tick => tick).filter(tick => {
+    levels.bytes[..tick].any(level => is_known(level))
+      and not is_known(levels[tick])
+      and levels[tick] != levels[tick - 1]
+  })
+}
 
 // The next such edge from this tick on, unless an unknown level comes first.
 fn next_edge(levels: Str, from: Int, direction: Direction) -> Int? {
@@ -62,6 +79,7 @@ fn is_press(key: Str, tick: Int, exercise: Exercise) -> Bool {
 fn model_delays(exercise: Exercise, led: Str, key: Str) -> Verdict {
   presses = List.filled_by(key.size, tick => tick).filter(tick => is_press(key, tick, exercise))
   var measured = List<(Int, Int)>(), passes = not goes_unknown(key), last_in_time: Int? = none
+  var failure_starts = lapse_starts(key)
   for press in presses {
     deadline = press + exercise.longest / 3
     answer = next_edge(led, press, exercise.answer)
@@ -74,14 +92,18 @@ fn model_delays(exercise: Exercise, led: Str, key: Str) -> Verdict {
     if deadline < led.size or not is_known(led[press - 1]) { passes = false }
     if answer is some(tick) and not presses.any(other => press < other <= tick) {
       measured.push((press, tick))
+    } else if deadline < led.size or led.bytes[press - 1..].any(level => not is_known(level)) {
+      failure_starts.push(press)
     }
   }
 
-  Verdict { measured, passes }
+  Verdict { measured, passes, failure_starts }
 }
 
-fn model(exercise: Exercise, led: Str, key: Str) -> Verdict {
-  Verdict { measured, passes } = match exercise.kind {
+fn model(exercise: Exercise, drawings: [Text]) -> Verdict {
+  led = drawings[exercise.output]
+  key = drawings[1 - exercise.output]
+  Verdict { measured, passes, failure_starts } = match exercise.kind {
     :width if exercise.is_high => Verdict {
       measured: between_edges(led, :rising, :falling),
       passes: true,
@@ -94,18 +116,36 @@ fn model(exercise: Exercise, led: Str, key: Str) -> Verdict {
     :delay => model_delays(exercise, led, key)
   }
 
-  is_timed_well =
-    measured.all(((from, to)) => exercise.shortest <= (to - from) * 3 <= exercise.longest)
+  badly_timed =
+    measured.filter(((from, to)) => not (exercise.shortest <= (to - from) * 3 <= exercise.longest))
   Verdict {
     measured,
-    passes: passes and is_timed_well and measured.size >= exercise.count and not goes_unknown(led),
+    passes: passes
+      and badly_timed.is_empty()
+      and measured.size >= exercise.count
+      and not goes_unknown(led),
+    failure_starts: (
+      failure_starts + badly_timed.map(((from, _)) => from) + lapse_starts(led)
+    ).sorted(),
   }
+}
+
+// The requirement that the excerpt is of, and the tick at which its failure starts.
+fn model_first_failure(verdicts: [Verdict], size: Int) -> (Int, Int)? {
+  for tick in 0..size {
+    for index, verdict in verdicts {
+      if verdict.failure_starts.has(tick) { return (index, tick) }
+    }
+  }
+
+  (try verdicts.find_where(verdict => not verdict.passes), 0)
 }
 
 fn random_exercise(edit rng: random.Rng) -> Exercise {
   shortest = rng.below(5)
   Exercise {
     kind: Kind.all[rng.below(3)],
+    output: rng.below(2),
     is_high: rng.below(2) == 0,
     press: Direction.all[rng.below(3)],
     answer: Direction.all[rng.below(3)],
@@ -128,60 +168,103 @@ fn random_levels(edit rng: random.Rng, size: Int) -> Text {
   levels
 }
 
-fn sheet_of(exercise: Exercise) -> Sheet {
+fn line_of(exercise: Exercise, unit: Str) -> Text {
+  output = names[exercise.output]
+  button = "{names[1 - exercise.output]} {exercise.press} debounce {exercise.debounce}{unit}"
   quantity = match exercise.kind {
-    :width => "width led {if exercise.is_high { "high" } else { "low" }}"
-    :period => "period led {exercise.answer}"
-    :delay => "delay key {exercise.press} debounce {exercise.debounce}ns led {exercise.answer}"
+    :width => "width {output} {if exercise.is_high { "high" } else { "low" }}"
+    :period => "period {output} {exercise.answer}"
+    :delay => "delay {button} {output} {exercise.answer}"
   }
 
-  limits = "{exercise.shortest}ns to {exercise.longest}ns count {exercise.count}"
-  sheets.parse("signal led port[1]\nsignal key\n{quantity} {limits}")
+  "{quantity} {exercise.shortest}{unit} to {exercise.longest}{unit} count {exercise.count}\n"
 }
 
-// Every tick has a glitch that lasts for no time, and the led is one bit of a bus.
-fn dump_of(led: Str, key: Str, start: Int) -> Text {
+// The led is one bit of a bus. Each tick is written in one of the ways that mean the same.
+fn dump_of(edit rng: random.Rng, drawings: [Text], start: Int, unit: Str) -> Text {
   var dump =
-    "$timescale 3 ns $end $var wire 3 ! port $end $var wire 1 ? key $end $enddefinitions $end"
-  for tick in 0..led.size {
-    dump.add("\n#{start + tick} x? b1{Char(led[tick])}{tick % 2} ! {Char(key[tick])}?")
+    "$timescale 3 {unit} $end $var wire 3 ! port $end $var wire 1 ? key $end $enddefinitions $end"
+  for tick in 0..drawings[0].size {
+    is_idle = 0 < tick < drawings[0].size - 1 and drawings.all(each => each[tick] == each[tick - 1])
+    if is_idle and rng.below(2) == 0 { continue }
+
+    values = "b1{Char(drawings[0][tick])}{tick % 2} ! {Char(drawings[1][tick])}?"
+    dump.add("\n#{start + tick} ")
+    dump.add(match rng.below(8) {
+      0 => "$dumpvars {values} $end"
+      1 => "$dumpall {values} $end"
+      2 => "$dumpoff $end $dumpon {values} $end"
+      3 => "{values} $comment 0? b0 ! #0 $end"
+      4 => "1? #{start + tick}\r\n{values.upper_ascii()}"
+      5 => values
+      else => "x? {values}"  // This glitch lasts for no time.
+    })
   }
 
   dump
 }
 
-fn expect_same_levels(excerpt: Submission, drawings: [Str], signals: [Size], start: Int) {
-  for signal in signals {
+fn verdict_of(mark: Mark, start: Int) -> Verdict {
+  Verdict {
+    measured: mark.measured.map(span => (span.from - start, span.to - start)),
+    passes: mark.passes(),
+    failure_starts: mark.failures.map(failure => failure.span.from - start).sorted(),
+  }
+}
+
+fn expect_verdicts_in(report: Str, verdicts: [Verdict]) {
+  shown = report.lines().map(line => line.first_bytes(4)).filter(word => word is "PASS" | "FAIL")
+  expect shown == verdicts.map(verdict => if verdict.passes { "PASS" } else { "FAIL" })
+
+  met = verdicts.count(verdict => verdict.passes)
+  expect report.ends_with(
+    "\n{met} of {verdicts.size} requirement{if verdicts.size > 1 { "s" } else { "" }} met.\n"
+  )
+}
+
+// The excerpt has this requirement's signals, as they were drawn, and no other.
+fn expect_same_levels(excerpt: Submission, exercise: Exercise, drawings: [Text], start: Int) {
+  for signal, drawing in drawings {
+    is_used = signal == exercise.output or exercise.kind is :delay
+    expect (excerpt.matches[signal] is :found(_)) == is_used
+    if not is_used { continue }
+
     for time in excerpt.recording.span.from..=excerpt.recording.span.to {
-      level = excerpt.recording.waves[signal].level_at(time)
-      expect level.letter[0] == drawings[signal][time - start]
+      expect excerpt.recording.waves[signal].level_at(time).letter[0] == drawing[time - start]
     }
   }
 }
 
-test "marks and excerpts agree with the model" (seed: u64) {
+test "marks, feedback and excerpts agree with the model" (seed: u64) {
   var rng = random.new(seed)
   for _ in 0..20 {
-    exercise = random_exercise(edit rng)
+    exercises = List.filled_by(1 + rng.below(3), _ => random_exercise(edit rng))
     size = 1 + rng.below(30)
-    led = random_levels(edit rng, size)
-    key = random_levels(edit rng, size)
+    drawings = List.filled_by(2, _ => random_levels(edit rng, size))
     start = [0, 7, Int.max_value() - size + 1][rng.below(3)]
+    unit = units[rng.below(units.size)]
+    verdicts = exercises.map(exercise => model(exercise, drawings))
 
-    sheet = sheet_of(exercise)
-    submission = mark_dump(sheet, dump_of(led, key, start).bytes)
-    mark = submission.marks[0]
-    measured = mark.measured.map(span => (span.from - start, span.to - start))
-    expect Verdict { measured, passes: submission.passes() } == model(exercise, led, key)
-    expect feedback.report(sheet, submission).contains("PASS") == submission.passes()
+    lines = exercises.map(exercise => line_of(exercise, unit)).join("")
+    sheet = sheets.parse("signal led port[1]\nsignal key\n{lines}")
+    submission = mark_dump(sheet, dump_of(edit rng, drawings, start, unit).bytes)
+    expect submission.marks.map(mark => verdict_of(mark, start)) == verdicts
+    expect submission.passes() == verdicts.all(verdict => verdict.passes)
+    expect_verdicts_in(feedback.report(sheet, submission), verdicts)
 
     excerpt = excerpts.of_first_failure(sheet, submission)
     expect (excerpt is none) == submission.passes()
     dump = excerpt?.dump() else continue
+    (index, tick) = model_first_failure(verdicts, size) else panic("a requirement failed")
+    expect excerpt?.culprit.index == index
+    expect dump.starts_with("$comment The first failure is from #{start + tick} to ")
+
     again = mark_dump(sheet, dump.bytes)
-    expect_same_levels(again, [led, key], mark.requirement.quantity.signals(), start)
-    if mark.first_failure() is some(failure) {
-      expect again.marks[0].failures.any(other => other.span.from == failure.span.from)
+    expect again.recording.scale == submission.recording.scale
+    expect again.recording.span == excerpt?.window
+    expect_same_levels(again, exercises[index], drawings, start)
+    if not verdicts[index].failure_starts.is_empty() {
+      expect verdict_of(again.marks[index], start).failure_starts.has(tick)
     }
   }
 }
