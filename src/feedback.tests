@@ -1,0 +1,87 @@
+fn report_on(sheet_text: Str, variables: Str, changes: Str) -> Text {
+  sheet = sheets.parse(sheet_text)
+  dump = "$timescale 1ms $end {variables} $enddefinitions $end {changes}"
+  report(sheet, submissions.mark_dump(sheet, dump.bytes))
+}
+
+test "each signal that has no pin is explained, and fails only its own requirements" {
+  sheet = """
+    signal led
+    signal clock
+    signal port
+    signal key
+    signal echo
+    width led high 1ms to 1ms
+    period clock changing 0s to 1s
+    delay key rising echo rising 0s to 1s
+    delay led rising port rising 0s to 1s
+    """
+  variables = """
+    $var wire 1 l led $end $var wire 8 p port $end $var wire 1 k key $end $var wire 1 k echo $end
+    $scope module a $end $var wire 1 c clock $end $upscope $end
+    $scope module b $end $var wire 1 d clock $end $upscope $end
+    """
+  changes = "#0 0l 0k 0c 0d b0 p #1 1l 1k 1c 1d b1 p #2 0l 0k 0c 0d b0 p #3"
+  expect report_on(sheet, variables, changes) == """
+    led: recorded as led
+    clock: could be any of a.clock, b.clock
+    port: port isn't a single digital pin
+    key: key is the same pin as another of the sheet's signals
+    echo: echo is the same pin as another of the sheet's signals
+
+    PASS  led is high for 1ms to 1ms
+          Measured 1 pulse of 1ms.
+    FAIL  clock changes every 0s to 1s
+          No pin was matched to clock.
+    FAIL  echo rises 0s to 1s after key rises
+          No pin was matched to key.
+          No pin was matched to echo.
+    FAIL  port rises 0s to 1s after led rises
+          No pin was matched to port.
+
+    1 of 4 requirements met.
+
+    """
+}
+
+fn names_listed_of(count: Size) -> Text {
+  variables = List.filled_by(count, index => "$var wire 1 {index} {index} $end").join(" ")
+  report_on("signal led\nwidth led low 0s to 1s", variables, "#0").lines()[1]
+}
+
+test "a missing signal lists no more than 12 of the recording's names" {
+  expect names_listed_of(0) == "The recording has no signals."
+  expect names_listed_of(12) == "The recording has 0, 1, 2, 3, 4, 5, 6, 7, 8, 9, 10, 11."
+  expect names_listed_of(13) == "The recording has 0, 1, 2, 3, 4, 5, 6, 7, 8, 9, 10, 11 and 1 more."
+}
+
+// What's said of a led that has 2ms to rise after the key falls.
+fn delay_details(changes: Str) -> List<Text> {
+  sheet = "signal key\nsignal led\ndelay key falling led rising 1ms to 2ms"
+  lines = report_on(sheet, "$var wire 1 k key $end $var wire 1 l led $end", changes).lines()
+  lines[4..lines.size - 2].map(line => copy line.trim())
+}
+
+test "an output that has no value yet fails a press" {
+  expect delay_details("#0 1k #1 0k #2 0l #3 1l") == [
+    "Measured 0 delays.",
+    "Needs at least 1 delay.",
+    "Failure at 1ms: led is unknown (x) when it should answer the press.",
+  ]
+}
+
+test "presses that share an answer are counted as repeats" {
+  expect delay_details("#0 1k 0l #1 0k #2 1k #3 0k 1l")
+    == ["Measured 1 delay of 2ms.", "Left out 1 bounce or repeat of the button."]
+}
+
+test "the signal that never moves, or goes unknown, is the one that's named" {
+  expect delay_details("#0 1k 0l #4 1l").last() == "key stays high."
+  expect delay_details("#0 1k 0l #1 0k #2 1l #3 xk #7").last()
+    == "Failure at 3ms: key is unknown (x) for 4ms."
+}
+
+test "an excerpt's name is shown safely" {
+  expect excerpt_line("\u{1b}[2J", Span { from: 1, to: 2 }, 1000)
+    == "\u{fffd}[2J shows the first failure, from 1ps to 2ps.\n"
+}
