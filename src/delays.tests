@@ -39,5 +39,6 @@ test reactions_to {
   "100000", "zz0111"   => "floating 1-1"
   "100000", "x01111"   => "unknown 1-1"
   "100000", "00x111"   => "unknown 1-2"
+  "100000", "0000x0"   => "unknown 1-4"
   "100000", "00000x"   => "unanswered 1-4"
 }

@@ -8,6 +8,7 @@ const declarations = """
   $var wire 1 h split [0] $end $var wire 1 i split [1] $end
   $var wire 1 k key $end $var wire 2 k echo $end $var wire 2 m odd [7:0] $end
   $var event 1 n tick $end
+  $scope generate lane[1] $end $var wire 2 o pins [3:2] $end $upscope $end
   $scope module timer $end $var wire 1 a led $end $var wire 1 j clock $end $upscope $end
   $upscope $end $enddefinitions $end
   """
@@ -46,6 +47,7 @@ test matched {
   "split"                        => "board.split[0] or board.split[1]"
   "key, echo[0], echo[1]"        => "board.key is shared, board.echo[0] is shared, board.echo[1] k1"
   "odd[7]"                       => "missing"
+  "pins[3], lane[1].pins[2]"     => "board.lane[1].pins[3] o1, board.lane[1].pins[2] o0"
   "tick"                         => "board.tick isn't a pin"
   "volts D0"                     => "board.volts isn't a pin"
   "up[7], down[7], up[8]"        => "board.up[7] f0, board.down[7] g3, missing"

@@ -59,9 +59,16 @@ test "comments and other variables are passed over" {
   expect outcome_of("#0 0! R1e-3 $ sidle $ Sbusy $ $vcdclose #9 $end #1") == "#0 00 xx"
 }
 
+test "a message quotes no more than 40 bytes of a word" {
+  code = "?".repeat(40)
+  expect outcome_of("1{code}") == "3: no $var has the code '{code}'"
+  expect outcome_of("1{code}?") == "3: no $var has the code '{code}...'"
+}
+
 test outcome_of {
   ""                        => "2: nothing was recorded"
   "#5\n#4"                  => "4: time goes back from #5 to #4"
+  "#1 #5 #4"                => "3: time goes back from #5 to #4"
   "#1.5"                    => "3: '#1.5' isn't a whole number of ticks below 2^63"
   "#-1"                     => "3: '#-1' isn't a whole number of ticks below 2^63"
   "#9223372036854775808"    => "3: '#9223372036854775808' isn't a whole number of ticks below 2^63"

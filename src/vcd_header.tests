@@ -40,6 +40,18 @@ test "a scale is any whole number of femtoseconds below 2^63" (scale: Scale) {
   expect header_of("$timescale {scale}fs $end $enddefinitions $end").scale == scale
 }
 
+test "an analog value, a string or an event has no levels" {
+  kind = each("real", "realtime", "shortreal", "string", "event")
+  header = header_of("$timescale 1s $end $var {kind} 1 ! led $end $enddefinitions $end")
+  expect not header.variables[0].has_levels
+}
+
+test "500 bytes of scopes are kept whole" {
+  scopes = "$scope module unit $end ".repeat(100)
+  header = header_of("$timescale 1s $end {scopes} $var wire 1 ! led $end $enddefinitions $end")
+  expect header.variables[0].path == "{"unit.".repeat(100)}led"
+}
+
 test "a very long path keeps only its inner scopes" {
   scopes = "$scope module unit $end ".repeat(1000)
   header = header_of("$timescale 1s $end {scopes} $var wire 1 ! led $end $enddefinitions $end")
