@@ -46,6 +46,7 @@ test mistake_in {
   "signal LED"                     => "3: 'LED' is already a signal"
   "width lamp"                     => "3: expected a signal that's declared above, but found 'lamp'"
   "width led unknown"              => "3: expected high or low, but found 'unknown'"
+  "width led floating"             => "3: expected high or low, but found 'floating'"
   "period led high"                => "3: expected rising, falling or changing, but found 'high'"
   "delay led rising led falling"   => "3: a delay needs two different signals"
   "width led low 5 ms"             => "3: expected a time such as 2.5ms, in whole femtoseconds, but found '5'"

@@ -1,6 +1,7 @@
 // Compares whole markings with a model that looks at every tick in turn. It follows the README's
 // words, and calls none of the program's code.
 import random
+import ./drawings { drawing_of }
 import ./excerpts
 import ./feedback
 
@@ -285,4 +286,25 @@ test "at every scale, a time on a limit passes and one tick outside it fails" {
   sheet = sheets.parse("signal led\nwidth led high {shortest}fs to {longest}fs")
   expect [-1, 0, 1, 2].map(offset => passes_with_pulse(sheet, "{number} {unit}", ticks + offset))
     == [false, true, true, false]
+}
+
+// Draws the sheet's signals, which have to be called led and key.
+fn waves_in(signals: Str, variables: Str, changes: Str) -> Text {
+  sheet = sheets.parse("{signals}\ndelay key rising led rising 0s to 1s")
+  dump = "$timescale 1s $end {variables} $enddefinitions $end {changes}"
+  recording = mark_dump(sheet, dump.bytes).recording
+  recording.waves.map(wave => drawing_of(wave, recording.span.to)).join(" ")
+}
+
+test "two signals may be bits of one bus" {
+  signals = "signal led port[70]\nsignal key port[0]"
+  changes = "#0 b0 ! #1 b1 ! #2 b1{"0".repeat(70)} ! #3 bz1 !"
+  expect waves_in(signals, "$var wire 71 ! port $end", changes) == "001z 0101"
+}
+
+test "codes that look alike, or like other words, are told apart" {
+  (led, key) = each(("!", "!!"), ("a", "A"), ("#1", "$"), ("b", "r"), ("0", "1"))
+  variables = "$var wire 1 {led} led $end $var wire 1 {key} key $end"
+  changes = "#0 0{led} 0{key} #1 1{key} #2 b1 {led} #3 b0 {key}"
+  expect waves_in("signal led\nsignal key", variables, changes) == "0011 0110"
 }
