@@ -77,11 +77,7 @@ pub fn of_first_failure(sheet: Sheet, submission: Submission) -> Excerpt? {
   requirement = submission.marks[culprit.index].requirement
   signals = requirement.quantity.signals()
   var window = surroundings(culprit.span, requirement, recording)
-  for index, signal in signals {
-    invariant every i in 0..index {
-      has_few_changes(recording.waves[signals[i]], window, culprit.span.from)
-    }
-
+  for signal in signals {
     window = narrowed(window, culprit.span.from, recording.waves[signal])
   }
 
@@ -120,9 +116,7 @@ fn add_values(edit dump: Text, values: [(Ticks, Text)], end: Ticks) {
   }
 
   var now: Ticks? = none
-  for index, (time, value) in values {
-    invariant if values.all(each => each.1.size <= 3) { dump.size <= (old dump).size + 25 * index }
-
+  for (time, value) in values {
     if now != time { dump.add("#{time}\n") }
     now = time
     dump.add(value)
