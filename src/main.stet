@@ -36,6 +36,12 @@ fn read_sheet(file: cli.File) -> Sheet {
 }
 
 fn mark_file(sheet: Sheet, file: cli.File) -> Submission {
+  claim if succeeds {
+    any submissions.mark_dump(sheet_used, _) returned marked {
+      sheet_used == sheet and marked == result
+    }
+  }
+
   dump = io.reader(file.path()).read_all() catch e { fail bad_input(e.unquoted()) }
   submissions.mark_dump(sheet, dump) catch e {
     fail bad_input("{file.text()}:{e.line}: {e.message}")
@@ -73,6 +79,7 @@ fn run(options: Options) -> Bool {
     }
   }
 
+  // The answer is that submission's.
   claim if succeeds {
     any mark_file(sheet, _) returned submission {
       result == submission.passes()

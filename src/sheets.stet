@@ -30,6 +30,14 @@ pub data Delay {
 }
 
 pub fn Quantity.signals(self) -> List<Size> {
+  // The claims about excerpts rest on this one.
+  claim every each: Size {
+    result.has(each) == match self {
+      :width(signal, _) | :period(signal, _) => each == signal
+      :delay(delay) => each == delay.button or each == delay.output
+    }
+  }
+
   match self {
     :width(signal, _) | :period(signal, _) => [signal]
     :delay(delay) => [delay.button, delay.output]
