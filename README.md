@@ -52,21 +52,40 @@ every requirement is met, 1 if not, 2 if an input can't be used, and 3 if output
 [NOTES.md](NOTES.md) has the finer rules.
 
 ## What's proved, and what's tested
-These are proved, for any levels and times that have been read, in a run that finishes:
-- Turning a sheet's limits into a recording's ticks changes no comparison.
+These are proved, for any levels and times that have been read, in a run that finishes.
+
+Marks
+- A dump is marked at the scale that was read from it, and turning a sheet's limits into its ticks
+  changes no comparison.
 - Every pulse or period with both of its edges recorded, and no unknown level in it, is measured
   once, and nothing else is. So nothing that's cut off is measured.
 - A width or a period requirement passes exactly when there are enough measurements, all are within
   the limits, and the signal never goes from a known level to an unknown one.
-- A delay requirement passes only if the same is true of it and both of its signals, and every press
-  was answered in time or came too near the end to tell. Each delay runs from an edge of the button
-  to the output's first such edge from then on. That a good recording passes, that bounces and
-  repeats aren't counted, and that an output has to be known by the first press, are only tested.
-- The excerpt is the only file that's written, and only after a check on each run that it's neither
-  input.
+- A delay requirement passes exactly when the same is true of it and both of its signals, and every
+  press finds the output known and is answered in time, or comes too near the end to tell.
+- Each delay runs from a press of its own, and never a bounce, to the output's first such edge from
+  then on. If the output stays known and misses no press, each edge that answers is measured once,
+  from the first press that it answers. Which late answers are measured is only tested.
+- No two of a sheet's signals are given the same wire. Finding the right wire is only tested.
+- Every sheet has a requirement. The exit code of a marking is 0 if every requirement is met, 1 if
+  not, and 2 or 3 if it stops. Which of those two it gets is only tested.
 
-Reading dumps and sheets, matching names, the feedback, the exit codes and the excerpt's contents
-are only tested. The marks and the excerpts are also compared with a tick-by-tick model on random
-recordings.
+The excerpt
+- It's written exactly when a requirement that has all of its pins fails, unless the run stops.
+- Of the failures that were found, it's of the one that starts first, and a tie goes to the earlier
+  requirement. That each failure is found at the right time is only tested.
+- It holds that requirement's signals as they were recorded. It starts before the failure, or with
+  the recording, and reaches the failure's end unless a signal has changed 100 times by then.
+  Writing those levels out as text is only tested.
+- The file has at most 7,000 bytes, besides the names of its one or two signals.
+- It's the only file that's changed, and only after a check on each run that it's neither input.
+
+These are only tested:
+- Reading the text of dumps and sheets, matching names, and that a signal with no pin fails.
+- The feedback, including its counts. A test compares the example above with a real run.
+- That a crash or a failing disk leaves the older excerpt or the new one, and never a part.
+
+The marks, the times of failures, the feedback's verdicts and the excerpts are also compared with a
+tick-by-tick model, on random recordings in every unit and sheets of up to three requirements.
 
 The dump is held in memory. One of 220 MB, with 20 million changes, took 3.5 s and 1 GB.
