@@ -44,23 +44,29 @@ pub spec fn is_full(wave: Wave, window: Span, start: Ticks) -> Bool {
   wave.count_until(window.to) - wave.count_until(start) == 100
 }
 
-// The excerpt has the failed requirement's signals as they were recorded, from before the failure
-// to its end, unless a signal is too busy for that.
-pub spec fn shows_its_culprit(excerpt: Excerpt, sheet: Sheet, submission: Submission) -> Bool {
-  Excerpt { culprit, window, scale, traces } = excerpt
-  recording = submission.recording
-  signals = submission.marks[culprit.index].requirement.quantity.signals()
-  scale == recording.scale
-    and recording.span.from <= window.from <= culprit.span.from <= window.to <= recording.span.to
-    and (window.from < culprit.span.from or window.from == recording.span.from)
-    and (window.to >= min(culprit.span.to, recording.span.to)
-      or any signal in signals { is_full(recording.waves[signal], window, culprit.span.from) })
-    and traces.size == signals.size
-    and every i in 0..signals.size {
-      traces[i].name == sheet.signals[signals[i]].name
-        and is_faithful(traces[i].changes, recording.waves[signals[i]], window)
-        and has_few_changes(recording.waves[signals[i]], window, culprit.span.from)
+// The window runs from before the failure to its end, unless a signal is too busy for that.
+pub spec fn frames(window: Span, failure: Span, signals: [Size], recording: Recording) -> Bool {
+  recording.span.from <= window.from <= failure.from <= window.to <= recording.span.to
+    and (window.from < failure.from or window.from == recording.span.from)
+    and (window.to >= min(failure.to, recording.span.to)
+      or any signal in signals { is_full(recording.waves[signal], window, failure.from) })
+    and every signal in signals {
+      has_few_changes(recording.waves[signal], window, failure.from)
     }
+}
+
+// The traces are these signals as they were recorded, by the sheet's names for them.
+pub spec fn are_traces_of(
+  traces: [Trace],
+  signals: [Size],
+  window: Span,
+  sheet: Sheet,
+  recording: Recording,
+) -> Bool {
+  traces.size == signals.size and every i in 0..signals.size {
+    traces[i].name == sheet.signals[signals[i]].name
+      and is_faithful(traces[i].changes, recording.waves[signals[i]], window)
+  }
 }
 
 // Returns none if nothing failed but for signals that have no pin, which leave nothing to show.
@@ -70,22 +76,24 @@ pub fn of_first_failure(sheet: Sheet, submission: Submission) -> Excerpt? {
     none => every mark in submission.marks { not can_be_shown(submission, mark) }
   }
 
-  claim if result is some(excerpt) { shows_its_culprit(excerpt, sheet, submission) }
+  claim if result is some(excerpt) {
+    quantity = submission.marks[excerpt.culprit.index].requirement.quantity
+    excerpt.scale == submission.recording.scale
+      and frames(excerpt.window, excerpt.culprit.span, quantity.signals(), submission.recording)
+      and are_traces_of(
+        excerpt.traces,
+        quantity.signals(),
+        excerpt.window,
+        sheet,
+        submission.recording,
+      )
+  }
 
   recording = submission.recording
   culprit = try first_failure(submission)
   requirement = submission.marks[culprit.index].requirement
-  signals = requirement.quantity.signals()
-  var window = surroundings(culprit.span, requirement, recording)
-  for signal in signals {
-    window = narrowed(window, culprit.span.from, recording.waves[signal])
-  }
-
-  traces = signals.map(signal => Trace {
-    name: sheet.signals[signal].name,
-    changes: clipped(recording.waves[signal], window),
-  })
-
+  window = window_around(culprit.span, requirement, recording)
+  traces = traces_of(requirement.quantity.signals(), window, sheet, recording)
   Excerpt { culprit, window, scale: recording.scale, traces }
 }
 
@@ -180,6 +188,17 @@ fn has_something_to_show(submission: Submission, mark: Mark) -> Bool {
     and mark.requirement.quantity.signals().all(signal => submission.matches[signal] is :found(_))
 }
 
+fn window_around(failure: Span, requirement: Requirement, recording: Recording) -> Span {
+  claim frames(result, failure, requirement.quantity.signals(), recording)
+
+  var window = surroundings(failure, requirement, recording)
+  for signal in requirement.quantity.signals() {
+    window = narrowed(window, failure.from, recording.waves[signal])
+  }
+
+  window
+}
+
 // Enough on each side to show a correct measurement, and the rest that made an edge a press.
 fn surroundings(failure: Span, requirement: Requirement, recording: Recording) -> Span {
   debounce = if requirement.quantity is :delay(delay) { delay.debounce } else { 0 }
@@ -202,6 +221,15 @@ fn narrowed(window: Span, start: Ticks, wave: Wave) -> Span {
   earliest = wave.changes.get(count - max_changes_before - 1)?.time else window.from
   latest = wave.changes.get(count + max_changes_after - 1)?.time else window.to
   Span { from: max(window.from, earliest), to: min(window.to, latest) }
+}
+
+fn traces_of(signals: [Size], window: Span, sheet: Sheet, recording: Recording) -> List<Trace> {
+  claim are_traces_of(result, signals, window, sheet, recording)
+
+  signals.map(signal => Trace {
+    name: sheet.signals[signal].name,
+    changes: clipped(recording.waves[signal], window),
+  })
 }
 
 // The level at the window's start, and each change within it.
