@@ -47,6 +47,29 @@ expect_exit 3 "$PROGRAM" lab bad.vcd --excerpt nowhere/../bad.vcd
 cmp lab lab.kept
 cmp bad.vcd bad.kept
 
+# A link that came with a student's files doesn't choose which file is written.
+echo marks > marks.csv
+mkdir ann
+ln -s ../marks.csv ann/excerpt.vcd
+ln -s ../new.vcd ann/dangling.vcd
+(cd ann && expect_exit 3 "$PROGRAM" ../lab ../bad.vcd)
+for excerpt in ann/excerpt.vcd ann/dangling.vcd; do
+  expect_exit 3 "$PROGRAM" lab bad.vcd --excerpt "$excerpt"
+  expect_text out '0 of 1 requirement met'
+  expect_text err "no excerpt was written: $excerpt is a symbolic link"
+done
+
+[ "$(cat marks.csv)" = marks ]
+[ ! -e new.vcd ]
+
+# The marker's own links still work: a folder on the way, and the standard streams.
+expect_exit 1 "$PROGRAM" lab bad.vcd --excerpt here/linked.vcd
+expect_text linked.vcd 'from #1 to #4'
+for stream in /dev/stdout /dev/stderr; do
+  "$PROGRAM" lab bad.vcd --excerpt "$stream" 2>&1 | cat > out
+  expect_text out 'from #1 to #4'
+done
+
 # A pass that nobody could read isn't reported as a pass.
 expect_exit 3 sh -c '"$PROGRAM" lab good.vcd >&-'
 expect_text err 'the feedback was lost'
