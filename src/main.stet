@@ -2,6 +2,7 @@
 //
 // Only this module reads and writes. The rest of the program takes bytes and returns text.
 import cli
+import file_details
 import io
 import system
 import ./excerpts
@@ -67,6 +68,14 @@ fn run(options: Options) -> Bool {
   claim before io.save(saved, _, _) {
     refuse_to_overwrite(options.sheet.path(), saved) returned _
       and refuse_to_overwrite(options.recording.path(), saved) returned _
+  }
+
+  // Its name was seen not to be a link, which could lead to any of the marker's files.
+  claim before io.save(saved, _, _) {
+    saved.display() is "/dev/stdout" | "/dev/stderr"
+      or any file_details.metadata(seen, follow) returned found {
+        seen.bytes == saved.bytes and not follow and found?.kind != :link
+      }
   }
 
   claim never uses files except [files.read, io.save]
