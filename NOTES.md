@@ -16,7 +16,8 @@
 4. Nobody passes with a bad measurement, or with too few measurements.
 5. A press that my board didn't answer in time fails, unless the recording stopped too soon to tell.
 6. The excerpt is small, and shows what my recording showed at the first failure.
-7. Marking never overwrites my recording or the sheet.
+7. Marking never overwrites my recording or the sheet, and no link among my files redirects the
+   excerpt onto another file.
 
 ## Other rules
 Recordings
@@ -51,3 +52,5 @@ Excerpts
   Of each it has at most 20 changes up to the failure's start, and 100 after.
 - A pass, or a failure only for want of a pin, writes no excerpt and leaves an older one alone.
 - If the excerpt's file is one of the inputs, nothing is marked, and the exit code is 2.
+- If the excerpt's name is a symbolic link, the feedback is printed, no excerpt is written, and the
+  exit code is 3. `/dev/stdout`, `/dev/stderr` and links to folders on the way to it are followed.

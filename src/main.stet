@@ -31,6 +31,8 @@ fn bad_input(message: Str) -> Stop { Stop { exit_code: 2, message } }
 
 fn lost_output(message: Str) -> Stop { Stop { exit_code: 3, message } }
 
+fn no_excerpt(reason: Str) -> Stop { lost_output("no excerpt was written: {reason}") }
+
 fn read_sheet(file: cli.File) -> Sheet {
   text = io.read_text(file.path()) catch e { fail bad_input(e.unquoted()) }
   sheets.parse(text) catch e { fail bad_input("{file.text()}:{e.line}: {e.message}") }
@@ -60,6 +62,17 @@ fn refuse_to_overwrite(input: Path, excerpt_path: Path) {
   if is_same {
     fail bad_input("the excerpt would overwrite an input, so name another file with --excerpt")
   }
+}
+
+// A save follows a link, and one may have come with a student's files. The two standard streams are
+// links too, but they're the system's own.
+fn save_excerpt(path: Path, dump: Str) {
+  if path.display() is not "/dev/stdout" | "/dev/stderr" {
+    found = file_details.metadata(path, follow: false) catch e { fail no_excerpt(e.unquoted()) }
+    if found?.kind == :link { fail no_excerpt("{path.display()} is a symbolic link") }
+  }
+
+  io.save(path, dump) catch e { fail no_excerpt(e.unquoted()) }
 }
 
 // Returns whether the recording meets every requirement.
@@ -104,10 +117,7 @@ fn run(options: Options) -> Bool {
   submission = mark_file(sheet, options.recording)
   print(feedback.report(sheet, submission))
   if excerpts.of_first_failure(sheet, submission) is some(excerpt) {
-    io.save(excerpt_path, excerpt.dump()) catch e {
-      fail lost_output("no excerpt was written: {e.unquoted()}")
-    }
-
+    save_excerpt(excerpt_path, excerpt.dump())
     file_name = options.excerpt?.text() else "excerpt.vcd"
     print(feedback.excerpt_line(file_name, excerpt.window, excerpt.scale))
   }
