@@ -4,6 +4,7 @@ import random
 import ./drawings { drawing_of }
 import ./excerpts
 import ./feedback
+import ./vcd_tokens
 
 type Kind = width | period | delay
 type Direction = rising | falling | changing
@@ -307,4 +308,19 @@ test "codes that look alike, or like other words, are told apart" {
   variables = "$var wire 1 {led} led $end $var wire 1 {key} key $end"
   changes = "#0 0{led} 0{key} #1 1{key} #2 b1 {led} #3 b0 {key}"
   expect waves_in("signal led\nsignal key", variables, changes) == "0011 0110"
+}
+
+// Each of these has a pulse of 40s or an unknown level, in or after the damage.
+test "a misspelled command or a lost $end doesn't hide a failure" {
+  sheet = sheets.parse("signal led\nwidth led high 1s to 2s")
+  damaged = each(
+    "$enddefinitions $end #0 0! #1 $dumpal 1! $end #41 0!",
+    "$enddefinitions $end #0 0! #1 $DUMPOFF x! $end #41 0!",
+    "$enddefinitions $end #0 0! $dumpflush #1 1! #41 $dumpall 0! $end",
+    "$enddefinitions $end #0 0! $comment reset$end #1 1! #41 0! $comment done $end",
+    "$enddefinitions #0 $dumpvars 0! $end #1 1! #41 0!",
+    "$dumpvars 0! $end $enddefinitions $end #1 1! #41 0!",
+  )
+  dump = "$timescale 1s $end $var wire 1 ! led $end {damaged} #50 1! #51 0!"
+  expect mark_dump(sheet, dump.bytes) fails vcd_tokens.Damaged { .. }
 }
