@@ -24,8 +24,12 @@ Recordings
 - A recording runs from its first timestamp to its last. A value before any timestamp is at 0.
 - Of several values at one timestamp, only the last counts. A signal's first value isn't an edge.
 - x, z, VHDL's u, w, l, h and -, and any time after `$dumpoff` until a new value, are all unknown.
-- Values inside `$dumpvars`, `$dumpall`, `$dumpon` and `$dumpoff` count like any others. A comment
-  or a tool's own section is passed over as far as its `$end`.
+- Values inside `$dumpvars`, `$dumpall`, `$dumpon` and `$dumpoff` count like any others. Those
+  commands are refused among the declarations.
+- A comment is passed over as far as its `$end`. Among the values, one that has both a keyword and a
+  timestamp or a level in it is taken to have lost its `$end`, and the dump gets no mark.
+- A tool's own section is passed over among the declarations. Among the values, a keyword that isn't
+  in the standard is refused, since it may be a misspelled command.
 - A scale may be any whole number of femtoseconds below 2^63, and a timestamp any below 2^63.
 - A dump gets no mark if it has no `$timescale`, goes back in time, uses an undeclared code or is
   otherwise damaged. The digits of a bus that the sheet doesn't use aren't checked.

@@ -1,7 +1,7 @@
 // The timestamps and values that follow a dump's declarations.
 import ./times { Scale, Ticks }
 import ./vcd_header { Header, Width }
-import ./vcd_tokens { Tokens, quote }
+import ./vcd_tokens { Tokens, opens_section, quote }
 import ./waves { Level, Span, Wave }
 
 // One bit of a variable, counted from the right of its value.
@@ -92,7 +92,31 @@ fn Reader.read_command(edit self, keyword: [u8], edit tokens: Tokens) {
     "$timescale" | "$var" | "$enddefinitions" => {
       fail tokens.damaged("{quote(keyword)} comes after $enddefinitions")
     }
-    else => { _ = tokens.section(keyword) }
+    "$comment" | "$date" | "$version" | "$scope" | "$upscope" | "$vcdclose" => {
+      @pass_over(keyword, edit tokens)
+    }
+
+    // It may be a misspelled command, so passing over it could hide a failure.
+    else => fail tokens.damaged("{quote(keyword)} isn't a command of a dump")
+  }
+}
+
+// A comment may mention a command, or a value. One with both has run on to a later section's $end.
+fn Reader.pass_over(self, keyword: [u8], edit tokens: Tokens) {
+  opening = tokens
+  words = tokens.section(keyword)
+  if words.any(word => opens_section(word)) and words.any(word => @looks_recorded(word.bytes)) {
+    fail opening.unclosed(keyword)
+  }
+}
+
+// Whether the word could be a timestamp or a level.
+fn Reader.looks_recorded(self, word: [u8]) -> Bool {
+  rest = word[1..]
+  match word[0] {
+    '#' => parse_ticks(rest) is not none
+    'b' | 'B' => not rest.is_empty() and rest.all(digit => level_of(digit) is not none)
+    else => level_of(word[0]) is not none and @probes_by_code.has(rest)
   }
 }
 

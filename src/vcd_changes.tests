@@ -59,6 +59,21 @@ test "comments and other variables are passed over" {
   expect outcome_of("#0 0! R1e-3 $ sidle $ Sbusy $ $vcdclose #9 $end #1") == "#0 00 xx"
 }
 
+test "a comment may mention a command, as the standard's own example does" {
+  note = "$comment Note: $dumpvars was executed at time '#500'. $end"
+  expect outcome_of("{note} #0 $dumpvars 0! $end #1 1!") == "#0 01 xx"
+}
+
+test "a section that holds no values is passed over" {
+  section = each("$date today", "$version 2", "$scope module late", "$upscope")
+  expect outcome_of("#0 0! {section} $end #1 1!") == "#0 01 xx"
+}
+
+test "a comment that runs on into another section is refused at its own line" {
+  lost = each("#1 $dumpoff", "1! $comment b", "$dumpall b1 #", "$end$dumpon 1!")
+  expect outcome_of("#0 0! $comment a\n{lost} $end") == "3: '$comment' has no $end"
+}
+
 test "a message quotes no more than 40 bytes of a word" {
   code = "?".repeat(40)
   expect outcome_of("1{code}") == "3: no $var has the code '{code}'"
@@ -83,6 +98,7 @@ test outcome_of {
   "r0.5 !"                  => "3: 'r0.5' isn't a level of a pin"
   "r0.5"                    => "3: 'r0.5' has no code"
   "#0 $comment 1!"          => "3: '$comment' has no $end"
+  "#0 $dumpof $end"         => "3: '$dumpof' isn't a command of a dump"
   "#0 $var wire 1 ! a $end" => "3: '$var' comes after $enddefinitions"
   "#0 $enddefinitions $end" => "3: '$enddefinitions' comes after $enddefinitions"
   "#0 $timescale 1s $end"   => "3: '$timescale' comes after $enddefinitions"

@@ -1,6 +1,6 @@
 // The declarations at the top of a value change dump (IEEE 1364, section 18).
 import ./times { Scale }
-import ./vcd_tokens { Tokens, quote }
+import ./vcd_tokens { Tokens, is_dump_command, opens_section, quote }
 
 pub type Width = Int where it >= 1
 
@@ -20,7 +20,7 @@ pub fn read(edit tokens: Tokens) -> Header {
   var scale: Scale? = none, scopes = Scopes {}, variables = List<Variable>()
   var keyword = first_keyword(edit tokens)
   loop {
-    words = tokens.section(keyword)
+    words = read_section(keyword, edit tokens)
     match keyword.utf8_lossy() {
       "$timescale" => {
         if scale is not none { fail tokens.damaged("there's a second $timescale") }
@@ -48,6 +48,25 @@ pub fn read(edit tokens: Tokens) -> Header {
 
   known_scale = scale else fail tokens.damaged("there's no $timescale, so the times have no unit")
   Header { scale: known_scale, variables }
+}
+
+// Refuses a section that has run on into what follows it, or whose values would be lost.
+fn read_section(keyword: [u8], edit tokens: Tokens) -> List<Text> {
+  name = keyword.utf8_lossy()
+  if is_dump_command(name) {
+    fail tokens.damaged("{quote(keyword)} comes before $enddefinitions")
+  }
+
+  opening = tokens
+  words = tokens.section(keyword)
+  runs_on = match name {
+    "$scope" | "$upscope" | "$var" => words.any(word => opens_section(word))
+    "$enddefinitions" => not words.is_empty()
+    else => false
+  }
+
+  if runs_on { fail opening.unclosed(keyword) }
+  words
 }
 
 // The open scopes, as in "board.timer.", and where each one starts in that text.

@@ -69,6 +69,11 @@ test problem_in {
   "$timescale 1 0ns $end"                    => "1: expected a $timescale such as 10 ns"
   "$timescale 1ns $end\n$timescale 1us $end" => "2: there's a second $timescale"
   "\n$comment never\nends"                   => "2: '$comment' has no $end"
+  "$var wire 1 ! a\n$upscope $end"           => "1: '$var' has no $end"
+  "$scope module a\n$scope module b $end"    => "1: '$scope' has no $end"
+  "$upscope\n$upscope $end"                  => "1: '$upscope' has no $end"
+  "$enddefinitions\n#0 0! $end"              => "1: '$enddefinitions' has no $end"
+  "$dumpvars 0! $end"                        => "1: '$dumpvars' comes before $enddefinitions"
   "$upscope $end"                            => "1: this $upscope has no $scope"
   "$scope $end"                              => "1: a $scope needs a kind and a name"
   "$var wire 1 ! $end"                       => "1: a $var needs a kind, a width, a code and a name"
