@@ -43,6 +43,7 @@ test mistake_in {
   "title a\ntitle b"               => "4: the sheet already has a title"
   "signal"                         => "3: expected a signal's name, but the line ends"
   "signal $end D13"                => "3: '$end' can't be a signal's name, since dumps reserve it"
+  "signal lamp D13 # was D12"      => "3: a comment needs a line of its own, and no name can start with #"
   "signal LED"                     => "3: 'LED' is already a signal"
   "width lamp"                     => "3: expected a signal that's declared above, but found 'lamp'"
   "width led unknown"              => "3: expected high or low, but found 'unknown'"
