@@ -37,6 +37,23 @@ test "a sheet may come from Windows" {
   expect sheet.requirements == [Requirement { quantity: :period(0, :changing), limits }]
 }
 
+// The title is left out, since a # is part of its text.
+test "a remark after any word of a line is refused, or changes nothing" {
+  words = each(
+    "signal lamp D13 D12",
+    "width led high 1s to 2s count 2",
+    "period led rising 1s to 2s count 2",
+    "delay button falling debounce 1s led rising 1s to 2s count 2",
+  )
+    .words()
+    .list()
+  line = words[..each(0..=words.size)].join(" ")
+  sheet = "signal led\nsignal button\nwidth led low 1s to 2s\n{line}"
+
+  remarked = parse("{sheet} {each("#", "# D11", "#D11", "## count 3")}") catch Mistake(_) { return }
+  expect remarked == parse(sheet)
+}
+
 test mistake_in {
   ""                               => "2: the sheet has no requirements"
   "pulse led"                      => "3: expected title, signal, width, period or delay, but found 'pulse'"
