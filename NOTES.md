@@ -38,6 +38,7 @@ Names
 - A signal has no pin if it's missing, if its name fits two different wires, if it's a whole bus or
   an analog value, or if another signal is the same wire. Then only its own requirements fail.
 - A sheet can't call a signal `$end`, since its excerpt couldn't be read.
+- No name on a sheet can start with `#`, so a remark after a signal is refused, as on other lines.
 - Spaces in a recorded name become underscores. Only the last 500 bytes of its scopes are kept.
 
 Delays

@@ -82,7 +82,13 @@ fn Sheet.add_line(edit self, edit words: Words) {
         fail words.mistake("'$end' can't be a signal's name, since dumps reserve it")
       }
 
-      @signals.push(Signal { name, other_names: words.all_the_rest() })
+      // Otherwise each word of a remark would be one more name that the pin could go by.
+      other_names = words.all_the_rest()
+      if ([name] + other_names).any(each => each.starts_with("#")) {
+        fail words.mistake("a comment needs a line of its own, and no name can start with #")
+      }
+
+      @signals.push(Signal { name, other_names })
     }
     "width" => {
       quantity = Quantity.width(words.signal(self), words.level())
