@@ -46,6 +46,12 @@ test "an analog value, a string or an event has no levels" {
   expect not header.variables[0].has_levels
 }
 
+fn path_of(name: Str) -> Text {
+  header_of("$timescale 1s $end $var wire 2 ! {name} $end $enddefinitions $end").variables[0].path
+}
+
+expect path_of("enable_[1:0]") == "enable_[1:0]"
+
 test "500 bytes of scopes are kept whole" {
   scopes = "$scope module unit $end ".repeat(100)
   header = header_of("$timescale 1s $end {scopes} $var wire 1 ! led $end $enddefinitions $end")
