@@ -52,6 +52,13 @@ fn path_of(name: Str) -> Text {
 
 expect path_of("enable_[1:0]") == "enable_[1:0]"
 
+test "a name keeps each of its characters, wherever its bit numbers stand" {
+  name = List.filled_by(each(1..=3), _ => each("a", "_", ".", "[0]", "$", "é")).join("")
+  expect path_of(name) == name
+  expect path_of("{name}{each("", " ")}[1:0]") == "{name}[1:0]"
+  expect path_of("pin a{name}") == "pin_a{name}"
+}
+
 test "500 bytes of scopes are kept whole" {
   scopes = "$scope module unit $end ".repeat(100)
   header = header_of("$timescale 1s $end {scopes} $var wire 1 ! led $end $enddefinitions $end")
