@@ -120,6 +120,6 @@ fn parse_variable(words: [Text], scopes: Scopes) -> Variable? {
   width = if has_levels { try Width.of(try size.to_int()) } else { 1 }
 
   // A channel's name may have spaces in it, and its bit numbers may stand apart from it.
-  name = words[3..].join("_").replace("_[", "[")
+  name = words[3..].join(" ").replace(" [", "[").replace(" ", "_")
   Variable { path: scopes.path_of(name), code, width, has_levels }
 }
