@@ -81,6 +81,14 @@ test "the signal that never moves, or goes unknown, is the one that's named" {
     == "Failure at 3ms: key is unknown (x) for 4ms."
 }
 
+test "an output whose only value comes late isn't said to stay at it" {
+  expect delay_details("#0 1k #1 0k #8 0l #9") == [
+    "Measured 0 delays.",
+    "Needs at least 1 delay.",
+    "Failure at 1ms: led is unknown (x) when it should answer the press.",
+  ]
+}
+
 test "an excerpt's name is shown safely" {
   expect excerpt_line("\u{1b}[2J", Span { from: 1, to: 2 }, 1000)
     == "\u{fffd}[2J shows the first failure, from 1ps to 2ps.\n"
