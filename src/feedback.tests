@@ -89,6 +89,29 @@ test "an output whose only value comes late isn't said to stay at it" {
   ]
 }
 
+test "a pin is said to stay at a level exactly when it has that level at every tick" {
+  levels = List.filled_by(3, _ => each("0", "1", "x", "z"))
+  start = each(0, 7)
+
+  // A pin is unknown until its first value, so those ticks needn't have one.
+  first_written = each(0..=(levels.find_where(level => level != "x") else 3))
+  changes = List.filled_by(3, tick => {
+    "#{start + tick} {if tick < first_written { "" } else { "{levels[tick]}l" }}"
+  })
+
+  report =
+    report_on("signal led\nwidth led high 0s to 1s", "$var wire 1 l led $end", changes.join(" "))
+  said = report.cut_text("led stays ").1.map(rest => copy rest.cut('.').0)
+  words = match levels[0] {
+    "0" => "low"
+    "1" => "high"
+    "x" => "unknown (x)"
+    else => "floating (z)"
+  }
+
+  expect said == if levels.all(level => level == levels[0]) { some(words) } else { none }
+}
+
 test "an excerpt's name is shown safely" {
   expect excerpt_line("\u{1b}[2J", Span { from: 1, to: 2 }, 1000)
     == "\u{fffd}[2J shows the first failure, from 1ps to 2ps.\n"
