@@ -117,8 +117,8 @@ fn details(mark: Mark, sheet: Sheet, submission: Submission) -> List<Text> {
   if not mark.has_enough() { lines.push("Needs at least {counted(count, quantity)}.") }
   for signal in quantity.signals() {
     wave = submission.recording.waves[signal]
-    if wave.changes.size <= 1 {
-      level = wave.level_at(submission.recording.span.to)
+    level = wave.level_at(submission.recording.span.from)
+    if wave.changes.all(change => change.level == level) {
       lines.push("{sheet.signals[signal].name} stays {level.description}.")
     }
   }
