@@ -70,6 +70,18 @@ for stream in /dev/stdout /dev/stderr; do
   expect_text out 'from #1 to #4'
 done
 
+# An excerpt's file that can't even be looked at isn't the fault of an input, and costs no mark.
+ln -s loop.vcd loop.vcd
+for excerpt in loop.vcd loop.vcd/a.vcd "$(printf '%0300d' 0)"; do
+  expect_exit 0 "$PROGRAM" lab good.vcd --excerpt "$excerpt"
+  expect_exit 3 "$PROGRAM" lab bad.vcd --excerpt "$excerpt"
+  expect_text out '0 of 1 requirement met'
+  expect_text err 'no excerpt was written'
+done
+
+expect_exit 2 "$PROGRAM" lab loop.vcd
+expect_exit 2 "$PROGRAM" loop.vcd bad.vcd
+
 # A pass that nobody could read isn't reported as a pass.
 expect_exit 3 sh -c '"$PROGRAM" lab good.vcd >&-'
 expect_text err 'the feedback was lost'
