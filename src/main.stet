@@ -34,11 +34,14 @@ fn lost_output(message: Str) -> Stop { Stop { exit_code: 3, message } }
 fn no_excerpt(reason: Str) -> Stop { lost_output("no excerpt was written: {reason}") }
 
 fn read_sheet(file: cli.File) -> Sheet {
+  claim succeeds or fails Stop { exit_code: 2, .. }
+
   text = io.read_text(file.path()) catch e { fail bad_input(e.unquoted()) }
   sheets.parse(text) catch e { fail bad_input("{file.text()}:{e.line}: {e.message}") }
 }
 
 fn mark_file(sheet: Sheet, file: cli.File) -> Submission {
+  claim succeeds or fails Stop { exit_code: 2, .. }
   claim if succeeds {
     any submissions.mark_dump(sheet_used, _) returned marked {
       sheet_used == sheet and marked == result
@@ -132,6 +135,11 @@ fn main() -> u8 {
   }
 
   claim if run failed _ { result is 2 | 3 }
+
+  // A run blames its input exactly when one couldn't be used, or is the excerpt's file.
+  claim if run failed _ {
+    (result == 2) == (read_sheet failed _ or mark_file failed _ or io.is_same_file returned true)
+  }
 
   options = cli.read<Options>("pinmark") catch e { return cli.report(e) }
   passes = run(options) catch stop {
