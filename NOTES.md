@@ -57,5 +57,7 @@ Excerpts
   Of each it has at most 20 changes up to the failure's start, and 100 after.
 - A pass, or a failure only for want of a pin, writes no excerpt and leaves an older one alone.
 - If the excerpt's file is one of the inputs, nothing is marked, and the exit code is 2.
-- If the excerpt's name is a symbolic link, the feedback is printed, no excerpt is written, and the
-  exit code is 3. `/dev/stdout`, `/dev/stderr` and links to folders on the way to it are followed.
+- Any other trouble with that file matters only if there's an excerpt to write. Then the feedback is
+  still printed, and the exit code is 3.
+- No excerpt is written to a name that's a symbolic link, other than `/dev/stdout` or `/dev/stderr`.
+  A link to a folder on the way there is followed.

@@ -68,7 +68,7 @@ Marks
   from the first press that it answers. Which late answers are measured is only tested.
 - No two of a sheet's signals are given the same wire. Finding the right wire is only tested.
 - Every sheet has a requirement. The exit code of a marking is 0 if every requirement is met, 1 if
-  not, and 2 or 3 if it stops. Which of those two it gets is only tested.
+  not, 2 if an input can't be used or is the excerpt's file, and 3 if it stops for anything else.
 
 The excerpt
 - It's written exactly when a requirement that has all of its pins fails, unless the run stops.

@@ -58,32 +58,35 @@ fn print(text: Str) {
   io.with_stdout(add => add(text)) catch e { fail lost_output("the feedback was lost: {e}") }
 }
 
-fn refuse_to_overwrite(input: Path, excerpt_path: Path) {
-  claim if succeeds { io.is_same_file(input, excerpt_path) returned false }
-
-  is_same = io.is_same_file(input, excerpt_path) catch e { fail bad_input(e.unquoted()) }
-  if is_same {
+// Also fails, with an io.Error, if the files can't be compared.
+fn refuse_to_overwrite(options: Options, excerpt_path: Path) {
+  if io.is_same_file(options.sheet.path(), excerpt_path)
+      or io.is_same_file(options.recording.path(), excerpt_path) {
     fail bad_input("the excerpt would overwrite an input, so name another file with --excerpt")
   }
 }
 
 // A save follows a link, and one may have come with a student's files. The two standard streams are
 // links too, but they're the system's own.
-fn save_excerpt(path: Path, dump: Str) {
-  if path.display() is not "/dev/stdout" | "/dev/stderr" {
-    found = file_details.metadata(path, follow: false) catch e { fail no_excerpt(e.unquoted()) }
-    if found?.kind == :link { fail no_excerpt("{path.display()} is a symbolic link") }
+fn refuse_link(path: Path) {
+  if path.display() is "/dev/stdout" | "/dev/stderr" { return }
+  if file_details.metadata(path, follow: false)?.kind == :link {
+    fail no_excerpt("{path.display()} is a symbolic link")
   }
+}
 
-  io.save(path, dump) catch e { fail no_excerpt(e.unquoted()) }
+fn save_excerpt(options: Options, path: Path, dump: Str) {
+  refuse_link(path)
+  refuse_to_overwrite(options, path)
+  io.save(path, dump)
 }
 
 // Returns whether the recording meets every requirement.
 fn run(options: Options) -> Bool {
   // The only file that's written is one that was found to be neither input.
   claim before io.save(saved, _, _) {
-    refuse_to_overwrite(options.sheet.path(), saved) returned _
-      and refuse_to_overwrite(options.recording.path(), saved) returned _
+    io.is_same_file(options.sheet.path(), saved) returned false
+      and io.is_same_file(options.recording.path(), saved) returned false
   }
 
   // Its name was seen not to be a link, which could lead to any of the marker's files.
@@ -113,14 +116,18 @@ fn run(options: Options) -> Bool {
   }
 
   excerpt_path: Path = if options.excerpt is some(file) { file.path() } else { "excerpt.vcd" }
-  refuse_to_overwrite(options.sheet.path(), excerpt_path)
-  refuse_to_overwrite(options.recording.path(), excerpt_path)
+
+  // A file that can't be looked at is reported when it's read or written, and may never be.
+  refuse_to_overwrite(options, excerpt_path) catch io.Error(_) {}
 
   sheet = read_sheet(options.sheet)
   submission = mark_file(sheet, options.recording)
   print(feedback.report(sheet, submission))
   if excerpts.of_first_failure(sheet, submission) is some(excerpt) {
-    save_excerpt(excerpt_path, excerpt.dump())
+    save_excerpt(options, excerpt_path, excerpt.dump()) catch io.Error(e) {
+      fail no_excerpt(e.unquoted())
+    }
+
     file_name = options.excerpt?.text() else "excerpt.vcd"
     print(feedback.excerpt_line(file_name, excerpt.window, excerpt.scale))
   }
