@@ -75,6 +75,11 @@ test "presses that share an answer are counted as repeats" {
     == ["Measured 1 delay of 2ms.", "Left out 1 bounce or repeat of the button."]
 }
 
+test "several bounces are counted in the plural" {
+  expect delay_details("#0 1k 0l #1 0k #2 1k #3 0k 1l #4 1k 0l #5 0k #6 1k #7 0k 1l").last()
+    == "Left out 2 bounces or repeats of the button."
+}
+
 test "the signal that never moves, or goes unknown, is the one that's named" {
   expect delay_details("#0 1k 0l #4 1l").last() == "key stays high."
   expect delay_details("#0 1k 0l #1 0k #2 1l #3 xk #7").last()
