@@ -107,6 +107,13 @@ fn run(options: Options) -> Bool {
     }
   }
 
+  // It's of the recording that was named, against the sheet that was named.
+  claim before mark_file(sheet, file) {
+    file.path().bytes == options.recording.path().bytes and any read_sheet(named) returned found {
+      named.path().bytes == options.sheet.path().bytes and found == sheet
+    }
+  }
+
   // The answer is that submission's.
   claim if succeeds {
     any mark_file(sheet, _) returned submission {
@@ -142,6 +149,9 @@ fn main() -> u8 {
   }
 
   claim if run failed _ { result is 2 | 3 }
+
+  // Only --help or a wrong command line gets an exit code without a run.
+  claim run called or cli.read failed _
 
   // A run blames its input exactly when one couldn't be used, or is the excerpt's file.
   claim if run failed _ {
