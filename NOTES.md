@@ -2,11 +2,22 @@
 
 ## Open questions
 - **Should a pin that sticks at the end fail?** The spec says that a cut-off pulse is never
-  measured, so a last pulse that's already too long doesn't fail. The feedback says that it was
-  left out, and a sheet can ask for enough whole pulses with `count`.
+  measured, so a last pulse that's already too long doesn't fail. A heartbeat that stops after two
+  beats of a minute's recording passes, unless the sheet asks for more with `count`. The feedback
+  mentions it only for a width at the level that the pin stuck at, and never for a period.
+- **Should each press need an answer of its own?** Presses that one edge answers in time are one
+  measurement, even if `debounce` has shown that they're separate. So with `900ms to 1s`, three
+  presses and one edge pass, though the last press is only 10ms before that edge. That suits a
+  crossing light. For a toggle, the later presses would have to fail, and only `count` catches them.
+- **Should a coarse recording be refused?** Ticks are taken as exact. With ticks of 1s, an edge at
+  the same tick as the press passes `0s to 50ms`. A sheet could name the coarsest scale it accepts.
 - **How far does an unknown level reach?** Once a signal has been high or low, any unknown level
-  fails every requirement that uses the signal, since it could hide a pulse or a press. An unknown
-  level before that is taken as a board that's still starting: it neither passes nor fails.
+  fails every requirement that uses the signal, since it could hide a pulse or a press. That includes
+  a `$dumpoff` at the very last timestamp, which could instead end the recording. An unknown level
+  before the first known one is taken as a board that's still starting: it neither passes nor fails.
+- **Is an edge in the recording's first `debounce` a press?** The button wasn't seen to rest, so it's
+  reported as a bounce, and the board needn't answer it. That loses the press that triggered a
+  capture. Counting it would fail a board whose recording starts among bounces.
 
 ## Rules that must always hold
 1. My times are compared exactly. A time on a limit passes and one tick outside it fails, whatever
@@ -33,10 +44,13 @@ Recordings
 - A scale may be any whole number of femtoseconds below 2^63, and a timestamp any below 2^63.
 - A dump gets no mark if it has no `$timescale`, goes back in time, uses an undeclared code or is
   otherwise damaged. The digits of a bus that the sheet doesn't use aren't checked.
+- A dump has no closing mark, so one that's cut short among its values may be marked as a shorter one.
 
 Names
 - A signal has no pin if it's missing, if its name fits two different wires, if it's a whole bus or
   an analog value, or if another signal is the same wire. Then only its own requirements fail.
+- If a name fits one pin, and also a bus or an analog value, the pin is used.
+- A dot in a recorded name counts as the end of a scope, so the name `3` fits `P1.3`.
 - A sheet can't call a signal `$end`, since its excerpt couldn't be read.
 - No name on a sheet can start with `#`, so a remark after a signal is refused, as on other lines.
 - Spaces in a recorded name become underscores. Only the last 500 bytes of its scopes are kept.

@@ -62,7 +62,8 @@ Marks
 - A width or a period requirement passes exactly when there are enough measurements, all are within
   the limits, and the signal never goes from a known level to an unknown one.
 - A delay requirement passes exactly when the same is true of it and both of its signals, and every
-  press finds the output known and is answered in time, or comes too near the end to tell.
+  press finds the output known and is answered in time, or comes too near the end to tell. One edge
+  may answer several presses, and only the first of those is held to the shorter limit.
 - Each delay runs from a press of its own, and never a bounce, to the output's first such edge from
   then on. If the output stays known and misses no press, each edge that answers is measured once,
   from the first press that it answers. Which late answers are measured is only tested.
@@ -89,4 +90,5 @@ These are only tested:
 The marks, the times of failures, the feedback's verdicts and the excerpts are also compared with a
 tick-by-tick model, on random recordings in every unit and sheets of up to three requirements.
 
-The dump is held in memory. One of 220 MB, with 20 million changes, took 3.5 s and 1 GB.
+The dump is held in memory. One of 220 MB, with 20 million changes, took 3.5 s and 1 GB. Each
+further requirement that all of its pulses fail takes about 0.8 GB more.
