@@ -12,10 +12,10 @@
 - **Should a coarse recording be refused?** Ticks are taken as exact. With ticks of 1s, an edge at
   the same tick as the press passes `0s to 50ms`. A sheet could name the coarsest scale it accepts.
 - **How far does an unknown level reach?** Once a signal has been high or low, any unknown level
-  fails every requirement that uses the signal, since it could hide a pulse or a press. That includes
-  a `$dumpoff` at the very last timestamp, which could instead end the recording. An unknown level
+  fails every requirement that uses the signal, since it could hide a pulse or a press. So does a
+  `$dumpoff` at the very last timestamp, which could instead end the recording. An unknown level
   before the first known one is taken as a board that's still starting: it neither passes nor fails.
-- **Is an edge in the recording's first `debounce` a press?** The button wasn't seen to rest, so it's
+- **Is an edge in the recording's first `debounce` a press?** No rest was seen before it, so it's
   reported as a bounce, and the board needn't answer it. That loses the press that triggered a
   capture. Counting it would fail a board whose recording starts among bounces.
 
@@ -27,8 +27,8 @@
 4. Nobody passes with a bad measurement, or with too few measurements.
 5. A press that my board didn't answer in time fails, unless the recording stopped too soon to tell.
 6. The excerpt is small, and shows what my recording showed at the first failure.
-7. Marking never overwrites my recording or the sheet, and no link among my files redirects the
-   excerpt onto another file.
+7. Marking never overwrites my recording or the sheet, or a file that a link at the excerpt's name
+   leads to.
 
 ## Other rules
 Recordings
@@ -44,7 +44,7 @@ Recordings
 - A scale may be any whole number of femtoseconds below 2^63, and a timestamp any below 2^63.
 - A dump gets no mark if it has no `$timescale`, goes back in time, uses an undeclared code or is
   otherwise damaged. The digits of a bus that the sheet doesn't use aren't checked.
-- A dump has no closing mark, so one that's cut short among its values may be marked as a shorter one.
+- A dump has no closing mark, so one that's cut short may be marked as a shorter recording.
 
 Names
 - A signal has no pin if it's missing, if its name fits two different wires, if it's a whole bus or

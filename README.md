@@ -80,7 +80,7 @@ The excerpt
   Writing those levels out as text is only tested.
 - The file has at most 7,000 bytes, besides the names of its one or two signals.
 - It's the only file that's changed, and only after a check on each run that it's neither input,
-  and that its name isn't a symbolic link. A link that's made during the save itself isn't seen.
+  and that its name isn't a symbolic link. A link that's made after that check isn't seen.
 
 These are only tested:
 - Reading the text of dumps and sheets, matching names, and that a signal with no pin fails.
