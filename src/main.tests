@@ -196,3 +196,17 @@ test "feedback is printed even if the excerpt can't be written" with scenarios {
     expect outcome.stderr.starts_with("pinmark: no excerpt was written: nowhere/a.vcd")
   })
 }
+
+const pulse_sheet = "signal led\nwidth led high 95ms to 105ms\n"
+
+fn dump_in_ms(changes: Str) -> Text {
+  variables = "$var wire 1 ! led $end\n$var wire 1 % button $end"
+  "$timescale 1ms $end\n{variables}\n$enddefinitions $end\n{changes}\n"
+}
+
+test "a comment that swallows a $dumpoff gets no mark" with scenarios {
+  changes = "#0 0! #100 1! #200 0!\n#300 $comment paused $dumpoff $end\n#900 $dumpon 0! $end #1000"
+  with_files(pulse_sheet, dump_in_ms(changes), () => {
+    expect run_command("lab ann.vcd") == refusal("ann.vcd:6: '$comment' has no $end")
+  })
+}
