@@ -103,3 +103,31 @@ test outcome_of {
   "#0 $enddefinitions $end" => "3: '$enddefinitions' comes after $enddefinitions"
   "#0 $timescale 1s $end"   => "3: '$timescale' comes after $enddefinitions"
 }
+
+// A timestamp, a value, a command with or without values, or a comment.
+const sound_items: List<Text> = [
+  "",
+  "#2",
+  "x!",
+  "b0 #",
+  "r3.3 $",
+  "$dumpoff $end",
+  "$dumpoff x! $end",
+  "$dumpoff rNaN $ $end",
+  "$dumpon $end",
+  "$dumpall 1! $end",
+  "$comment next $end",
+]
+
+test "whatever follows a section that lost its $end, it's refused or read as it was meant" {
+  section = each("$comment", "$date", "$version", "$scope", "$upscope", "$vcdclose")
+  for first in sound_items {
+    for second in sound_items {
+      (before, after) = ("#0 0! b100 # #1 {section} note", "{first} {second} #3")
+      meant = outcome_of("{before} $end {after}")
+      for slip in [" ", "$end ", " end "] {
+        expect [meant, "3: '{section}' has no $end"].has(outcome_of("{before}{slip}{after}"))
+      }
+    }
+  }
+}
