@@ -37,8 +37,9 @@ Recordings
 - x, z, VHDL's u, w, l, h and -, and any time after `$dumpoff` until a new value, are all unknown.
 - Values inside `$dumpvars`, `$dumpall`, `$dumpon` and `$dumpoff` count like any others. Those
   commands are refused among the declarations.
-- A comment is passed over as far as its `$end`. Among the values, one that has both a keyword and a
-  timestamp or a level in it is taken to have lost its `$end`, and the dump gets no mark.
+- A comment is passed over as far as its `$end`. Among the values, it's taken to have lost its
+  `$end` if it has `$dumpoff` anywhere in its text, or both a keyword and a timestamp or a level.
+  Then the dump gets no mark. The same goes for any other section that's passed over there.
 - A tool's own section is passed over among the declarations. Among the values, a keyword that isn't
   in the standard is refused, since it may be a misspelled command.
 - A scale may be any whole number of femtoseconds below 2^63, and a timestamp any below 2^63.

@@ -49,6 +49,10 @@ every requirement is met, 1 if not, 2 if an input can't be used, and 3 if output
 - With `debounce`, an edge is a press only if the button was seen to rest that long before it.
 - Names ignore ASCII case, and may leave out outer scopes. `PORTB[5]` is one bit of a bus.
 
+## The recording
+- After the declarations, a comment can't mention `$dumpoff`, and nor can a section such as
+  `$version`. Even a sound one is taken to have lost its `$end`, and the dump gets no mark.
+
 [NOTES.md](NOTES.md) has the finer rules.
 
 ## What's proved, and what's tested

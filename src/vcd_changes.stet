@@ -102,12 +102,13 @@ fn Reader.read_command(edit self, keyword: [u8], edit tokens: Tokens) {
 }
 
 // A comment may mention a command, or a value. One with both has run on to a later section's $end.
+// A $dumpoff needs no values to make every level unknown, so it's suspect even by itself.
 fn Reader.pass_over(self, keyword: [u8], edit tokens: Tokens) {
   opening = tokens
   words = tokens.section(keyword)
-  if words.any(word => opens_section(word)) and words.any(word => @looks_recorded(word.bytes)) {
-    fail opening.unclosed(keyword)
-  }
+  has_both =
+    words.any(word => opens_section(word)) and words.any(word => @looks_recorded(word.bytes))
+  if has_both or words.any(word => word.contains("$dumpoff")) { fail opening.unclosed(keyword) }
 }
 
 // Whether the word could be a timestamp or a level.

@@ -74,6 +74,12 @@ test "a comment that runs on into another section is refused at its own line" {
   expect outcome_of("#0 0! $comment a\n{lost} $end") == "3: '$comment' has no $end"
 }
 
+test "a section with $dumpoff anywhere in its text is refused" {
+  section = each("$comment", "$version")
+  text = each("paused$dumpoff", "paused$end$dumpoff", "see '$dumpoff'.", "no $dumpoff here")
+  expect outcome_of("#0 0! {section} {text} $end #1") == "3: '{section}' has no $end"
+}
+
 test "a message quotes no more than 40 bytes of a word" {
   code = "?".repeat(40)
   expect outcome_of("1{code}") == "3: no $var has the code '{code}'"

@@ -36,6 +36,8 @@ test "variables are named by their scopes" {
 
 expect header_of("\u{feff}$timescale 100s $end\r\n$enddefinitions $end").scale == 10.pow(17)
 
+expect problem_in("$comment uses $dumpoff $end $timescale 1s $end $enddefinitions $end") == "none"
+
 test "a scale is any whole number of femtoseconds below 2^63" (scale: Scale) {
   expect header_of("$timescale {scale}fs $end $enddefinitions $end").scale == scale
 }
