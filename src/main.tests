@@ -210,3 +210,59 @@ test "a comment that swallows a $dumpoff gets no mark" with scenarios {
     expect run_command("lab ann.vcd") == refusal("ann.vcd:6: '$comment' has no $end")
   })
 }
+
+fn expect_pass(sheet: Str, changes: Str, stdout: Str) {
+  with_files(sheet, dump_in_ms(changes), () => {
+    expect run_command("lab ann.vcd") == CommandResult { stdout }
+  })
+}
+
+test "a good recording passes though a $dumpoff ends it" with scenarios {
+  ending = each("#500 $dumpoff x! $end", "$dumpoff $end")
+  expect_pass(
+    pulse_sheet,
+    "#0 0! #100 1! #200 0! {ending}",
+    """
+      led: recorded as led
+
+      PASS  led is high for 95ms to 105ms
+            Measured 1 pulse of 100ms.
+
+      1 of 1 requirement met.
+
+      """,
+  )
+}
+
+test "a pulse that a closing $dumpoff cuts off isn't measured" with scenarios {
+  ending = "#500 $dumpoff {each("x!", "0!")} x% $end #500 $comment done $end"
+  expect_pass(
+    pulse_sheet,
+    "#0 0! #100 1! #200 0! #450 1! {ending}",
+    """
+      led: recorded as led
+
+      PASS  led is high for 95ms to 105ms
+            Measured 1 pulse of 100ms.
+            Left out 1 pulse that the recording cuts off.
+
+      1 of 1 requirement met.
+
+      """,
+  )
+}
+
+test "an unknown level fails before a closing $dumpoff, or after any other" with scenarios {
+  (ending, failure, end) = each(
+    ("#500 z! $dumpoff x! $end", "floating (z) for 0s", "500ms"),
+    ("#500 $dumpoff x! $end #501", "unknown (x) for 1ms", "501ms"),
+  )
+  expect_feedback(pulse_sheet, dump_in_ms("#0 0! #100 1! #200 0! {ending}"), """
+    FAIL  led is high for 95ms to 105ms
+          Measured 1 pulse of 100ms.
+          Failure at 500ms: led is {failure}.
+
+    0 of 1 requirement met.
+    excerpt.vcd shows the first failure, from 289ms to {end}.
+    """)
+}
