@@ -271,6 +271,35 @@ test "marks, feedback and excerpts agree with the model" (seed: u64) {
   }
 }
 
+// The feedback, the verdict and the excerpt.
+fn results_of(sheet: Sheet, dump: Str) -> (Text, Bool, Text?) {
+  submission = mark_dump(sheet, dump.bytes)
+  excerpt = excerpts.of_first_failure(sheet, submission)
+  (feedback.report(sheet, submission), submission.passes(), excerpt?.dump())
+}
+
+test "adding a closing $dumpoff changes no feedback, verdict or excerpt" (seed: u64) {
+  var rng = random.new(seed)
+  values = ["bx !", "b0 !", "b111 !", "x?", "z?", "0?", "1?"]
+  for _ in 0..10 {
+    lines = List.filled_by(1 + rng.below(3), _ => line_of(random_exercise(edit rng), "ms"))
+    sheet = sheets.parse("signal led port[1]\nsignal key\n{lines.join("")}")
+    size = 1 + rng.below(30)
+    drawings = List.filled_by(2, _ => random_levels(edit rng, size))
+    dump = dump_of(edit rng, drawings, 0, "ms")
+    if dump.contains("#{size - 1} $dumpoff") { continue }  // It has one there already.
+
+    inside = List.filled_by(rng.below(4), _ => values[rng.below(values.size)]).join(" ")
+    expect results_of(sheet, "{dump} $dumpoff {inside} $end") == results_of(sheet, dump)
+  }
+}
+
+test "a closing $dumpoff adds nothing to the excerpt of a pin that never had a value" {
+  sheet = sheets.parse("signal led\nwidth led high 1s to 2s")
+  dump = "$timescale 1s $end $var wire 1 ! led $end $enddefinitions $end #0 #5"
+  expect results_of(sheet, "{dump} $dumpoff x! $end") == results_of(sheet, dump)
+}
+
 fn passes_with_pulse(sheet: Sheet, timescale: Str, ticks: Int) -> Bool {
   header = "$timescale {timescale} $end $var wire 1 ! led $end $enddefinitions $end"
   mark_dump(sheet, "{header} #0 0! #1 1! #{1 + ticks} 0!".bytes).passes()

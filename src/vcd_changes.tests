@@ -1,3 +1,4 @@
+import random
 import ./drawings { drawing_of }
 import ./vcd_tokens { Damaged }
 
@@ -135,5 +136,62 @@ test "whatever follows a section that lost its $end, it's refused or read as it 
         expect [meant, "3: '{section}' has no $end"].has(outcome_of("{before}{slip}{after}"))
       }
     }
+  }
+}
+
+// The model below takes a dump as a list of these, where "#" is the same time again and "#+" is the
+// next tick. Those that matter most are here more than once.
+const model_words =
+  "$dumpoff $dumpoff $dumpoff $end $end $end $end $dumpon $dumpall $comment # #+ 1! z! 1b r3.3"
+
+// Where the $end is, if a $dumpoff that only ends the recording starts here.
+fn closing_end(words: [Str], start: Int) -> Int? {
+  if words[start] != "$dumpoff" or words[start..].has("#+") { return none }
+  size = try words[start + 1..].find_where(word => word == "$end" or word.starts_with("$dump"))
+  end = start + 1 + size
+  is_followed = words[end..].any(word => word is "1!" | "z!" | "1b" | "r3.3")
+  if words[end] == "$end" and not is_followed { end } else { none }
+}
+
+// Draws a led that starts low.
+fn model_drawing(words: [Str]) -> Text {
+  var past = "", level: Str = "0", at = 0
+  while at < words.size {
+    at = closing_end(words, at) else at
+    match words[at] {
+      "#+" => past.add(level)
+      "$dumpoff" => level = "x"
+      "1!" => level = "1"
+      "z!" => level = "z"
+      else => {}
+    }
+
+    at += 1
+  }
+
+  past + level
+}
+
+fn written_out(words: [Str]) -> Text {
+  var changes = "#0 0!", time = 0
+  for word in words {
+    if word == "#+" { time += 1 }
+    changes.add(match word {
+      "#" | "#+" => " #{time}"
+      "$comment" => " $comment done $end"
+      "r3.3" => " r3.3 $"
+      else => " {word}"
+    })
+  }
+
+  changes
+}
+
+test "a $dumpoff changes the levels unless it only ends the recording" (seed: u64) {
+  var rng = random.new(seed)
+  choices = model_words.words().list()
+  for _ in 0..200 {
+    words = List.filled_by(2 + rng.below(7), _ => choices[rng.below(choices.size)])
+    expect outcome_of(written_out(words)).starts_with("#0 {model_drawing(words)} ")
   }
 }
