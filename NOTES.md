@@ -12,8 +12,7 @@
 - **Should a coarse recording be refused?** Ticks are taken as exact. With ticks of 1s, an edge at
   the same tick as the press passes `0s to 50ms`. A sheet could name the coarsest scale it accepts.
 - **How far does an unknown level reach?** Once a signal has been high or low, any unknown level
-  fails every requirement that uses the signal, since it could hide a pulse or a press. So does a
-  `$dumpoff` at the very last timestamp, which could instead end the recording. An unknown level
+  fails every requirement that uses the signal, since it could hide a pulse or a press. One
   before the first known one is taken as a board that's still starting: it neither passes nor fails.
 - **Is an edge in the recording's first `debounce` a press?** No rest was seen before it, so it's
   reported as a bounce, and the board needn't answer it. That loses the press that triggered a
@@ -29,14 +28,19 @@
 6. The excerpt is small, and shows what my recording showed at the first failure.
 7. Marking never overwrites my recording or the sheet, or a file that a link at the excerpt's name
    leads to.
+8. Adding a closing `$dumpoff`, with its values and its `$end`, to a sound recording that has none
+   at its last timestamp changes nothing in my feedback, exit code or excerpt.
 
 ## Other rules
 Recordings
 - A recording runs from its first timestamp to its last. A value before any timestamp is at 0.
 - Of several values at one timestamp, only the last counts. A signal's first value isn't an edge.
 - x, z, VHDL's u, w, l, h and -, and any time after `$dumpoff` until a new value, are all unknown.
-- Values inside `$dumpvars`, `$dumpall`, `$dumpon` and `$dumpoff` count like any others. Those
-  commands are refused among the declarations.
+- A closing `$dumpoff` is one at the last timestamp, with an `$end` of its own that no value of any
+  variable follows. It only ends the recording: neither it nor its values change a level. Damage
+  inside it is refused, and values before it at that timestamp count, unknown ones too.
+- Values inside `$dumpvars`, `$dumpall`, `$dumpon` and any other `$dumpoff` count like any others.
+  Those commands are refused among the declarations.
 - A comment is passed over as far as its `$end`. Among the values, it's taken to have lost its
   `$end` if it has `$dumpoff` anywhere in its text, or both a keyword and a timestamp or a level.
   Then the dump gets no mark. The same goes for any other section that's passed over there.

@@ -50,6 +50,8 @@ every requirement is met, 1 if not, 2 if an input can't be used, and 3 if output
 - Names ignore ASCII case, and may leave out outer scopes. `PORTB[5]` is one bit of a bus.
 
 ## The recording
+- A `$dumpoff` makes every level unknown, unless it's at the last timestamp and no value follows its
+  `$end`. Then it only ends the recording.
 - After the declarations, a comment can't mention `$dumpoff`, and nor can a section such as
   `$version`. Even a sound one is taken to have lost its `$end`, and the dump gets no mark.
 

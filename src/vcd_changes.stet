@@ -18,6 +18,7 @@ pub fn read(edit tokens: Tokens, header: Header, pins: [Pin?]) -> Recording {
 
   var reader = Reader(header, pins)
   while tokens.next() is some(word) { reader.read_item(word, edit tokens) }
+  reader.apply_open_dumpoff()
 
   span = reader.span else fail tokens.damaged("nothing was recorded")
   Recording { scale: header.scale, span, waves: take reader.waves }
@@ -29,6 +30,11 @@ type Reader {
   waves: List<Wave>,
   probes_by_code: Map<List<u8>, List<Probe>>,  // Every declared code is here, even with no probes.
   span: Span? = none,                          // from the first timestamp to the latest
+
+  // The level that a $dumpoff gives each wave, before its $end and after. These are held back until
+  // it's clear that it doesn't just end the recording, so those of one that does are never applied.
+  open_dumpoff: List<Level>? = none,
+  closed_dumpoff: List<Level>? = none,
 }
 
 fn Reader.new(header: Header, pins: [Pin?]) -> Reader {
@@ -54,7 +60,7 @@ fn Reader.read_item(edit self, word: [u8], edit tokens: Tokens) {
       code = tokens.next() else fail tokens.damaged("{quote(word)} has no code")
       probes = @probes_by_code.get(code) else fail undeclared(code, tokens)
       if not probes.is_empty() { fail tokens.damaged("{quote(word)} isn't a level of a pin") }
-      _ = @now()  // This is a value too, so it may start the recording.
+      _ = @begin_value()
     }
     else => {
       if word.size == 1 or level_of(word[0]) is none {
@@ -75,6 +81,11 @@ fn Reader.read_timestamp(edit self, word: [u8], tokens: Tokens) {
     fail tokens.damaged("time goes back from #{so_far.to} to #{time}")
   }
 
+  if time > so_far.to {
+    @apply_closed_dumpoff()
+    @apply_open_dumpoff()
+  }
+
   @span = Span { from: so_far.from, to: time }
 }
 
@@ -82,11 +93,14 @@ fn parse_ticks(digits: [u8]) -> Ticks? { Ticks.of(try Int.of(try digits.to_u64()
 
 fn Reader.read_command(edit self, keyword: [u8], edit tokens: Tokens) {
   match keyword.utf8_lossy() {
-    "$dumpvars" | "$dumpall" | "$dumpon" | "$end" => {}  // These only surround ordinary values.
+    // These only surround ordinary values, but the next $end is theirs.
+    "$dumpvars" | "$dumpall" | "$dumpon" => @apply_open_dumpoff()
     "$dumpoff" => {
-      time = @now()
-      for edit wave in @waves { wave.record(time, :unknown) }
+      _ = @now()  // Like a value, it may start the recording.
+      @apply_open_dumpoff()
+      @open_dumpoff = List.filled(@waves.size, Level.unknown)
     }
+    "$end" => if @open_dumpoff.take() is some(levels) { @closed_dumpoff = levels }
 
     // Two dumps in one file would give each other's codes the wrong meaning.
     "$timescale" | "$var" | "$enddefinitions" => {
@@ -99,6 +113,23 @@ fn Reader.read_command(edit self, keyword: [u8], edit tokens: Tokens) {
     // It may be a misspelled command, so passing over it could hide a failure.
     else => fail tokens.damaged("{quote(keyword)} isn't a command of a dump")
   }
+}
+
+// A value or a later time has followed it.
+fn Reader.apply_closed_dumpoff(edit self) {
+  if @closed_dumpoff.take() is some(levels) { @record_all(levels) }
+}
+
+// Another command, a later time or the end of the dump has come before its $end.
+fn Reader.apply_open_dumpoff(edit self) {
+  levels = @open_dumpoff.take() else return
+  @apply_closed_dumpoff()  // That one came first.
+  @record_all(levels)
+}
+
+fn Reader.record_all(edit self, levels: [Level]) {
+  time = @now()
+  for index, level in levels { @waves[index].record(time, level) }
 }
 
 // A comment may mention a command, or a value. One with both has run on to a later section's $end.
@@ -128,15 +159,25 @@ fn Reader.now(edit self) -> Ticks {
   span.to
 }
 
+// Returns the time of a value of any variable, even one that the sheet doesn't use.
+fn Reader.begin_value(edit self) -> Ticks {
+  @apply_closed_dumpoff()
+  @now()
+}
+
 fn Reader.set(edit self, code: [u8], value: [u8], tokens: Tokens) {
-  time = @now()
+  time = @begin_value()
   probes = @probes_by_code.get(code) else fail undeclared(code, tokens)
   for probe in probes {
     level = bit_of(value, probe.pin) else fail tokens.damaged(
       "{quote(value)} isn't a value of the variable with code {quote(code)}"
     )
 
-    @waves[probe.wave_index].record(time, level)
+    if edit @open_dumpoff is some(levels) {
+      levels[probe.wave_index] = level
+    } else {
+      @waves[probe.wave_index].record(time, level)
+    }
   }
 }
 

@@ -27,7 +27,7 @@ test "values last until they change, or the recording ends" {
 test "a recording starts at its first timestamp, or at 0 if a value comes before that" {
   expect outcome_of("#2 1! #3") == "#2 xx11 xxxx"
   expect outcome_of("1! #2 0!") == "#0 110 xxx"
-  expect outcome_of("{each("1b", "r3.3 $", "sidle $")} #2 0!") == "#0 xx0 xxx"
+  expect outcome_of("{each("1b", "r3.3 $", "sidle $", "$dumpoff $end")} #2 0!") == "#0 xx0 xxx"
 }
 
 test "a short value is extended to the left" {
@@ -53,6 +53,25 @@ test "the values inside a command count like any others" {
 
 test "a value inside $dumpoff is a new value" {
   expect outcome_of("#0 1! b0 # #1 $dumpoff x! bz # $end #2") == "#0 1xx 0zz"
+}
+
+fn after_high_levels(ending: Str) -> Text { outcome_of("#0 1! b100 # #1 {ending}") }
+
+test after_high_levels {
+  "$dumpoff x! bz # rNaN $ $end"         => "#0 11 11"
+  "0! $dumpoff 1! $end #1 $dumpon $end"  => "#0 10 11"
+  "x! $dumpoff $end"                     => "#0 1x 11"
+  "$dumpoff z! $end $dumpoff $end"       => "#0 11 11"
+  "$dumpoff z! $end $dumpoff x! $end"    => "#0 1z 1x"
+  "$dumpoff z! $end 1b"                  => "#0 1z 1x"
+  "$dumpoff z! $end r3.3 $"              => "#0 1z 1x"
+  "$dumpoff z!"                          => "#0 1z 1x"
+  "$dumpoff z! $comment done $end"       => "#0 1z 1x"
+  "$dumpoff $dumpall z! $end"            => "#0 1z 1x"
+  "$dumpoff z! #2 $end"                  => "#0 1zz 1xx"
+  "$dumpoff 1! $end $dumpoff $dumpon #2" => "#0 1xx 1xx"
+  "$dumpoff x? $end"                     => "3: no $var has the code '?'"
+  "$dumpoff b2 # $end"                   => "3: '2' isn't a value of the variable with code '#'"
 }
 
 test "comments and other variables are passed over" {
@@ -139,10 +158,10 @@ test "whatever follows a section that lost its $end, it's refused or read as it 
   }
 }
 
-// The model below takes a dump as a list of these, where "#" is the same time again and "#+" is the
-// next tick. Those that matter most are here more than once.
-const model_words =
-  "$dumpoff $dumpoff $dumpoff $end $end $end $end $dumpon $dumpall $comment # #+ 1! z! 1b r3.3"
+// The model below takes a dump as a list of these words, where "#" is the same time again and "#+"
+// is the next tick.
+const model_phrases =
+  "$dumpoff z! $end,$dumpoff $end,$dumpoff,$end,$dumpon,$dumpall,$comment,#,#+,1!,z!,1b,r3.3"
 
 // Where the $end is, if a $dumpoff that only ends the recording starts here.
 fn closing_end(words: [Str], start: Int) -> Int? {
@@ -189,9 +208,10 @@ fn written_out(words: [Str]) -> Text {
 
 test "a $dumpoff changes the levels unless it only ends the recording" (seed: u64) {
   var rng = random.new(seed)
-  choices = model_words.words().list()
+  choices = model_phrases.split(',').list()
   for _ in 0..200 {
-    words = List.filled_by(2 + rng.below(7), _ => choices[rng.below(choices.size)])
+    text = List.filled_by(1 + rng.below(7), _ => choices[rng.below(choices.size)]).join(" ")
+    words = text.words().list()
     expect outcome_of(written_out(words)).starts_with("#0 {model_drawing(words)} ")
   }
 }
