@@ -1,23 +1,5 @@
 # Notes
 
-## Open questions
-- **Should a pin that sticks at the end fail?** The spec says that a cut-off pulse is never
-  measured, so a last pulse that's already too long doesn't fail. A heartbeat that stops after two
-  beats of a minute's recording passes, unless the sheet asks for more with `count`. The feedback
-  mentions it only for a width at the level that the pin stuck at, and never for a period.
-- **Should each press need an answer of its own?** Presses that one edge answers in time are one
-  measurement, even if `debounce` has shown that they're separate. So with `900ms to 1s`, three
-  presses and one edge pass, though the last press is only 10ms before that edge. That suits a
-  crossing light. For a toggle, the later presses would have to fail, and only `count` catches them.
-- **Should a coarse recording be refused?** Ticks are taken as exact. With ticks of 1s, an edge at
-  the same tick as the press passes `0s to 50ms`. A sheet could name the coarsest scale it accepts.
-- **How far does an unknown level reach?** Once a signal has been high or low, any unknown level
-  fails every requirement that uses the signal, since it could hide a pulse or a press. One
-  before the first known one is taken as a board that's still starting: it neither passes nor fails.
-- **Is an edge in the recording's first `debounce` a press?** No rest was seen before it, so it's
-  reported as a bounce, and the board needn't answer it. That loses the press that triggered a
-  capture. Counting it would fail a board whose recording starts among bounces.
-
 ## Rules that must always hold
 1. My times are compared exactly. A time on a limit passes and one tick outside it fails, whatever
    my recording's scale.
@@ -36,6 +18,9 @@ Recordings
 - A recording runs from its first timestamp to its last. A value before any timestamp is at 0.
 - Of several values at one timestamp, only the last counts. A signal's first value isn't an edge.
 - x, z, VHDL's u, w, l, h and -, and any time after `$dumpoff` until a new value, are all unknown.
+- Once a signal has been high or low, any unknown level fails every requirement that uses it, since
+  it could hide a pulse or a press. One before that is taken as a board that's still starting: it
+  neither passes nor fails.
 - A closing `$dumpoff` is one at the last timestamp, with an `$end` of its own that no value of any
   variable follows. It only ends the recording: neither it nor its values change a level. Damage
   inside it is refused, and values before it at that timestamp count, unknown ones too.
@@ -47,6 +32,8 @@ Recordings
 - A tool's own section is passed over among the declarations. Among the values, a keyword that isn't
   in the standard is refused, since it may be a misspelled command.
 - A scale may be any whole number of femtoseconds below 2^63, and a timestamp any below 2^63.
+- Ticks are exact, however coarse they are. With ticks of 1s, an edge at the same tick as the press
+  passes `0s to 50ms`.
 - A dump gets no mark if it has no `$timescale`, goes back in time, uses an undeclared code or is
   otherwise damaged. The digits of a bus that the sheet doesn't use aren't checked.
 - A dump has no closing mark, so one that's cut short may be marked as a shorter recording.
@@ -60,11 +47,21 @@ Names
 - No name on a sheet can start with `#`, so a remark after a signal is refused, as on other lines.
 - Spaces in a recorded name become underscores. Only the last 500 bytes of its scopes are kept.
 
+Widths and periods
+- A pin that sticks at the end doesn't fail, even if its cut-off pulse is already too long.
+- If the recording runs on for more than a period's longer limit after the signal's last such edge,
+  the feedback says so, straight after "Measured". That's no failure, since a single beep rightly
+  stops. A signal with no such edge gets no such line.
+
 Delays
+- An edge that ends the button's first known level in less than the `debounce` time isn't a press,
+  and needn't be answered. If it's of the pressing kind, the feedback says that it comes too early
+  to tell from a bounce, and doesn't count it as one.
 - An edge at the same tick as the press answers it, with a delay of 0. An output that's already at
   the level that it should go to hasn't answered.
 - A press fails if the output is unknown at it or just before it, even while the board is starting.
-- Presses that one edge answers in time are one measurement, from the first of them.
+- Presses that one edge answers in time are one measurement, from the first of them, even if
+  `debounce` has shown that they're separate.
 - A late edge is measured as too long, unless another press came first. Then the earlier press is
   unanswered.
 - A press with no answer is left out if the recording ends before the last tick that's in time.

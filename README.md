@@ -50,6 +50,8 @@ every requirement is met, 1 if not, 2 if an input can't be used, and 3 if output
 - Names ignore ASCII case, and may leave out outer scopes. `PORTB[5]` is one bit of a bus.
 
 ## The recording
+- Record with ticks that are much finer than the sheet's limits. Ticks are taken as exact however
+  coarse they are, so with ticks of 1s, an edge at the same tick as the press passes `0s to 50ms`.
 - A `$dumpoff` makes every level unknown, unless it's at the last timestamp and no value follows its
   `$end`. Then it only ends the recording.
 - After the declarations, a comment can't mention `$dumpoff`, and nor can a section such as
