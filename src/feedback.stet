@@ -104,6 +104,12 @@ fn details(mark: Mark, sheet: Sheet, submission: Submission) -> List<Text> {
 
   scale = submission.recording.scale
   var lines: List<Text> = [measurements(mark, scale)]
+  if quantity is :period(signal, edge) and mark.stopped_at is some(time) {
+    lack = "{sheet.signals[signal].name} has no {edge.name} edge after {show_ticks(time, scale)}"
+    end = show_ticks(submission.recording.span.to, scale)
+    lines.push("{lack}, though the recording runs to {end}.")
+  }
+
   if mark.cut_off > 0 {
     lines.push("Left out {counted(mark.cut_off, quantity)} that the recording cuts off.")
   }

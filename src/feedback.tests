@@ -55,6 +55,26 @@ test "a missing signal lists no more than 12 of the recording's names" {
   expect names_listed_of(13) == "The recording has 0, 1, 2, 3, 4, 5, 6, 7, 8, 9, 10, 11 and 1 more."
 }
 
+fn period_details(changes: Str) -> List<Text> {
+  sheet = "signal led\nperiod led rising 2ms to 3ms"
+  lines = report_on(sheet, "$var wire 1 l led $end", changes).lines()
+  lines[3..lines.size - 2].map(line => copy line.trim())
+}
+
+test "a period that fails also says where its edges stop" {
+  expect period_details("#0 0l #1 1l #2 xl #8 1l #9") == [
+    "Measured 0 periods.",
+    "led has no rising edge after 1ms, though the recording runs to 9ms.",
+    "Needs at least 1 period.",
+    "Failure at 2ms: led is unknown (x) for 6ms.",
+  ]
+}
+
+test "a signal with no such edge isn't said to stop" {
+  expect period_details("#0 xl #1 1l #2 0l #9")
+    == ["Measured 0 periods.", "Needs at least 1 period."]
+}
+
 // What's said of a led that has 2ms to rise after the key falls.
 fn delay_details(changes: Str) -> List<Text> {
   sheet = "signal key\nsignal led\ndelay key falling led rising 1ms to 2ms"

@@ -266,3 +266,48 @@ test "an unknown level fails before a closing $dumpoff, or after any other" with
     excerpt.vcd shows the first failure, from 289ms to {end}.
     """)
 }
+
+test "a period's feedback says that the board stopped" with scenarios {
+  sheet = "{pulse_sheet}period led rising 990ms to 1010ms\nperiod led changing 100ms to 900ms"
+  expect_pass(
+    sheet,
+    "#0 0! #100 1! #200 0! #1100 1! #1200 0! #2100 1! #60000",
+    """
+      led: recorded as led
+
+      PASS  led is high for 95ms to 105ms
+            Measured 2 pulses of 100ms.
+            Left out 1 pulse that the recording cuts off.
+      PASS  led rises every 990ms to 1.01s
+            Measured 2 periods of 1s.
+            led has no rising edge after 2.1s, though the recording runs to 60s.
+      PASS  led changes every 100ms to 900ms
+            Measured 4 periods, from 100ms to 900ms.
+            led has no changing edge after 2.1s, though the recording runs to 60s.
+
+      3 of 3 requirements met.
+
+      """,
+  )
+}
+
+test "a board hasn't stopped until more than the longer limit has passed" with scenarios {
+  sheet = "signal led\nperiod led falling 990ms to 1010ms\nperiod led falling 990ms to 1009ms"
+  dump = dump_in_ms("#0 0! #10 1! #20 0! #110 1! #120 0! #221").replace("1ms", "10ms")
+  with_files(sheet, dump, () => {
+    expect run_command("lab ann.vcd") == CommandResult {
+      stdout: """
+        led: recorded as led
+
+        PASS  led falls every 990ms to 1.01s
+              Measured 1 period of 1s.
+        PASS  led falls every 990ms to 1.009s
+              Measured 1 period of 1s.
+              led has no falling edge after 1.2s, though the recording runs to 2.21s.
+
+        2 of 2 requirements met.
+
+        """,
+    }
+  })
+}

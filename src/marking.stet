@@ -4,7 +4,7 @@ import ./pulses { is_whole_pulse, stays_known }
 import ./sheets { Delay, Requirement }
 import ./times { Limits, Scale, Ticks }
 import ./vcd_changes { Recording }
-import ./waves { Level, Span, Wave }
+import ./waves { Edge, Level, Span, Wave }
 
 pub type Fault =
   | too_short
@@ -21,6 +21,8 @@ pub data Mark {
   failures: List<Failure>,
   cut_off: Size = 0,  // how many measurements an end of the recording prevented
   bounces: Size = 0,  // how many of a button's edges weren't taken as presses of their own
+  // a period's last edge, if the next is overdue at the end
+  stopped_at: Ticks? = none,
 }
 
 pub fn Mark.has_enough(self) -> Bool { @measured.size >= @requirement.count }
@@ -31,6 +33,14 @@ pub fn Mark.first_failure(self) -> read Failure? { @failures.min_by(failure => f
 
 spec fn is_within(limits: Limits, ticks: Int, scale: Int) -> Bool {
   limits.shortest <= ticks * scale <= limits.longest
+}
+
+spec fn is_last_edge(wave: Wave, edge: Edge, time: Int) -> Bool {
+  any i in 0..wave.changes.size {
+    wave.changes[i].time == time
+      and wave.has_edge(i, edge)
+      and every j in i + 1..wave.changes.size { not wave.has_edge(j, edge) }
+  }
 }
 
 pub fn mark(requirement: Requirement, recording: Recording) -> Mark {
@@ -64,6 +74,17 @@ pub fn mark(requirement: Requirement, recording: Recording) -> Mark {
     }
   }
 
+  // A signal is said to stop just at its last such edge, and only if that's too long before the
+  // end.
+  claim match requirement.quantity {
+    :period(signal, edge) => every time: Ticks {
+      (result.stopped_at == time)
+        == (is_last_edge(waves[signal], edge, time)
+          and (recording.span.to - time) * recording.scale > requirement.limits.longest)
+    }
+    else => result.stopped_at is none
+  }
+
   match requirement.quantity {
     :width(signal, level) => {
       wave = recording.waves[signal]
@@ -73,10 +94,14 @@ pub fn mark(requirement: Requirement, recording: Recording) -> Mark {
       Mark { requirement, measured, failures, cut_off: pulses.count_cut_off(wave, level) }
     }
     :period(signal, edge) => {
-      measured = pulses.periods(recording.waves[signal], edge)
+      wave = recording.waves[signal]
+      measured = pulses.periods(wave, edge)
       failures = out_of_limits(measured, requirement.limits, recording.scale)
         + unknown_levels(recording, signal)
-      Mark { requirement, measured, failures }
+      longest = requirement.limits.in_ticks(recording.scale).most
+      last = wave.time_of_last(edge)
+      has_stopped = last is some(time) and recording.span.to - time > longest
+      Mark { requirement, measured, failures, stopped_at: if has_stopped { last } else { none } }
     }
     :delay(delay) => mark_delay(requirement, delay, recording)
   }

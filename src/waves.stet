@@ -68,6 +68,14 @@ pub fn Wave.has_edge(self, index: Int, edge: Edge) -> Bool {
   0 < index < @changes.size and is_edge(edge, @changes[index - 1].level, @changes[index].level)
 }
 
+pub fn Wave.time_of_last(self, edge: Edge) -> Ticks? {
+  for index, change in reverse @changes {
+    if @has_edge(index, edge) { return change.time }
+  }
+
+  none
+}
+
 // How many changes have happened once this time has come.
 pub fn Wave.count_until(self, time: Ticks) -> Size {
   claim result <= @changes.size
