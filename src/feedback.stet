@@ -114,6 +114,10 @@ fn details(mark: Mark, sheet: Sheet, submission: Submission) -> List<Text> {
     lines.push("Left out {counted(mark.cut_off, quantity)} that the recording cuts off.")
   }
 
+  if mark.has_early_edge {
+    lines.push("Left out 1 edge of the button that comes too early to tell from a bounce.")
+  }
+
   if mark.bounces > 0 {
     lines.push(
       "Left out {mark.bounces.with_noun("bounce or repeat", "bounces or repeats")} of the button."

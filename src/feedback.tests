@@ -100,6 +100,15 @@ test "several bounces are counted in the plural" {
     == "Left out 2 bounces or repeats of the button."
 }
 
+test "a clean press near the start isn't called a bounce" {
+  sheet = "signal key\nsignal led\ndelay key falling debounce 20ms led rising 0s to 50ms"
+  variables = "$var wire 1 k key $end $var wire 1 l led $end"
+  time = each(5, 19, 20)
+  report = report_on(sheet, variables, "#0 1k 0l #{time} 0k #30 1l")
+  expect report.contains("too early to tell from a bounce") == (time < 20)
+  expect not report.contains("bounce or repeat")
+}
+
 test "the signal that never moves, or goes unknown, is the one that's named" {
   expect delay_details("#0 1k 0l #4 1l").last() == "key stays high."
   expect delay_details("#0 1k 0l #1 0k #2 1l #3 xk #7").last()

@@ -311,3 +311,32 @@ test "a board hasn't stopped until more than the longer limit has passed" with s
     }
   })
 }
+
+test "an edge that comes too early is told apart from the bounces" with scenarios {
+  sheet = """
+    signal led
+    signal button
+    delay button falling debounce 20ms led rising 0s to 50ms
+    delay button rising debounce 20ms led falling 0s to 50ms
+    """
+  changes = """
+    #0 0! x% #100 1% #105 0% #106 1% #107 0% #115 1! #200 1% #210 0!
+    #500 0% #510 1! #600 1% #610 0! #990 0% #1000
+    """
+  expect_pass(sheet, changes, """
+    led: recorded as led
+    button: recorded as button
+
+    PASS  led rises 0s to 50ms after button falls
+          Measured 1 delay of 10ms.
+          Left out 1 delay that the recording cuts off.
+          Left out 1 edge of the button that comes too early to tell from a bounce.
+          Left out 1 bounce or repeat of the button.
+    PASS  led falls 0s to 50ms after button rises
+          Measured 2 delays of 10ms.
+          Left out 1 bounce or repeat of the button.
+
+    2 of 2 requirements met.
+
+    """)
+}

@@ -19,10 +19,10 @@ pub data Mark {
   requirement: Requirement,
   measured: List<Span>,
   failures: List<Failure>,
-  cut_off: Size = 0,  // how many measurements an end of the recording prevented
-  bounces: Size = 0,  // how many of a button's edges weren't taken as presses of their own
-  // a period's last edge, if the next is overdue at the end
-  stopped_at: Ticks? = none,
+  cut_off: Size = 0,             // how many measurements an end of the recording prevented
+  has_early_edge: Bool = false,  // whether a button's edge came too early to tell from a bounce
+  bounces: Size = 0,             // how many of its other edges weren't presses of their own
+  stopped_at: Ticks? = none,     // a period's last edge, if the next is overdue at the end
 }
 
 pub fn Mark.has_enough(self) -> Bool { @measured.size >= @requirement.count }
@@ -147,6 +147,23 @@ fn presses_of(delay: Delay, recording: Recording) -> List<Ticks> {
   delays.presses(recording.waves[delay.button], delay.press, debounce)
 }
 
+// Whether the button's first known level ends in an edge that would be a press, if the recording
+// showed a longer rest before it.
+fn starts_too_early(delay: Delay, recording: Recording) -> Bool {
+  spec changes = recording.waves[delay.button].changes
+  claim result == any i in 1..changes.size {
+    recording.waves[delay.button].has_edge(i, delay.press)
+      and not presses_of(delay, recording).has(changes[i].time)
+      and every j in 0..i - 1 { changes[j].level is :unknown | :floating }
+  }
+
+  button = recording.waves[delay.button]
+  first = button.changes.find_where(change => change.level.is_known) else return false
+  if not button.has_edge(first + 1, delay.press) { return false }
+  rest = button.changes[first + 1].time - button.changes[first].time
+  times.length(rest, recording.scale) < delay.debounce
+}
+
 fn mark_delay(requirement: Requirement, delay: Delay, recording: Recording) -> Mark {
   spec changes = recording.waves[delay.button].changes
   spec output = recording.waves[delay.output]
@@ -203,6 +220,8 @@ fn mark_delay(requirement: Requirement, delay: Delay, recording: Recording) -> M
 
   var measured = List<Span>(), missed = List<Failure>(), cut_off = 0
   var bounces = delays.presses(recording.waves[delay.button], delay.press, 0).size - presses.size
+  has_early_edge = starts_too_early(delay, recording)
+  if has_early_edge { bounces -= 1 }
   for index, reaction in reactions {
     invariant if missed.is_empty() and measured.all(span => span.to - span.from <= patience) {
       every k in 0..index {
@@ -246,7 +265,7 @@ fn mark_delay(requirement: Requirement, delay: Delay, recording: Recording) -> M
     + missed
     + unknown_levels(recording, delay.button)
     + unknown_levels(recording, delay.output)
-  Mark { requirement, measured, failures, cut_off, bounces }
+  Mark { requirement, measured, failures, cut_off, bounces, has_early_edge }
 }
 
 fn out_of_limits(measured: [Span], limits: Limits, scale: Scale) -> List<Failure> {
