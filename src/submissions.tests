@@ -29,6 +29,9 @@ data Verdict {
   measured: List<(Int, Int)>,
   passes: Bool,
   failure_starts: List<Int> = [],  // in order
+  stopped_at: Int? = none,
+  has_early_edge: Bool = false,
+  bounces: Int = 0,
 }
 
 fn is_known(level: u8) -> Bool { level is '0' | '1' }
@@ -78,15 +81,25 @@ fn is_press(key: Str, tick: Int, exercise: Exercise) -> Bool {
   rested * 3 >= exercise.debounce
 }
 
+// Before this tick there's nothing but unknown levels, and then one known one.
+fn ends_first_level(key: Str, tick: Int) -> Bool {
+  before = key.bytes[..tick]
+  before[before.skip(0, ascii_set("xz"))..].all(level => level == key[tick - 1])
+}
+
 fn model_delays(exercise: Exercise, led: Str, key: Str) -> Verdict {
-  presses = List.filled_by(key.size, tick => tick).filter(tick => is_press(key, tick, exercise))
+  ticks = List.filled_by(key.size, tick => tick)
+  presses = ticks.filter(tick => is_press(key, tick, exercise))
+  others = ticks.filter(tick => has_edge(key, tick, exercise.press) and not presses.has(tick))
+  has_early_edge = others.any(tick => ends_first_level(key, tick))
+  var bounces = others.count(tick => not ends_first_level(key, tick))
   var measured = List<(Int, Int)>(), passes = not goes_unknown(key), last_in_time: Int? = none
   var failure_starts = lapse_starts(key)
   for press in presses {
     deadline = press + exercise.longest / 3
     answer = next_edge(led, press, exercise.answer)
     if answer is some(tick) and tick <= deadline {
-      if last_in_time != tick { measured.push((press, tick)) }
+      if last_in_time != tick { measured.push((press, tick)) } else { bounces += 1 }
       last_in_time = tick
       continue
     }
@@ -99,13 +112,19 @@ fn model_delays(exercise: Exercise, led: Str, key: Str) -> Verdict {
     }
   }
 
-  Verdict { measured, passes, failure_starts }
+  Verdict { measured, passes, failure_starts, has_early_edge, bounces }
+}
+
+fn model_stop(exercise: Exercise, led: Str) -> Int? {
+  ticks = List.filled_by(led.size, tick => tick)
+  last = try ticks.find_last_where(tick => has_edge(led, tick, exercise.answer))
+  if (led.size - 1 - last) * 3 > exercise.longest { last } else { none }
 }
 
 fn model(exercise: Exercise, drawings: [Text]) -> Verdict {
   led = drawings[exercise.output]
   key = drawings[1 - exercise.output]
-  Verdict { measured, passes, failure_starts } = match exercise.kind {
+  found = match exercise.kind {
     :width if exercise.is_high => Verdict {
       measured: between_edges(led, :rising, :falling),
       passes: true,
@@ -114,14 +133,16 @@ fn model(exercise: Exercise, drawings: [Text]) -> Verdict {
     :period => Verdict {
       measured: between_edges(led, exercise.answer, exercise.answer),
       passes: true,
+      stopped_at: model_stop(exercise, led),
     }
     :delay => model_delays(exercise, led, key)
   }
 
+  Verdict { measured, passes, failure_starts, .. } = found
   badly_timed =
     measured.filter(((from, to)) => not (exercise.shortest <= (to - from) * 3 <= exercise.longest))
   Verdict {
-    measured,
+    ..found,
     passes: passes
       and badly_timed.is_empty()
       and measured.size >= exercise.count
@@ -211,6 +232,9 @@ fn verdict_of(mark: Mark, start: Int) -> Verdict {
     measured: mark.measured.map(span => (span.from - start, span.to - start)),
     passes: mark.passes(),
     failure_starts: mark.failures.map(failure => failure.span.from - start).sorted(),
+    stopped_at: mark.stopped_at.map(time => time - start),
+    has_early_edge: mark.has_early_edge,
+    bounces: mark.bounces,
   }
 }
 
