@@ -69,12 +69,16 @@ Marks
   once, and nothing else is. So nothing that's cut off is measured.
 - A width or a period requirement passes exactly when there are enough measurements, all are within
   the limits, and the signal never goes from a known level to an unknown one.
+- A period's signal is found to have stopped exactly when the recording runs on for more than the
+  longer limit after its last such edge. The line of feedback that says so is only tested.
 - A delay requirement passes exactly when the same is true of it and both of its signals, and every
   press finds the output known and is answered in time, or comes too near the end to tell. One edge
   may answer several presses, and only the first of those is held to the shorter limit.
 - Each delay runs from a press of its own, and never a bounce, to the output's first such edge from
   then on. If the output stays known and misses no press, each edge that answers is measured once,
   from the first press that it answers. Which late answers are measured is only tested.
+- A button's edge is found to be too early exactly when it's of the pressing kind, ends the first
+  known level and isn't a press. That it's then reported, and not as a bounce, is only tested.
 - No two of a sheet's signals are given the same wire. Finding the right wire is only tested.
 - Every sheet has a requirement. The exit code of a marking is 0 if every requirement is met, 1 if
   not, 2 if an input can't be used or is the excerpt's file, and 3 if it stops for anything else.
@@ -92,6 +96,7 @@ The excerpt
 
 These are only tested:
 - Reading the text of dumps and sheets, matching names, and that a signal with no pin fails.
+- That a closing `$dumpoff` changes no feedback, exit code or excerpt.
 - The feedback, including its counts. A test compares the example above with a real run.
 - That a crash or a failing disk leaves the older excerpt or the new one, and never a part.
 
