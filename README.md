@@ -69,14 +69,14 @@ Marks
   once, and nothing else is. So nothing that's cut off is measured.
 - A width or a period requirement passes exactly when there are enough measurements, all are within
   the limits, and the signal never goes from a known level to an unknown one.
-- A period's signal is found to have stopped exactly when the recording runs on for more than the
-  longer limit after its last such edge. The line of feedback that says so is only tested.
 - A delay requirement passes exactly when the same is true of it and both of its signals, and every
   press finds the output known and is answered in time, or comes too near the end to tell. One edge
   may answer several presses, and only the first of those is held to the shorter limit.
 - Each delay runs from a press of its own, and never a bounce, to the output's first such edge from
   then on. If the output stays known and misses no press, each edge that answers is measured once,
   from the first press that it answers. Which late answers are measured is only tested.
+- A period's signal is found to have stopped exactly when the recording runs on for more than the
+  longer limit after its last such edge. The line of feedback that says so is only tested.
 - A button's edge is found to be too early exactly when it's of the pressing kind, ends the first
   known level and isn't a press. That it's then reported, and not as a bounce, is only tested.
 - No two of a sheet's signals are given the same wire. Finding the right wire is only tested.

@@ -74,8 +74,7 @@ pub fn mark(requirement: Requirement, recording: Recording) -> Mark {
     }
   }
 
-  // A signal is said to stop just at its last such edge, and only if that's too long before the
-  // end.
+  // A signal is said to stop at its last such edge, exactly if that's too long before the end.
   claim match requirement.quantity {
     :period(signal, edge) => every time: Ticks {
       (result.stopped_at == time)
