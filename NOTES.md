@@ -3,7 +3,8 @@
 ## Rules that must always hold
 1. My times are compared exactly. A time on a limit passes and one tick outside it fails, whatever
    my recording's scale.
-2. A pulse that's cut off by either end of my recording is never measured, and every whole one is.
+2. A pulse that a stretch or either end of my recording cuts off is never measured, and every whole
+   one inside a stretch is.
 3. An unknown level never counts as a passing one.
 4. Nobody passes with a bad measurement, or with too few measurements.
 5. A press that my board didn't answer in time fails, unless the recording stopped too soon to tell.
@@ -12,6 +13,10 @@
    leads to.
 8. Adding a closing `$dumpoff`, with its values and its `$end`, to a sound recording that has none
    at its last timestamp changes nothing in my feedback, exit code or excerpt.
+9. I never pass if, inside a stretch, my pin is off the required `level` for even one tick, or under
+   `nonstop` goes beyond the longer limit without its edge.
+10. Stretches change nothing in the feedback, exit code or excerpt of a sheet that has no `level`,
+    `nonstop`, `while` or `settle`.
 
 ## Other rules
 Recordings
@@ -20,7 +25,7 @@ Recordings
 - x, z, VHDL's u, w, l, h and -, and any time after `$dumpoff` until a new value, are all unknown.
 - Once a signal has been high or low, any unknown level fails every requirement that uses it, since
   it could hide a pulse or a press. One before that is taken as a board that's still starting: it
-  neither passes nor fails.
+  neither passes nor fails, except that it fails a `level` inside a stretch.
 - A closing `$dumpoff` is one at the last timestamp, with an `$end` of its own that no value of any
   variable follows. It only ends the recording: neither it nor its values change a level. Damage
   inside it is refused, and values before it at that timestamp count, unknown ones too.
@@ -47,11 +52,29 @@ Names
 - No name on a sheet can start with `#`, so a remark after a signal is refused, as on other lines.
 - Spaces in a recorded name become underscores. Only the last 500 bytes of its scopes are kept.
 
+Stretches
+- A stretch starts the `settle` time, rounded up to whole ticks, after each time that OTHER takes its
+  level, by an edge or not. Without `while`, one starts that long after the first timestamp.
+- It ends when OTHER leaves the level, and that tick is outside it. Otherwise it ends at the last
+  timestamp, which is inside. One with no ticks isn't a stretch.
+- OTHER is the requirement's second signal, in the feedback and the excerpt, and needs a pin.
+- A signal that turns unknown is a further failure, inside a stretch or not. Of failures that start
+  together, those come last, with SIGNAL's before OTHER's.
+- The feedback says how many stretches were checked if the requirement has `level`, `nonstop`,
+  `while` or `settle`, even `settle 0s`.
+- Each stretch that fails a `level` is one failure, from its first wrong tick to the stretch's end.
+
 Widths and periods
-- A pin that sticks at the end doesn't fail, even if its cut-off pulse is already too long.
+- Whole pulses or periods that no one stretch holds are counted, before any other "Left out" line.
+- Without `nonstop`, a pin that sticks at the end doesn't fail, even if its cut-off pulse is already
+  too long.
+- `nonstop` checks the waits from a stretch's start to its first such edge, and from its last to its
+  end. With no such edge, the stretch is one wait. Each that's beyond the longer limit is a failure,
+  and none is a measurement.
 - If the recording runs on for more than a period's longer limit after the signal's last such edge,
   the feedback says so, straight after "Measured". That's no failure, since a single beep rightly
-  stops. A signal with no such edge gets no such line.
+  stops. A signal with no such edge gets no such line, and nor does a period with `while` or
+  `nonstop`.
 
 Delays
 - An edge that ends the button's first known level in less than the `debounce` time isn't a press,
@@ -68,9 +91,11 @@ Delays
 
 Excerpts
 - The first failure is the one that starts earliest, and a tie goes to the earlier requirement. Too
-  few measurements comes last, and its excerpt starts where the recording does.
+  few measurements or stretches comes last, and its excerpt starts where the recording does.
 - An excerpt has the failed requirement's signals, by the sheet's names and at their original times.
   Of each it has at most 20 changes up to the failure's start, and 100 after.
+- Its margins grow with the longest of the failure, the longer limit if there is one, and the
+  `debounce` or `settle` time.
 - A pass, or a failure only for want of a pin, writes no excerpt and leaves an older one alone.
 - If the excerpt's file is one of the inputs, nothing is marked, and the exit code is 2.
 - Any other trouble with that file matters only if there's an excerpt to write. Then the feedback is
