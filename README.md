@@ -56,6 +56,8 @@ every requirement is met, 1 if not, 2 if an input can't be used, and 3 if output
   `$end`. Then it only ends the recording.
 - After the declarations, a comment can't mention `$dumpoff`, and nor can a section such as
   `$version`. Even a sound one is taken to have lost its `$end`, and the dump gets no mark.
+- A value inside a comment that isn't refused is only text. So a comment whose `$end` is lost or
+  joined to the next word can hide a failure, as in `$dumpall $comment note x! $end`.
 
 [NOTES.md](NOTES.md) has the finer rules.
 

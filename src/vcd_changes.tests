@@ -84,6 +84,11 @@ test "a comment may mention a command, as the standard's own example does" {
   expect outcome_of("{note} #0 $dumpvars 0! $end #1 1!") == "#0 01 xx"
 }
 
+test "a value inside a comment that isn't refused is only text" {
+  slip = each("$dumpall $comment note x! $end", "$comment a $endx! $comment b $end")
+  expect outcome_of("#0 0! #1 {slip} #2") == "#0 000 xxx"
+}
+
 test "a section that holds no values is passed over" {
   section = each("$date today", "$version 2", "$scope module late", "$upscope")
   expect outcome_of("#0 0! {section} $end #1 1!") == "#0 01 xx"
