@@ -201,8 +201,9 @@ fn window_around(failure: Span, requirement: Requirement, recording: Recording) 
 
 // Enough on each side to show a correct measurement, and the rest that made an edge a press.
 fn surroundings(failure: Span, requirement: Requirement, recording: Recording) -> Span {
-  debounce = if requirement.quantity is :delay(delay) { delay.debounce } else { 0 }
-  expected = times.ticks_to_cover(max(requirement.limits.longest, debounce), recording.scale)
+  debounce = if requirement.quantity is :delay(delay, _) { delay.debounce } else { 0 }
+  longest = requirement.quantity.limits().longest
+  expected = times.ticks_to_cover(max(longest, debounce), recording.scale)
   margin = min(max(expected, failure.length()), recording.span.length()) * 2 + 1
   from = max(failure.from - margin, recording.span.from)
   to = min(failure.to + margin, recording.span.to)

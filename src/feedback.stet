@@ -4,7 +4,7 @@ import ./marking { Failure, Mark }
 import ./matching { Match }
 import ./sheets { Quantity, Requirement, Sheet, Signal }
 import ./submissions { Submission }
-import ./times { Scale, Ticks }
+import ./times { Limits, Scale, Ticks }
 import ./waves { Span }
 
 const max_listed_names = 12
@@ -70,22 +70,29 @@ fn listed(names: [Text]) -> Text {
 }
 
 fn describe(requirement: Requirement, sheet: Sheet) -> Text {
-  limits = "{times.show(requirement.limits.shortest)} to {times.show(requirement.limits.longest)}"
   match requirement.quantity {
-    :width(signal, level) => "{sheet.signals[signal].name} is {level.description} for {limits}"
-    :period(signal, edge) => "{sheet.signals[signal].name} {edge.verb} every {limits}"
-    :delay(delay) => {
+    :width(signal, level, limits) => {
+      "{sheet.signals[signal].name} is {level.description} for {show_limits(limits)}"
+    }
+    :period(signal, edge, limits) => {
+      "{sheet.signals[signal].name} {edge.verb} every {show_limits(limits)}"
+    }
+    :delay(delay, limits) => {
       answer = "{sheet.signals[delay.output].name} {delay.answer.verb}"
-      "{answer} {limits} after {sheet.signals[delay.button].name} {delay.press.verb}"
+      "{answer} {show_limits(limits)} after {sheet.signals[delay.button].name} {delay.press.verb}"
     }
   }
 }
 
+fn show_limits(limits: Limits) -> Text {
+  "{times.show(limits.shortest)} to {times.show(limits.longest)}"
+}
+
 fn noun(quantity: Quantity) -> Str {
   match quantity {
-    :width(_, _) => "pulse"
-    :period(_, _) => "period"
-    :delay(_) => "delay"
+    :width(_, _, _) => "pulse"
+    :period(_, _, _) => "period"
+    :delay(_, _) => "delay"
   }
 }
 
@@ -96,7 +103,7 @@ fn counted(count: Int, quantity: Quantity) -> Text {
 fn show_ticks(ticks: Ticks, scale: Scale) -> Text { times.show(times.length(ticks, scale)) }
 
 fn details(mark: Mark, sheet: Sheet, submission: Submission) -> List<Text> {
-  Requirement { quantity, limits, count } = mark.requirement
+  Requirement { quantity, count } = mark.requirement
   unmatched = quantity.signals().filter(signal => submission.matches[signal] is not :found(_))
   if not unmatched.is_empty() {
     return unmatched.map(signal => "No pin was matched to {sheet.signals[signal].name}.")
@@ -104,7 +111,7 @@ fn details(mark: Mark, sheet: Sheet, submission: Submission) -> List<Text> {
 
   scale = submission.recording.scale
   var lines: List<Text> = [measurements(mark, scale)]
-  if quantity is :period(signal, edge) and mark.stopped_at is some(time) {
+  if quantity is :period(signal, edge, _) and mark.stopped_at is some(time) {
     lack = "{sheet.signals[signal].name} has no {edge.name} edge after {show_ticks(time, scale)}"
     end = show_ticks(submission.recording.span.to, scale)
     lines.push("{lack}, though the recording runs to {end}.")
@@ -144,7 +151,7 @@ fn details(mark: Mark, sheet: Sheet, submission: Submission) -> List<Text> {
     lines.push("{which} at {show_ticks(failure.span.from, scale)}: {what}.")
   }
 
-  allowed = limits.in_ticks(scale)
+  allowed = quantity.limits().in_ticks(scale)
   if allowed.fewest > allowed.most {
     lines.push("The recording's ticks of {show_ticks(1, scale)} are too coarse for these limits.")
   }
@@ -169,14 +176,14 @@ fn describe_failure(
   length = times.length(failure.span.length(), scale)
   measurement = "a {noun(requirement.quantity)} of {times.show(length)}"
   match failure.fault {
-    :too_short => "{measurement} is {times.show(requirement.limits.shortest - length)} too short"
-    :too_long => "{measurement} is {times.show(length - requirement.limits.longest)} too long"
+    :too_short(shortest) => "{measurement} is {times.show(shortest - length)} too short"
+    :too_long(longest) => "{measurement} is {times.show(length - longest)} too long"
     :unknown(signal, level) => {
       "{sheet.signals[signal].name} is {level.description} for {times.show(length)}"
     }
-    :unanswered(delay) => {
-      longest = times.show(requirement.limits.longest)
-      "{sheet.signals[delay.output].name} has no {delay.answer.name} edge within {longest} of the press"
+    :unanswered(signal, edge, longest) => {
+      lack = "{sheet.signals[signal].name} has no {edge.name} edge"
+      "{lack} within {times.show(longest)} of the press"
     }
     :obscured(signal, level) => {
       "{sheet.signals[signal].name} is {level.description} when it should answer the press"

@@ -2,15 +2,15 @@
 import ./delays { Responder, has_own_answer, has_started, is_first_edge }
 import ./pulses { is_whole_pulse, stays_known }
 import ./sheets { Delay, Requirement }
-import ./times { Limits, Scale, Ticks }
+import ./times { Femtoseconds, Limits, Scale, Ticks }
 import ./vcd_changes { Recording }
 import ./waves { Edge, Level, Span, Wave }
 
 pub type Fault =
-  | too_short
-  | too_long
+  | too_short(shortest: Femtoseconds)
+  | too_long(longest: Femtoseconds)
   | unknown(signal: Size, level: Level)
-  | unanswered(Delay)
+  | unanswered(signal: Size, edge: Edge, longest: Femtoseconds)
   | obscured(signal: Size, level: Level)  // An output was unknown when it had a press to answer.
 
 pub data Failure { span: Span, fault: Fault }
@@ -50,23 +50,23 @@ pub fn mark(requirement: Requirement, recording: Recording) -> Mark {
   spec waves = recording.waves
   spec is_in_order = result.measured.size >= requirement.count
     and result.measured.all(
-      span => is_within(requirement.limits, span.to - span.from, recording.scale)
+      span => is_within(requirement.quantity.limits(), span.to - span.from, recording.scale)
     )
 
   claim match requirement.quantity {
-    :width(signal, level) => result.measured == pulses.widths(waves[signal], level)
+    :width(signal, level, _) => result.measured == pulses.widths(waves[signal], level)
       and result.passes() == (is_in_order and stays_known(waves[signal].changes))
-    :period(signal, edge) => result.measured == pulses.periods(waves[signal], edge)
+    :period(signal, edge, _) => result.measured == pulses.periods(waves[signal], edge)
       and result.passes() == (is_in_order and stays_known(waves[signal].changes))
-    :delay(delay) => result == mark_delay(requirement, delay, recording)
+    :delay(delay, limits) => result == mark_delay(requirement, delay, limits, recording)
   }
 
   // Nobody passes with a bad pulse anywhere in the recording.
-  claim if result.passes() and requirement.quantity is :width(signal, level) {
+  claim if result.passes() and requirement.quantity is :width(signal, level, limits) {
     every i in 0..waves[signal].changes.size {
       if is_whole_pulse(waves[signal].changes, i, level) {
         is_within(
-          requirement.limits,
+          limits,
           waves[signal].changes[i + 1].time - waves[signal].changes[i].time,
           recording.scale,
         )
@@ -76,33 +76,33 @@ pub fn mark(requirement: Requirement, recording: Recording) -> Mark {
 
   // A signal is said to stop at its last such edge, exactly if that's too long before the end.
   claim match requirement.quantity {
-    :period(signal, edge) => every time: Ticks {
+    :period(signal, edge, limits) => every time: Ticks {
       (result.stopped_at == time)
         == (is_last_edge(waves[signal], edge, time)
-          and (recording.span.to - time) * recording.scale > requirement.limits.longest)
+          and (recording.span.to - time) * recording.scale > limits.longest)
     }
     else => result.stopped_at is none
   }
 
   match requirement.quantity {
-    :width(signal, level) => {
+    :width(signal, level, limits) => {
       wave = recording.waves[signal]
       measured = pulses.widths(wave, level)
-      failures = out_of_limits(measured, requirement.limits, recording.scale)
-        + unknown_levels(recording, signal)
+      failures =
+        out_of_limits(measured, limits, recording.scale) + unknown_levels(recording, signal)
       Mark { requirement, measured, failures, cut_off: pulses.count_cut_off(wave, level) }
     }
-    :period(signal, edge) => {
+    :period(signal, edge, limits) => {
       wave = recording.waves[signal]
       measured = pulses.periods(wave, edge)
-      failures = out_of_limits(measured, requirement.limits, recording.scale)
-        + unknown_levels(recording, signal)
-      longest = requirement.limits.in_ticks(recording.scale).most
+      failures =
+        out_of_limits(measured, limits, recording.scale) + unknown_levels(recording, signal)
+      longest = limits.in_ticks(recording.scale).most
       last = wave.time_of_last(edge)
       has_stopped = last is some(time) and recording.span.to - time > longest
       Mark { requirement, measured, failures, stopped_at: if has_stopped { last } else { none } }
     }
-    :delay(delay) => mark_delay(requirement, delay, recording)
+    :delay(delay, limits) => mark_delay(requirement, delay, limits, recording)
   }
 }
 
@@ -163,21 +163,24 @@ fn starts_too_early(delay: Delay, recording: Recording) -> Bool {
   times.length(rest, recording.scale) < delay.debounce
 }
 
-fn mark_delay(requirement: Requirement, delay: Delay, recording: Recording) -> Mark {
+fn mark_delay(
+  requirement: Requirement,
+  delay: Delay,
+  limits: Limits,
+  recording: Recording,
+) -> Mark {
   spec changes = recording.waves[delay.button].changes
   spec output = recording.waves[delay.output]
   spec all_presses = presses_of(delay, recording)
   spec is_attentive = stays_known(output.changes) and every press in all_presses {
-    has_started(output, press) and is_excused(press, delay, requirement.limits, recording)
+    has_started(output, press) and is_excused(press, delay, limits, recording)
   }
 
   claim result.passes()
     == (is_attentive
       and stays_known(changes)
       and result.measured.size >= requirement.count
-      and result.measured.all(
-        span => is_within(requirement.limits, span.to - span.from, recording.scale)
-      ))
+      and result.measured.all(span => is_within(limits, span.to - span.from, recording.scale)))
 
   // Each measurement runs from a press of its own to the output's first such edge from then on.
   claim every span in result.measured {
@@ -201,13 +204,13 @@ fn mark_delay(requirement: Requirement, delay: Delay, recording: Recording) -> M
     every i in 1..changes.size {
       if recording.waves[delay.button].has_edge(i, delay.press)
           and (changes[i].time - changes[i - 1].time) * recording.scale >= delay.debounce {
-        is_excused(changes[i].time, delay, requirement.limits, recording)
+        is_excused(changes[i].time, delay, limits, recording)
       }
     }
   }
 
   presses = presses_of(delay, recording)
-  patience = requirement.limits.in_ticks(recording.scale).most
+  patience = limits.in_ticks(recording.scale).most
   responder = Responder {
     output: recording.waves[delay.output],
     edge: delay.answer,
@@ -245,22 +248,25 @@ fn mark_delay(requirement: Requirement, delay: Delay, recording: Recording) -> M
     match reaction {
       :answered(span) => measured.push(span)
       :repeated => bounces += 1
-      :unanswered(span) => missed.push(Failure { span, fault: :unanswered(delay) })
+      :unanswered(span) => {
+        fault = Fault.unanswered(delay.output, delay.answer, limits.longest)
+        missed.push(Failure { span, fault })
+      }
       :obscured(span, level) => missed.push(Failure { span, fault: :obscured(delay.output, level) })
       :cut_off => cut_off += 1
     }
   }
 
   prove every k in 0..presses.size {
-    is_excused(presses[k], delay, requirement.limits, recording)
+    is_excused(presses[k], delay, limits, recording)
       == (responder.answers_in_time(presses[k]) or recording.span.to - presses[k] < patience)
   } by {
-    excused_in_ticks(presses[k], responder, delay, requirement.limits, recording)
+    excused_in_ticks(presses[k], responder, delay, limits, recording)
   }
 
   prove if is_attentive { presses.all(press => responder.heeds(press)) }
 
-  failures = out_of_limits(measured, requirement.limits, recording.scale)
+  failures = out_of_limits(measured, limits, recording.scale)
     + missed
     + unknown_levels(recording, delay.button)
     + unknown_levels(recording, delay.output)
@@ -278,15 +284,17 @@ fn out_of_limits(measured: [Span], limits: Limits, scale: Scale) -> List<Failure
   claim every failure in result {
     length = (failure.span.to - failure.span.from) * scale
     measured.has(failure.span) and match failure.fault {
-      :too_short => length < limits.shortest
-      :too_long => length > limits.longest
+      :too_short(shortest) => shortest == limits.shortest and length < shortest
+      :too_long(longest) => longest == limits.longest and length > longest
       else => false
     }
   }
 
   allowed = limits.in_ticks(scale)
   measured.filter(span => not (allowed.fewest <= span.length() <= allowed.most)).map(span => {
-    Failure { span, fault: if span.length() < allowed.fewest { :too_short } else { :too_long } }
+    is_short = span.length() < allowed.fewest
+    fault: Fault = if is_short { :too_short(limits.shortest) } else { :too_long(limits.longest) }
+    Failure { span, fault }
   })
 }
 

@@ -5,7 +5,13 @@ fn summary(requirement: Str, drawings: [Str]) -> Text {
   outcome = mark(sheet.requirements[0], recording_of(drawings))
   if outcome.passes() { return "passes" }
   first = outcome.first_failure() else return "too few"
-  fault = if first.fault is :unanswered(_) { "unanswered" } else { "{first.fault}" }
+  fault = match first.fault {
+    :too_short(_) => "too_short"
+    :too_long(_) => "too_long"
+    :unanswered(_, _, _) => "unanswered"
+    else => "{first.fault}"
+  }
+
   "{fault} {first.span.from}-{first.span.to}"
 }
 

@@ -11,15 +11,15 @@ pub type Count = Int where it >= 1
 
 pub data Requirement {
   quantity: Quantity,
-  limits: Limits,
   count: Count = 1,  // the fewest measurements that will do
 }
 
-// What a requirement measures. Each signal is an index into the sheet's.
+// What a requirement measures, and the times that it allows. Each signal is an index into the
+// sheet's.
 pub type Quantity =
-  | width(signal: Size, level: Level)
-  | period(signal: Size, edge: Edge)
-  | delay(Delay)
+  | width(signal: Size, level: Level, limits: Limits)
+  | period(signal: Size, edge: Edge, limits: Limits)
+  | delay(Delay, limits: Limits)
 
 pub data Delay {
   button: Size,
@@ -33,14 +33,20 @@ pub fn Quantity.signals(self) -> List<Size> {
   // The claims about excerpts rest on this one.
   claim every each: Size {
     result.has(each) == match self {
-      :width(signal, _) | :period(signal, _) => each == signal
-      :delay(delay) => each == delay.button or each == delay.output
+      :width(signal, _, _) | :period(signal, _, _) => each == signal
+      :delay(delay, _) => each == delay.button or each == delay.output
     }
   }
 
   match self {
-    :width(signal, _) | :period(signal, _) => [signal]
-    :delay(delay) => [delay.button, delay.output]
+    :width(signal, _, _) | :period(signal, _, _) => [signal]
+    :delay(delay, _) => [delay.button, delay.output]
+  }
+}
+
+pub fn Quantity.limits(self) -> Limits {
+  match self {
+    :width(_, _, limits) | :period(_, _, limits) | :delay(_, limits) => limits
   }
 }
 
@@ -91,11 +97,11 @@ fn Sheet.add_line(edit self, edit words: Words) {
       @signals.push(Signal { name, other_names })
     }
     "width" => {
-      quantity = Quantity.width(words.signal(self), words.level())
+      quantity = Quantity.width(words.signal(self), words.level(), words.limits())
       @requirements.push(words.requirement(quantity))
     }
     "period" => {
-      quantity = Quantity.period(words.signal(self), words.edge())
+      quantity = Quantity.period(words.signal(self), words.edge(), words.limits())
       @requirements.push(words.requirement(quantity))
     }
     "delay" => @requirements.push(words.delay_requirement(self))
@@ -168,7 +174,7 @@ fn Words.count(edit self) -> Count {
 }
 
 fn Words.requirement(edit self, quantity: Quantity) -> Requirement {
-  Requirement { quantity, limits: @limits(), count: @count() }
+  Requirement { quantity, count: @count() }
 }
 
 fn Words.delay_requirement(edit self, sheet: Sheet) -> Requirement {
@@ -177,5 +183,5 @@ fn Words.delay_requirement(edit self, sheet: Sheet) -> Requirement {
   debounce = if @accept("debounce") { @time() } else { 0 }
   output = @signal(sheet)
   if output == button { fail @mistake("a delay needs two different signals") }
-  @requirement(:delay(Delay { button, press, output, answer: @edge(), debounce }))
+  @requirement(:delay(Delay { button, press, output, answer: @edge(), debounce }, @limits()))
 }

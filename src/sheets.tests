@@ -19,8 +19,8 @@ test "a sheet has a title, signals and requirements" {
   expect sheet.title == "Lab #3: blinking"
   expect sheet.signals[1] == Signal { name: "led", other_names: ["PB5", "D13"] }
   expect sheet.requirements == [
-    Requirement { quantity: :width(1, :high), limits: Limits { shortest: 1, longest: 2000 } },
-    Requirement { quantity: :width(0, :low), limits: Limits { shortest: 5, longest: 5 }, count: 3 },
+    Requirement { quantity: :width(1, :high, Limits { shortest: 1, longest: 2000 }) },
+    Requirement { quantity: :width(0, :low, Limits { shortest: 5, longest: 5 }), count: 3 },
   ]
 }
 
@@ -28,13 +28,13 @@ test "a delay may have a debounce time" {
   sheet = parse("signal a\nsignal b\ndelay b falling debounce 2ps a changing 0s to 1ps count 2")
   delay = Delay { button: 1, press: :falling, output: 0, answer: :changing, debounce: 2000 }
   limits = Limits { shortest: 0, longest: 1000 }
-  expect sheet.requirements == [Requirement { quantity: :delay(delay), limits, count: 2 }]
+  expect sheet.requirements == [Requirement { quantity: :delay(delay, limits), count: 2 }]
 }
 
 test "a sheet may come from Windows" {
   sheet = parse("\u{feff}signal led\r\n\t#comment\r\nperiod\tled changing 1fs to 1fs\r\n")
   limits = Limits { shortest: 1, longest: 1 }
-  expect sheet.requirements == [Requirement { quantity: :period(0, :changing), limits }]
+  expect sheet.requirements == [Requirement { quantity: :period(0, :changing, limits) }]
 }
 
 // The title is left out, since a # is part of its text.
