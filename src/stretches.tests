@@ -1,0 +1,44 @@
+import ./drawings { drawn }
+
+// A square bracket is an end that's inside its stretch.
+fn listed(found: Stretches) -> Text {
+  found.all.map(each => "[{each.first}-{each.end}{["]", ")"][each.end - each.last]}").join(" ")
+}
+
+fn lows_of(drawing: Str, settle: i128) -> Stretches {
+  while_at(drawn(drawing), :low, Span { from: 0, to: drawing.size - 1 }, settle)
+}
+
+fn while_low(drawing: Str, settle: i128) -> Text { listed(lows_of(drawing, settle)) }
+
+test while_low {
+  "1001100", 0   => "[1-3) [5-6]"
+  "00x0z01", 0   => "[0-2) [3-4) [5-6)"
+  "1110", 0      => "[3-3]"
+  "101000100", 1 => "[4-6) [8-8]"
+  "101000100", 2 => "[5-6)"
+  "101000100", 3 => ""
+  "1x1z", 0      => ""
+}
+
+fn from_5_to_9(settle: i128) -> Text { listed(throughout(Span { from: 5, to: 9 }, settle)) }
+
+test from_5_to_9 {
+  0 => "[5-9]"
+  4 => "[9-9]"
+  5 => ""
+}
+
+test "a settle time may be longer than any recording" {
+  expect while_low("1001", i128.max_value()) == ""
+  expect from_5_to_9(i128.max_value()) == ""
+}
+
+test "a span is held exactly when the signal has its level at every tick of it" {
+  drawing = List.filled_by(5, _ => each("0", "1")).join("")
+  for to in 0..drawing.size {
+    for from in 0..=to {
+      expect lows_of(drawing, 0).hold(Span { from, to }) == not drawing[from..to + 1].has('1')
+    }
+  }
+}
