@@ -77,23 +77,17 @@ pub fn of_first_failure(sheet: Sheet, submission: Submission) -> Excerpt? {
   }
 
   claim if result is some(excerpt) {
-    quantity = submission.marks[excerpt.culprit.index].requirement.quantity
+    signals = submission.marks[excerpt.culprit.index].requirement.signals()
     excerpt.scale == submission.recording.scale
-      and frames(excerpt.window, excerpt.culprit.span, quantity.signals(), submission.recording)
-      and are_traces_of(
-        excerpt.traces,
-        quantity.signals(),
-        excerpt.window,
-        sheet,
-        submission.recording,
-      )
+      and frames(excerpt.window, excerpt.culprit.span, signals, submission.recording)
+      and are_traces_of(excerpt.traces, signals, excerpt.window, sheet, submission.recording)
   }
 
   recording = submission.recording
   culprit = try first_failure(submission)
   requirement = submission.marks[culprit.index].requirement
   window = window_around(culprit.span, requirement, recording)
-  traces = traces_of(requirement.quantity.signals(), window, sheet, recording)
+  traces = traces_of(requirement.signals(), window, sheet, recording)
   Excerpt { culprit, window, scale: recording.scale, traces }
 }
 
@@ -135,7 +129,7 @@ fn add_values(edit dump: Text, values: [(Ticks, Text)], end: Ticks) {
 
 // The requirement isn't met, though each of its signals has a pin.
 pub spec fn can_be_shown(submission: Submission, mark: Mark) -> Bool {
-  not mark.passes() and every signal in mark.requirement.quantity.signals() {
+  not mark.passes() and every signal in mark.requirement.signals() {
     submission.matches.get(signal) is some(:found(_))
   }
 }
@@ -185,25 +179,27 @@ fn has_something_to_show(submission: Submission, mark: Mark) -> Bool {
   claim result == can_be_shown(submission, mark)
 
   not mark.passes()
-    and mark.requirement.quantity.signals().all(signal => submission.matches[signal] is :found(_))
+    and mark.requirement.signals().all(signal => submission.matches[signal] is :found(_))
 }
 
 fn window_around(failure: Span, requirement: Requirement, recording: Recording) -> Span {
-  claim frames(result, failure, requirement.quantity.signals(), recording)
+  claim frames(result, failure, requirement.signals(), recording)
 
   var window = surroundings(failure, requirement, recording)
-  for signal in requirement.quantity.signals() {
+  for signal in requirement.signals() {
     window = narrowed(window, failure.from, recording.waves[signal])
   }
 
   window
 }
 
-// Enough on each side to show a correct measurement, and the rest that made an edge a press.
+// Enough on each side to show a correct measurement, and the rest that made an edge a press or
+// started a stretch.
 fn surroundings(failure: Span, requirement: Requirement, recording: Recording) -> Span {
-  debounce = if requirement.quantity is :delay(delay, _) { delay.debounce } else { 0 }
+  settle = requirement.settle else 0
+  rest = if requirement.quantity is :delay(delay, _) { delay.debounce } else { settle }
   longest = requirement.quantity.limits().longest
-  expected = times.ticks_to_cover(max(longest, debounce), recording.scale)
+  expected = times.ticks_to_cover(max(longest, rest), recording.scale)
   margin = min(max(expected, failure.length()), recording.span.length()) * 2 + 1
   from = max(failure.from - margin, recording.span.from)
   to = min(failure.to + margin, recording.span.to)

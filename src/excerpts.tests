@@ -92,3 +92,16 @@ test "an excerpt of a delay stays small, whichever of its signals is busy" {
   // That's 7 lines of declarations, 121 timestamps, and 121 values and 1 of the two signals.
   expect excerpt.dump().lines().size == 250
 }
+
+test "a settle time widens the margins if it's longer than the limit" {
+  led = "0".repeat(20) + "1" + "0".repeat(20)
+  expect window_of("width led high 25ns to 25ns settle 1ns", led, led) == (15, 26)
+  expect window_of("width led high 25ns to 25ns settle 38ns", led, led) == (11, 30)
+}
+
+test "the signal of a `while` is an excerpt's second" {
+  excerpt = excerpt_of("width key high 0s to 0s while led low", "000", "010")
+    else panic("the pulse is too long")
+  expect excerpt.traces.map(trace => trace.name) == ["key", "led"]
+  expect window_of("width led high 0s to 1s while absent low", "01x", "000") is none
+}

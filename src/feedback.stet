@@ -70,7 +70,17 @@ fn listed(names: [Text]) -> Text {
 }
 
 fn describe(requirement: Requirement, sheet: Sheet) -> Text {
-  match requirement.quantity {
+  var heading = describe_quantity(requirement.quantity, sheet)
+  if requirement.condition is some(condition) {
+    heading.add(", while {sheet.signals[condition.signal].name} is {condition.level.description}")
+  }
+
+  if requirement.settle is some(time) { heading.add(", after {times.show(time)} to settle") }
+  heading
+}
+
+fn describe_quantity(quantity: Quantity, sheet: Sheet) -> Text {
+  match quantity {
     :width(signal, level, limits) => {
       "{sheet.signals[signal].name} is {level.description} for {show_limits(limits)}"
     }
@@ -103,18 +113,28 @@ fn counted(count: Int, quantity: Quantity) -> Text {
 fn show_ticks(ticks: Ticks, scale: Scale) -> Text { times.show(times.length(ticks, scale)) }
 
 fn details(mark: Mark, sheet: Sheet, submission: Submission) -> List<Text> {
-  Requirement { quantity, count } = mark.requirement
-  unmatched = quantity.signals().filter(signal => submission.matches[signal] is not :found(_))
+  Requirement { quantity, count, .. } = mark.requirement
+  unmatched =
+    mark.requirement.signals().filter(signal => submission.matches[signal] is not :found(_))
   if not unmatched.is_empty() {
     return unmatched.map(signal => "No pin was matched to {sheet.signals[signal].name}.")
   }
 
   scale = submission.recording.scale
-  var lines: List<Text> = [measurements(mark, scale)]
+  var lines = List<Text>()
+  if mark.requirement.says_when() {
+    lines.push("Checked {mark.stretches.with_noun("stretch", "stretches")}.")
+  }
+
+  lines.push(measurements(mark, scale))
   if quantity is :period(signal, edge, _) and mark.stopped_at is some(time) {
     lack = "{sheet.signals[signal].name} has no {edge.name} edge after {show_ticks(time, scale)}"
     end = show_ticks(submission.recording.span.to, scale)
     lines.push("{lack}, though the recording runs to {end}.")
+  }
+
+  if mark.unheld > 0 {
+    lines.push("Left out {counted(mark.unheld, quantity)} that no stretch holds.")
   }
 
   if mark.cut_off > 0 {
@@ -132,7 +152,7 @@ fn details(mark: Mark, sheet: Sheet, submission: Submission) -> List<Text> {
   }
 
   if not mark.has_enough() { lines.push("Needs at least {counted(count, quantity)}.") }
-  for signal in quantity.signals() {
+  for signal in mark.requirement.signals() {
     wave = submission.recording.waves[signal]
     level = wave.level_at(submission.recording.span.from)
     if wave.changes.all(change => change.level == level) {

@@ -75,6 +75,33 @@ test "a signal with no such edge isn't said to stop" {
     == ["Measured 0 periods.", "Needs at least 1 period."]
 }
 
+// The heading and the details of one requirement.
+fn said_of(requirement: Str, changes: Str) -> List<Text> {
+  sheet = "signal key\nsignal led\n{requirement}"
+  lines = report_on(sheet, "$var wire 1 k key $end $var wire 1 l led $end", changes).lines()
+  lines[3..lines.size - 2].map(line => copy line.trim())
+}
+
+const three_blinks = "#0 0l 1k #1 1l #2 0l 0k #3 1l #4 0l #5 1l #9"
+
+test "a settle time of nothing is still reported, and so is a stop" {
+  expect said_of("period led rising 2ms to 3ms settle 0s", three_blinks) == [
+    "PASS  led rises every 2ms to 3ms, after 0s to settle",
+    "Checked 1 stretch.",
+    "Measured 2 periods of 2ms.",
+    "led has no rising edge after 5ms, though the recording runs to 9ms.",
+  ]
+}
+
+test "a period with a `while` isn't said to stop" {
+  expect said_of("period led rising 2ms to 3ms while key low", three_blinks) == [
+    "PASS  led rises every 2ms to 3ms, while key is low",
+    "Checked 1 stretch.",
+    "Measured 1 period of 2ms.",
+    "Left out 1 period that no stretch holds.",
+  ]
+}
+
 // What's said of a led that has 2ms to rise after the key falls.
 fn delay_details(changes: Str) -> List<Text> {
   sheet = "signal key\nsignal led\ndelay key falling led rising 1ms to 2ms"

@@ -2,6 +2,7 @@
 import ./delays { Responder, has_own_answer, has_started, is_first_edge }
 import ./pulses { is_whole_pulse, stays_known }
 import ./sheets { Delay, Requirement }
+import ./stretches { Stretches }
 import ./times { Femtoseconds, Limits, Scale, Ticks }
 import ./vcd_changes { Recording }
 import ./waves { Edge, Level, Span, Wave }
@@ -19,6 +20,8 @@ pub data Mark {
   requirement: Requirement,
   measured: List<Span>,
   failures: List<Failure>,
+  stretches: Size = 0,           // how many were checked, which for a delay is none
+  unheld: Size = 0,              // how many whole pulses or periods no stretch holds
   cut_off: Size = 0,             // how many measurements an end of the recording prevented
   has_early_edge: Bool = false,  // whether a button's edge came too early to tell from a bounce
   bounces: Size = 0,             // how many of its other edges weren't presses of their own
@@ -44,8 +47,10 @@ spec fn is_last_edge(wave: Wave, edge: Edge, time: Int) -> Bool {
 }
 
 pub fn mark(requirement: Requirement, recording: Recording) -> Mark {
-  require requirement.quantity.signals().all(signal => signal < recording.waves.size)
-  require recording.waves.all(wave => wave.changes.all(change => change.time <= recording.span.to))
+  require requirement.signals().all(signal => signal < recording.waves.size)
+  require recording.waves.all(
+    wave => wave.changes.all(change => recording.span.from <= change.time <= recording.span.to)
+  )
 
   spec waves = recording.waves
   spec is_in_order = result.measured.size >= requirement.count
@@ -53,16 +58,21 @@ pub fn mark(requirement: Requirement, recording: Recording) -> Mark {
       span => is_within(requirement.quantity.limits(), span.to - span.from, recording.scale)
     )
 
+  spec inside = stretches_of(requirement, recording)
+  spec are_known = every signal in requirement.signals() { stays_known(waves[signal].changes) }
+
   claim match requirement.quantity {
-    :width(signal, level, _) => result.measured == pulses.widths(waves[signal], level)
-      and result.passes() == (is_in_order and stays_known(waves[signal].changes))
-    :period(signal, edge, _) => result.measured == pulses.periods(waves[signal], edge)
-      and result.passes() == (is_in_order and stays_known(waves[signal].changes))
+    :width(signal, level, _) => result.passes() == (is_in_order and are_known)
+      and result.measured == pulses.widths(waves[signal], level).filter(span => inside.hold(span))
+    :period(signal, edge, _) => result.passes() == (is_in_order and are_known)
+      and result.measured == pulses.periods(waves[signal], edge).filter(span => inside.hold(span))
     :delay(delay, limits) => result == mark_delay(requirement, delay, limits, recording)
   }
 
-  // Nobody passes with a bad pulse anywhere in the recording.
-  claim if result.passes() and requirement.quantity is :width(signal, level, limits) {
+  // Unless the sheet says when, nobody passes with a bad pulse anywhere in the recording.
+  claim if result.passes()
+      and not requirement.says_when()
+      and requirement.quantity is :width(signal, level, limits) {
     every i in 0..waves[signal].changes.size {
       if is_whole_pulse(waves[signal].changes, i, level) {
         is_within(
@@ -76,7 +86,7 @@ pub fn mark(requirement: Requirement, recording: Recording) -> Mark {
 
   // A signal is said to stop at its last such edge, exactly if that's too long before the end.
   claim match requirement.quantity {
-    :period(signal, edge, limits) => every time: Ticks {
+    :period(signal, edge, limits) if requirement.condition is none => every time: Ticks {
       (result.stopped_at == time)
         == (is_last_edge(waves[signal], edge, time)
           and (recording.span.to - time) * recording.scale > limits.longest)
@@ -84,26 +94,50 @@ pub fn mark(requirement: Requirement, recording: Recording) -> Mark {
     else => result.stopped_at is none
   }
 
+  checked = stretches_of(requirement, recording)
+  var outcome = Mark { requirement, measured: [], failures: [], stretches: checked.all.size }
   match requirement.quantity {
     :width(signal, level, limits) => {
       wave = recording.waves[signal]
-      measured = pulses.widths(wave, level)
-      failures =
-        out_of_limits(measured, limits, recording.scale) + unknown_levels(recording, signal)
-      Mark { requirement, measured, failures, cut_off: pulses.count_cut_off(wave, level) }
+      outcome.measure(pulses.widths(wave, level), checked, limits, recording.scale)
+      outcome.cut_off = pulses.count_cut_off(wave, level)
     }
     :period(signal, edge, limits) => {
       wave = recording.waves[signal]
-      measured = pulses.periods(wave, edge)
-      failures =
-        out_of_limits(measured, limits, recording.scale) + unknown_levels(recording, signal)
-      longest = limits.in_ticks(recording.scale).most
-      last = wave.time_of_last(edge)
-      has_stopped = last is some(time) and recording.span.to - time > longest
-      Mark { requirement, measured, failures, stopped_at: if has_stopped { last } else { none } }
+      outcome.measure(pulses.periods(wave, edge), checked, limits, recording.scale)
+      if requirement.condition is none
+          and wave.time_of_last(edge) is some(time)
+          and recording.span.to - time > limits.in_ticks(recording.scale).most {
+        outcome.stopped_at = time
+      }
     }
-    :delay(delay, limits) => mark_delay(requirement, delay, limits, recording)
+    :delay(delay, limits) => return mark_delay(requirement, delay, limits, recording)
   }
+
+  // These come last, since a tie for the first failure goes to the earlier one in the list.
+  for signal in requirement.signals() { outcome.failures.append(unknown_levels(recording, signal)) }
+  outcome
+}
+
+fn stretches_of(requirement: Requirement, recording: Recording) -> Stretches {
+  settle = times.ticks_to_cover(requirement.settle else 0, recording.scale)
+  condition = requirement.condition else return stretches.throughout(recording.span, settle)
+  stretches.while_at(recording.waves[condition.signal], condition.level, recording.span, settle)
+}
+
+// Measures those of the whole pulses or periods that a stretch holds.
+fn Mark.measure(
+  edit self,
+  take whole: List<Span>,
+  checked: Stretches,
+  limits: Limits,
+  scale: Scale,
+) {
+  count = whole.size
+  whole.retain(span => checked.hold(span))
+  @unheld = count - whole.size
+  @failures = out_of_limits(whole, limits, scale)
+  @measured = whole
 }
 
 // The output has its edge in time, or the recording stops while there's still a tick left for it.

@@ -61,3 +61,20 @@ test answers_in_1_or_2_ms {
   "110011000x", "0001000010"       => "unknown(1, unknown) 9-9"
   "1100110000", "0001x00010"       => "unknown(0, unknown) 4-5"
 }
+
+fn pulses_of_2_ms_while_pressed(button: Str, led: Str) -> Text {
+  summary("width led high 2ms to 2ms while button low", [led, button])
+}
+
+test pulses_of_2_ms_while_pressed {
+  "1000111", "0110010" => "passes"
+  "z000111", "0110010" => "passes"
+  "1111000", "0100110" => "passes"
+  "1001111", "0110000" => "too few"
+  "1100000", "0110000" => "too few"
+  "0010000", "0110000" => "too few"
+  "1000100", "0110010" => "too_short 5-6"
+  "1000111", "01100z0" => "unknown(0, floating) 5-6"
+  "10001x1", "0110000" => "unknown(1, unknown) 5-6"
+  "10001x1", "01100zz" => "unknown(0, floating) 5-6"
+}

@@ -12,7 +12,12 @@ pub type Count = Int where it >= 1
 pub data Requirement {
   quantity: Quantity,
   count: Count = 1,  // the fewest measurements that will do
-}
+  condition: Condition? = none,
+  settle: Femtoseconds? = none,  // how long each stretch waits to start
+} where quantity is not :delay(_, _) or (condition is none and settle is none)
+
+// A requirement with a `while` applies only while this other signal is at this level.
+pub data Condition { signal: Size, level: Level }
 
 // What a requirement measures, and the times that it allows. Each signal is an index into the
 // sheet's.
@@ -29,20 +34,25 @@ pub data Delay {
   debounce: Femtoseconds = 0,  // how long the button has to rest before an edge is a press
 }
 
-pub fn Quantity.signals(self) -> List<Size> {
+pub fn Requirement.signals(self) -> List<Size> {
   // The claims about excerpts rest on this one.
   claim every each: Size {
-    result.has(each) == match self {
-      :width(signal, _, _) | :period(signal, _, _) => each == signal
+    result.has(each) == match @quantity {
+      :width(signal, _, _) | :period(signal, _, _) => each == signal or @condition?.signal == each
       :delay(delay, _) => each == delay.button or each == delay.output
     }
   }
 
-  match self {
-    :width(signal, _, _) | :period(signal, _, _) => [signal]
+  match @quantity {
+    :width(signal, _, _) | :period(signal, _, _) => {
+      if @condition is some(condition) { [signal, condition.signal] } else { [signal] }
+    }
     :delay(delay, _) => [delay.button, delay.output]
   }
 }
+
+// Whether the sheet speaks of stretches here. If not, the feedback doesn't either.
+pub fn Requirement.says_when(self) -> Bool { @condition is not none or @settle is not none }
 
 pub fn Quantity.limits(self) -> Limits {
   match self {
@@ -98,17 +108,30 @@ fn Sheet.add_line(edit self, edit words: Words) {
     }
     "width" => {
       quantity = Quantity.width(words.signal(self), words.level(), words.limits())
-      @requirements.push(words.requirement(quantity))
+      @add_requirement(Requirement { quantity, count: words.count() }, edit words)
     }
     "period" => {
       quantity = Quantity.period(words.signal(self), words.edge(), words.limits())
-      @requirements.push(words.requirement(quantity))
+      @add_requirement(Requirement { quantity, count: words.count() }, edit words)
     }
     "delay" => @requirements.push(words.delay_requirement(self))
     else => fail words.unexpected("title, signal, width, period or delay", keyword)
   }
 
   if words.next() is some(extra) { fail words.unexpected("the end of the line", extra) }
+}
+
+// Adds the requirement, with any `while` and `settle` that follow it.
+fn Sheet.add_requirement(edit self, requirement: Requirement, edit words: Words) {
+  var condition: Condition? = none
+  if words.accept("while") {
+    signal = words.signal(self)
+    if requirement.signals().has(signal) { fail words.mistake("'while' needs a different signal") }
+    condition = Condition { signal, level: words.level() }
+  }
+
+  settle = if words.accept("settle") { some(words.time()) } else { none }
+  @requirements.push(Requirement { ..requirement, condition, settle })
 }
 
 fn Sheet.find_signal(self, name: Str) -> Size? {
@@ -173,15 +196,12 @@ fn Words.count(edit self) -> Count {
   @value("a count of 1 or more", word => Count.of(try word.to_int()))
 }
 
-fn Words.requirement(edit self, quantity: Quantity) -> Requirement {
-  Requirement { quantity, count: @count() }
-}
-
 fn Words.delay_requirement(edit self, sheet: Sheet) -> Requirement {
   button = @signal(sheet)
   press = @edge()
   debounce = if @accept("debounce") { @time() } else { 0 }
   output = @signal(sheet)
   if output == button { fail @mistake("a delay needs two different signals") }
-  @requirement(:delay(Delay { button, press, output, answer: @edge(), debounce }, @limits()))
+  delay = Delay { button, press, output, answer: @edge(), debounce }
+  Requirement { quantity: :delay(delay, @limits()), count: @count() }
 }

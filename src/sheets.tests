@@ -31,6 +31,19 @@ test "a delay may have a debounce time" {
   expect sheet.requirements == [Requirement { quantity: :delay(delay, limits), count: 2 }]
 }
 
+test "a width or a period may say when it applies" {
+  sheet = parse("""
+    signal a
+    signal while
+    width a low 1fs to 1fs count 2 while WHILE high settle 2ps
+    period while rising 1fs to 1fs while a low
+    period a rising 1fs to 1fs settle 0s
+    """)
+  expect sheet.requirements.map(each => each.condition)
+    == [Condition { signal: 1, level: :high }, Condition { signal: 0, level: :low }, none]
+  expect sheet.requirements.map(each => each.settle) == [2000, none, 0]
+}
+
 test "a sheet may come from Windows" {
   sheet = parse("\u{feff}signal led\r\n\t#comment\r\nperiod\tled changing 1fs to 1fs\r\n")
   limits = Limits { shortest: 1, longest: 1 }
@@ -43,6 +56,7 @@ test "a remark after any word of a line is refused, or changes nothing" {
     "signal lamp D13 D12",
     "width led high 1s to 2s count 2",
     "period led rising 1s to 2s count 2",
+    "period led rising 1s to 2s while button low settle 1s",
     "delay button falling debounce 1s led rising 1s to 2s count 2",
   )
     .words()
@@ -72,4 +86,22 @@ test mistake_in {
   "width led low 2s to 1s"         => "3: the first time is longer than the second"
   "width led low 1s to 2s count 0" => "3: expected a count of 1 or more, but found '0'"
   "width led low 1s to 2s twice"   => "3: expected the end of the line, but found 'twice'"
+}
+
+fn mistake_after_width(words: Str) -> Text { mistake_in("width led low 1s to 2s {words}") }
+
+test mistake_after_width {
+  "while LED high"             => "3: 'while' needs a different signal"
+  "while lamp high"            => "3: expected a signal that's declared above, but found 'lamp'"
+  "while button"               => "3: expected high or low, but the line ends"
+  "while button unknown"       => "3: expected high or low, but found 'unknown'"
+  "settle"                     => "3: expected a time such as 2.5ms, in whole femtoseconds, but the line ends"
+  "settle 1s while button low" => "3: expected the end of the line, but found 'while'"
+  "while button low count 2"   => "3: expected the end of the line, but found 'count'"
+}
+
+test "a delay can't say when it applies" {
+  words = each("while button low", "settle 1s", "nonstop")
+  expect mistake_in("delay button falling led rising 1s to 2s {words}")
+    == "3: expected the end of the line, but found '{words.cut(' ').0}'"
 }
