@@ -71,6 +71,7 @@ fn listed(names: [Text]) -> Text {
 
 fn describe(requirement: Requirement, sheet: Sheet) -> Text {
   var heading = describe_quantity(requirement.quantity, sheet)
+  if requirement.is_nonstop { heading.add(", nonstop") }
   if requirement.condition is some(condition) {
     heading.add(", while {sheet.signals[condition.signal].name} is {condition.level.description}")
   }
@@ -198,6 +199,9 @@ fn describe_failure(
   match failure.fault {
     :too_short(shortest) => "{measurement} is {times.show(shortest - length)} too short"
     :too_long(longest) => "{measurement} is {times.show(length - longest)} too long"
+    :overdue(signal, edge) => {
+      "{sheet.signals[signal].name} has no {edge.name} edge for {times.show(length)}"
+    }
     :unknown(signal, level) => {
       "{sheet.signals[signal].name} is {level.description} for {times.show(length)}"
     }

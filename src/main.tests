@@ -340,3 +340,68 @@ test "an edge that comes too early is told apart from the bounces" with scenario
 
     """)
 }
+
+fn expect_failure(sheet: Str, changes: Str, stdout: Str) {
+  with_files(sheet, dump_in_ms(changes), () => {
+    expect run_command("lab ann.vcd") == CommandResult { exit_code: 1, stdout }
+  })
+}
+
+test "a heartbeat that starts late or dies fails under `nonstop`" with scenarios {
+  sheet = """
+    signal led
+    signal button
+    period led rising 990ms to 1010ms settle 3s
+    period led rising 990ms to 1010ms nonstop
+    period led rising 990ms to 1010ms nonstop settle 2s
+    """
+  changes = "#5000 x! 1% #6500 0! #7100 1! #7200 0! #8100 1! #8200 0! #9100 1! #65000"
+  expect_failure(sheet, changes, """
+    led: recorded as led
+    button: recorded as button
+
+    PASS  led rises every 990ms to 1.01s, after 3s to settle
+          Checked 1 stretch.
+          Measured 1 period of 1s.
+          led has no rising edge after 9.1s, though the recording runs to 65s.
+          Left out 1 period that no stretch holds.
+    FAIL  led rises every 990ms to 1.01s, nonstop
+          Checked 1 stretch.
+          Measured 2 periods of 1s.
+          First of 2 failures, at 5s: led has no rising edge for 2.1s.
+    FAIL  led rises every 990ms to 1.01s, nonstop, after 2s to settle
+          Checked 1 stretch.
+          Measured 2 periods of 1s.
+          Failure at 9.1s: led has no rising edge for 55.9s.
+
+    1 of 3 requirements met.
+    excerpt.vcd shows the first failure, from 5s to 11.301s.
+
+    """)
+}
+
+test "a wait on the longer limit passes, and one beyond it fails" with scenarios {
+  sheet = """
+    signal led
+    signal button
+    period led rising 10ms to 11ms nonstop while button low
+    period led rising 10ms to 10.999ms nonstop while button low
+    """
+  changes = "#0 0! 1% #100 0% #111 1! #116 0! #121 1! #126 0! #132 1% #200 0% #211 1% #300"
+  expect_failure(sheet, changes, """
+    led: recorded as led
+    button: recorded as button
+
+    PASS  led rises every 10ms to 11ms, nonstop, while button is low
+          Checked 2 stretches.
+          Measured 1 period of 10ms.
+    FAIL  led rises every 10ms to 10.999ms, nonstop, while button is low
+          Checked 2 stretches.
+          Measured 1 period of 10ms.
+          First of 3 failures, at 100ms: led has no rising edge for 11ms.
+
+    1 of 2 requirements met.
+    excerpt.vcd shows the first failure, from 77ms to 134ms.
+
+    """)
+}

@@ -10,6 +10,7 @@ import ./waves { Edge, Level, Span, Wave }
 pub type Fault =
   | too_short(shortest: Femtoseconds)
   | too_long(longest: Femtoseconds)
+  | overdue(signal: Size, edge: Edge)  // A wait under `nonstop` was too long.
   | unknown(signal: Size, level: Level)
   | unanswered(signal: Size, edge: Edge, longest: Femtoseconds)
   | obscured(signal: Size, level: Level)  // An output was unknown when it had a press to answer.
@@ -85,8 +86,9 @@ pub fn mark(requirement: Requirement, recording: Recording) -> Mark {
   }
 
   // A signal is said to stop at its last such edge, exactly if that's too long before the end.
+  spec may_stop = requirement.condition is none and not requirement.is_nonstop
   claim match requirement.quantity {
-    :period(signal, edge, limits) if requirement.condition is none => every time: Ticks {
+    :period(signal, edge, limits) if may_stop => every time: Ticks {
       (result.stopped_at == time)
         == (is_last_edge(waves[signal], edge, time)
           and (recording.span.to - time) * recording.scale > limits.longest)
@@ -105,7 +107,9 @@ pub fn mark(requirement: Requirement, recording: Recording) -> Mark {
     :period(signal, edge, limits) => {
       wave = recording.waves[signal]
       outcome.measure(pulses.periods(wave, edge), checked, limits, recording.scale)
-      if requirement.condition is none
+      if requirement.is_nonstop {
+        outcome.failures.append(overdue_edges(recording, signal, edge, limits, checked))
+      } else if requirement.condition is none
           and wave.time_of_last(edge) is some(time)
           and recording.span.to - time > limits.in_ticks(recording.scale).most {
         outcome.stopped_at = time
@@ -330,6 +334,20 @@ fn out_of_limits(measured: [Span], limits: Limits, scale: Scale) -> List<Failure
     fault: Fault = if is_short { :too_short(limits.shortest) } else { :too_long(limits.longest) }
     Failure { span, fault }
   })
+}
+
+fn overdue_edges(
+  recording: Recording,
+  signal: Size,
+  edge: Edge,
+  limits: Limits,
+  checked: Stretches,
+) -> List<Failure> {
+  longest = limits.in_ticks(recording.scale).most
+  checked.all
+    .flat_map(stretch => stretch.waits(recording.waves[signal], edge))
+    .filter(wait => wait.length() > longest)
+    .map(wait => Failure { span: wait, fault: :overdue(signal, edge) })
 }
 
 fn unknown_levels(recording: Recording, signal: Size) -> List<Failure> {

@@ -78,3 +78,17 @@ test pulses_of_2_ms_while_pressed {
   "10001x1", "0110000" => "unknown(1, unknown) 5-6"
   "10001x1", "01100zz" => "unknown(0, floating) 5-6"
 }
+
+fn nonstop_every_2_ms(led: Str) -> Text { summary("period led rising 2ms to 2ms nonstop", [led]) }
+
+test nonstop_every_2_ms {
+  "0010100"  => "passes"
+  "x010100"  => "passes"
+  "00100"    => "too few"
+  "00010100" => "overdue(0, rising) 0-3"
+  "xx010100" => "overdue(0, rising) 0-3"
+  "00101000" => "overdue(0, rising) 4-7"
+  "0000"     => "overdue(0, rising) 0-3"
+  "0101001"  => "too_long 3-6"
+  "0101x01"  => "unknown(0, unknown) 4-5"
+}

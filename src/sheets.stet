@@ -12,9 +12,12 @@ pub type Count = Int where it >= 1
 pub data Requirement {
   quantity: Quantity,
   count: Count = 1,  // the fewest measurements that will do
+  is_nonstop: Bool = false,
   condition: Condition? = none,
   settle: Femtoseconds? = none,  // how long each stretch waits to start
-} where quantity is not :delay(_, _) or (condition is none and settle is none)
+}
+  where (quantity is :period(_, _, _) or not is_nonstop)
+    and (quantity is not :delay(_, _) or (condition is none and settle is none))
 
 // A requirement with a `while` applies only while this other signal is at this level.
 pub data Condition { signal: Size, level: Level }
@@ -52,7 +55,9 @@ pub fn Requirement.signals(self) -> List<Size> {
 }
 
 // Whether the sheet speaks of stretches here. If not, the feedback doesn't either.
-pub fn Requirement.says_when(self) -> Bool { @condition is not none or @settle is not none }
+pub fn Requirement.says_when(self) -> Bool {
+  @is_nonstop or @condition is not none or @settle is not none
+}
 
 pub fn Quantity.limits(self) -> Limits {
   match self {
@@ -112,7 +117,9 @@ fn Sheet.add_line(edit self, edit words: Words) {
     }
     "period" => {
       quantity = Quantity.period(words.signal(self), words.edge(), words.limits())
-      @add_requirement(Requirement { quantity, count: words.count() }, edit words)
+      count = words.count()
+      is_nonstop = words.accept("nonstop")
+      @add_requirement(Requirement { quantity, count, is_nonstop }, edit words)
     }
     "delay" => @requirements.push(words.delay_requirement(self))
     else => fail words.unexpected("title, signal, width, period or delay", keyword)

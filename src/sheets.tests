@@ -56,7 +56,7 @@ test "a remark after any word of a line is refused, or changes nothing" {
     "signal lamp D13 D12",
     "width led high 1s to 2s count 2",
     "period led rising 1s to 2s count 2",
-    "period led rising 1s to 2s while button low settle 1s",
+    "period led rising 1s to 2s nonstop while button low settle 1s",
     "delay button falling debounce 1s led rising 1s to 2s count 2",
   )
     .words()
@@ -96,6 +96,7 @@ test mistake_after_width {
   "while button"               => "3: expected high or low, but the line ends"
   "while button unknown"       => "3: expected high or low, but found 'unknown'"
   "settle"                     => "3: expected a time such as 2.5ms, in whole femtoseconds, but the line ends"
+  "nonstop"                    => "3: expected the end of the line, but found 'nonstop'"
   "settle 1s while button low" => "3: expected the end of the line, but found 'while'"
   "while button low count 2"   => "3: expected the end of the line, but found 'count'"
 }
@@ -104,4 +105,11 @@ test "a delay can't say when it applies" {
   words = each("while button low", "settle 1s", "nonstop")
   expect mistake_in("delay button falling led rising 1s to 2s {words}")
     == "3: expected the end of the line, but found '{words.cut(' ').0}'"
+}
+
+test "`nonstop` comes between a period's count and its `while`" {
+  period = "period led rising 1s to 2s"
+  expect mistake_in("{period} count 2 nonstop while button low settle 1s") == "none"
+  (words, found) = each(("nonstop count 2", "count"), ("while button low nonstop", "nonstop"))
+  expect mistake_in("{period} {words}") == "3: expected the end of the line, but found '{found}'"
 }

@@ -1,6 +1,6 @@
 // The parts of a recording in which a requirement applies.
 import ./times { Ticks }
-import ./waves { Level, Span, Wave }
+import ./waves { Edge, Level, Span, Wave }
 
 // It has the ticks from `first` to `last`. It ends at the tick after those if its signal leaves the
 // level there, and otherwise at `last`, where the recording does.
@@ -43,4 +43,18 @@ pub fn Stretches.hold(self, span: Span) -> Bool {
 
   index = @all.partition_point(stretch => stretch.last < span.to)
   @all.get(index) is some(stretch) and stretch.first <= span.from
+}
+
+// The times from the stretch's start to its first such edge, and from its last to its end. With no
+// such edge, the whole stretch is one wait.
+pub fn Stretch.waits(self, wave: Wave, edge: Edge) -> List<Span> {
+  var edges: Span? = none
+  start = wave.changes.partition_point(change => change.time < @first)
+  for index in start..wave.count_until(@last) {
+    time = wave.changes[index].time
+    if wave.has_edge(index, edge) { edges = Span { from: edges?.from else time, to: time } }
+  }
+
+  running = edges else return [Span { from: @first, to: @end }]
+  [Span { from: @first, to: running.from }, Span { from: running.to, to: @end }]
 }

@@ -42,3 +42,16 @@ test "a span is held exactly when the signal has its level at every tick of it" 
     }
   }
 }
+
+fn waits_from_2_to_6(drawing: Str) -> Text {
+  waits = Stretch { first: 2, last: 5, end: 6 }.waits(drawn(drawing), :rising)
+  waits.map(wait => "{wait.from}-{wait.to}").join(" ")
+}
+
+test waits_from_2_to_6 {
+  "0001010" => "2-3 5-6"
+  "0010000" => "2-2 2-6"
+  "0100001" => "2-6"
+  "xxx1000" => "2-6"
+  ""        => "2-6"
+}
