@@ -198,7 +198,7 @@ fn window_around(failure: Span, requirement: Requirement, recording: Recording) 
 fn surroundings(failure: Span, requirement: Requirement, recording: Recording) -> Span {
   settle = requirement.settle else 0
   rest = if requirement.quantity is :delay(delay, _) { delay.debounce } else { settle }
-  longest = requirement.quantity.limits().longest
+  longest = requirement.quantity.limits()?.longest else 0
   expected = times.ticks_to_cover(max(longest, rest), recording.scale)
   margin = min(max(expected, failure.length()), recording.span.length()) * 2 + 1
   from = max(failure.from - margin, recording.span.from)

@@ -92,6 +92,7 @@ fn describe_quantity(quantity: Quantity, sheet: Sheet) -> Text {
       answer = "{sheet.signals[delay.output].name} {delay.answer.verb}"
       "{answer} {show_limits(limits)} after {sheet.signals[delay.button].name} {delay.press.verb}"
     }
+    :level(signal, level) => "{sheet.signals[signal].name} is always {level.description}"
   }
 }
 
@@ -99,16 +100,19 @@ fn show_limits(limits: Limits) -> Text {
   "{times.show(limits.shortest)} to {times.show(limits.longest)}"
 }
 
+// What a requirement needs enough of.
 fn noun(quantity: Quantity) -> Str {
   match quantity {
     :width(_, _, _) => "pulse"
     :period(_, _, _) => "period"
     :delay(_, _) => "delay"
+    :level(_, _) => "stretch"
   }
 }
 
 fn counted(count: Int, quantity: Quantity) -> Text {
-  count.with_noun(noun(quantity), "{noun(quantity)}s")
+  ending = if quantity is :level(_, _) { "es" } else { "s" }
+  count.with_noun(noun(quantity), "{noun(quantity)}{ending}")
 }
 
 fn show_ticks(ticks: Ticks, scale: Scale) -> Text { times.show(times.length(ticks, scale)) }
@@ -127,7 +131,7 @@ fn details(mark: Mark, sheet: Sheet, submission: Submission) -> List<Text> {
     lines.push("Checked {mark.stretches.with_noun("stretch", "stretches")}.")
   }
 
-  lines.push(measurements(mark, scale))
+  if quantity is not :level(_, _) { lines.push(measurements(mark, scale)) }
   if quantity is :period(signal, edge, _) and mark.stopped_at is some(time) {
     lack = "{sheet.signals[signal].name} has no {edge.name} edge after {show_ticks(time, scale)}"
     end = show_ticks(submission.recording.span.to, scale)
@@ -172,8 +176,7 @@ fn details(mark: Mark, sheet: Sheet, submission: Submission) -> List<Text> {
     lines.push("{which} at {show_ticks(failure.span.from, scale)}: {what}.")
   }
 
-  allowed = quantity.limits().in_ticks(scale)
-  if allowed.fewest > allowed.most {
+  if quantity.limits()?.in_ticks(scale) is some(allowed) and allowed.fewest > allowed.most {
     lines.push("The recording's ticks of {show_ticks(1, scale)} are too coarse for these limits.")
   }
 
@@ -201,6 +204,9 @@ fn describe_failure(
     :too_long(longest) => "{measurement} is {times.show(length - longest)} too long"
     :overdue(signal, edge) => {
       "{sheet.signals[signal].name} has no {edge.name} edge for {times.show(length)}"
+    }
+    :wrong_level(signal, found, wanted) => {
+      "{sheet.signals[signal].name} is {found.description} when it should be {wanted.description}"
     }
     :unknown(signal, level) => {
       "{sheet.signals[signal].name} is {level.description} for {times.show(length)}"

@@ -102,6 +102,16 @@ test "a period with a `while` isn't said to stop" {
   ]
 }
 
+test "a level that's kept all along passes, and its pin is said to stay" {
+  expect said_of("level led low", "#0 0l #9")
+    == ["PASS  led is always low", "Checked 1 stretch.", "led stays low."]
+}
+
+test "a level that turns unknown in a stretch fails twice, and first as a wrong level" {
+  expect said_of("level led low", "#0 0l #3 xl #4 1l #9").last()
+    == "First of 2 failures, at 3ms: led is unknown (x) when it should be low."
+}
+
 // What's said of a led that has 2ms to rise after the key falls.
 fn delay_details(changes: Str) -> List<Text> {
   sheet = "signal key\nsignal led\ndelay key falling led rising 1ms to 2ms"

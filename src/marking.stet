@@ -11,6 +11,7 @@ pub type Fault =
   | too_short(shortest: Femtoseconds)
   | too_long(longest: Femtoseconds)
   | overdue(signal: Size, edge: Edge)  // A wait under `nonstop` was too long.
+  | wrong_level(signal: Size, found: Level, wanted: Level)
   | unknown(signal: Size, level: Level)
   | unanswered(signal: Size, edge: Edge, longest: Femtoseconds)
   | obscured(signal: Size, level: Level)  // An output was unknown when it had a press to answer.
@@ -29,7 +30,10 @@ pub data Mark {
   stopped_at: Ticks? = none,     // a period's last edge, if the next is overdue at the end
 }
 
-pub fn Mark.has_enough(self) -> Bool { @measured.size >= @requirement.count }
+pub fn Mark.has_enough(self) -> Bool {
+  found = if @requirement.quantity is :level(_, _) { @stretches } else { @measured.size }
+  found >= @requirement.count
+}
 
 pub fn Mark.passes(self) -> Bool { @has_enough() and @failures.is_empty() }
 
@@ -55,9 +59,8 @@ pub fn mark(requirement: Requirement, recording: Recording) -> Mark {
 
   spec waves = recording.waves
   spec is_in_order = result.measured.size >= requirement.count
-    and result.measured.all(
-      span => is_within(requirement.quantity.limits(), span.to - span.from, recording.scale)
-    )
+    and requirement.quantity.limits() is some(limits)
+    and result.measured.all(span => is_within(limits, span.to - span.from, recording.scale))
 
   spec inside = stretches_of(requirement, recording)
   spec are_known = every signal in requirement.signals() { stays_known(waves[signal].changes) }
@@ -68,6 +71,7 @@ pub fn mark(requirement: Requirement, recording: Recording) -> Mark {
     :period(signal, edge, _) => result.passes() == (is_in_order and are_known)
       and result.measured == pulses.periods(waves[signal], edge).filter(span => inside.hold(span))
     :delay(delay, limits) => result == mark_delay(requirement, delay, limits, recording)
+    :level(_, _) => result.measured.is_empty()
   }
 
   // Unless the sheet says when, nobody passes with a bad pulse anywhere in the recording.
@@ -116,6 +120,7 @@ pub fn mark(requirement: Requirement, recording: Recording) -> Mark {
       }
     }
     :delay(delay, limits) => return mark_delay(requirement, delay, limits, recording)
+    :level(signal, level) => outcome.failures = wrong_levels(recording, signal, level, checked)
   }
 
   // These come last, since a tie for the first failure goes to the earlier one in the list.
@@ -348,6 +353,19 @@ fn overdue_edges(
     .flat_map(stretch => stretch.waits(recording.waves[signal], edge))
     .filter(wait => wait.length() > longest)
     .map(wait => Failure { span: wait, fault: :overdue(signal, edge) })
+}
+
+fn wrong_levels(
+  recording: Recording,
+  signal: Size,
+  level: Level,
+  checked: Stretches,
+) -> List<Failure> {
+  checked.all.filter_map(stretch => {
+    wrong = try stretch.first_wrong(recording.waves[signal], level)
+    span = Span { from: wrong.time, to: stretch.end }
+    some(Failure { span, fault: :wrong_level(signal, wrong.level, level) })
+  })
 }
 
 fn unknown_levels(recording: Recording, signal: Size) -> List<Failure> {

@@ -92,3 +92,19 @@ test nonstop_every_2_ms {
   "0101001"  => "too_long 3-6"
   "0101x01"  => "unknown(0, unknown) 4-5"
 }
+
+fn rests_while_released(button: Str, led: Str) -> Text {
+  summary("level led low while button high settle 1ms", [led, button])
+}
+
+test rests_while_released {
+  "111001", "100111" => "passes"
+  "111111", "z00000" => "passes"
+  "010101", "000000" => "too few"
+  "111100", "001000" => "wrong_level(0, high, low) 2-4"
+  "111011", "000001" => "wrong_level(0, high, low) 5-5"
+  "111111", "zz0000" => "wrong_level(0, floating, low) 1-5"
+  "111111", "00x000" => "wrong_level(0, unknown, low) 2-5"
+  "110000", "0000x0" => "unknown(0, unknown) 4-5"
+  "11z000", "000000" => "unknown(1, floating) 2-3"
+}

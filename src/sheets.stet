@@ -11,7 +11,7 @@ pub type Count = Int where it >= 1
 
 pub data Requirement {
   quantity: Quantity,
-  count: Count = 1,  // the fewest measurements that will do
+  count: Count = 1,  // the fewest measurements that will do, or a level's stretches
   is_nonstop: Bool = false,
   condition: Condition? = none,
   settle: Femtoseconds? = none,  // how long each stretch waits to start
@@ -28,6 +28,7 @@ pub type Quantity =
   | width(signal: Size, level: Level, limits: Limits)
   | period(signal: Size, edge: Edge, limits: Limits)
   | delay(Delay, limits: Limits)
+  | level(signal: Size, level: Level)
 
 pub data Delay {
   button: Size,
@@ -41,13 +42,15 @@ pub fn Requirement.signals(self) -> List<Size> {
   // The claims about excerpts rest on this one.
   claim every each: Size {
     result.has(each) == match @quantity {
-      :width(signal, _, _) | :period(signal, _, _) => each == signal or @condition?.signal == each
+      :width(signal, _, _) | :period(signal, _, _) | :level(signal, _) => {
+        each == signal or @condition?.signal == each
+      }
       :delay(delay, _) => each == delay.button or each == delay.output
     }
   }
 
   match @quantity {
-    :width(signal, _, _) | :period(signal, _, _) => {
+    :width(signal, _, _) | :period(signal, _, _) | :level(signal, _) => {
       if @condition is some(condition) { [signal, condition.signal] } else { [signal] }
     }
     :delay(delay, _) => [delay.button, delay.output]
@@ -56,12 +59,13 @@ pub fn Requirement.signals(self) -> List<Size> {
 
 // Whether the sheet speaks of stretches here. If not, the feedback doesn't either.
 pub fn Requirement.says_when(self) -> Bool {
-  @is_nonstop or @condition is not none or @settle is not none
+  @quantity is :level(_, _) or @is_nonstop or @condition is not none or @settle is not none
 }
 
-pub fn Quantity.limits(self) -> Limits {
+pub fn Quantity.limits(self) -> Limits? {
   match self {
     :width(_, _, limits) | :period(_, _, limits) | :delay(_, limits) => limits
+    :level(_, _) => none
   }
 }
 
@@ -122,7 +126,11 @@ fn Sheet.add_line(edit self, edit words: Words) {
       @add_requirement(Requirement { quantity, count, is_nonstop }, edit words)
     }
     "delay" => @requirements.push(words.delay_requirement(self))
-    else => fail words.unexpected("title, signal, width, period or delay", keyword)
+    "level" => {
+      quantity = Quantity.level(words.signal(self), words.level())
+      @add_requirement(Requirement { quantity }, edit words)
+    }
+    else => fail words.unexpected("title, signal, width, period, delay or level", keyword)
   }
 
   if words.next() is some(extra) { fail words.unexpected("the end of the line", extra) }

@@ -57,6 +57,7 @@ test "a remark after any word of a line is refused, or changes nothing" {
     "width led high 1s to 2s count 2",
     "period led rising 1s to 2s count 2",
     "period led rising 1s to 2s nonstop while button low settle 1s",
+    "level led low while button high settle 1s",
     "delay button falling debounce 1s led rising 1s to 2s count 2",
   )
     .words()
@@ -70,7 +71,7 @@ test "a remark after any word of a line is refused, or changes nothing" {
 
 test mistake_in {
   ""                               => "2: the sheet has no requirements"
-  "pulse led"                      => "3: expected title, signal, width, period or delay, but found 'pulse'"
+  "pulse led"                      => "3: expected title, signal, width, period, delay or level, but found 'pulse'"
   "title a\ntitle b"               => "4: the sheet already has a title"
   "signal"                         => "3: expected a signal's name, but the line ends"
   "signal $end D13"                => "3: '$end' can't be a signal's name, since dumps reserve it"
@@ -81,6 +82,10 @@ test mistake_in {
   "width led floating"             => "3: expected high or low, but found 'floating'"
   "period led high"                => "3: expected rising, falling or changing, but found 'high'"
   "delay led rising led falling"   => "3: a delay needs two different signals"
+  "level led low while led low"    => "3: 'while' needs a different signal"
+  "level led low count 2"          => "3: expected the end of the line, but found 'count'"
+  "level led low nonstop"          => "3: expected the end of the line, but found 'nonstop'"
+  "level led floating"             => "3: expected high or low, but found 'floating'"
   "width led low 5 ms"             => "3: expected a time such as 2.5ms, in whole femtoseconds, but found '5'"
   "width led low 1s 2s"            => "3: expected 'to', but found '2s'"
   "width led low 2s to 1s"         => "3: the first time is longer than the second"

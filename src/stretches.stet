@@ -1,6 +1,6 @@
 // The parts of a recording in which a requirement applies.
 import ./times { Ticks }
-import ./waves { Edge, Level, Span, Wave }
+import ./waves { Change, Edge, Level, Span, Wave }
 
 // It has the ticks from `first` to `last`. It ends at the tick after those if its signal leaves the
 // level there, and otherwise at `last`, where the recording does.
@@ -57,4 +57,13 @@ pub fn Stretch.waits(self, wave: Wave, edge: Edge) -> List<Span> {
 
   running = edges else return [Span { from: @first, to: @end }]
   [Span { from: @first, to: running.from }, Span { from: running.to, to: @end }]
+}
+
+// The stretch's first tick at which the wave isn't at this level, and the level that it has there.
+pub fn Stretch.first_wrong(self, wave: Wave, level: Level) -> Change? {
+  at_start = wave.level_at(@first)
+  if at_start != level { return Change { time: @first, level: at_start } }
+
+  next = try wave.changes.get(wave.count_until(@first))
+  if next.time <= @last { next } else { none }
 }
