@@ -6,7 +6,7 @@ import ./excerpts
 import ./feedback
 import ./vcd_tokens
 
-type Kind = width | period | delay
+type Kind = width | period | delay | level
 type Direction = rising | falling | changing
 
 const units: List<Text> = ["fs", "ps", "ns", "us", "ms", "s"]
@@ -15,7 +15,7 @@ const names: List<Text> = ["led", "key"]
 // A tick is 3 of the sheet's unit, so its times fall both on ticks and between them.
 data Exercise {
   kind: Kind,
-  output: Int,  // the signal that's measured, as 0 or 1. A delay's button is the other one.
+  output: Int,  // the signal that's measured, as 0 or 1. A button, or a `while`, is the other.
   is_high: Bool,
   press: Direction,
   answer: Direction,
@@ -23,6 +23,9 @@ data Exercise {
   longest: Int,
   debounce: Int,
   count: Int,
+  is_nonstop: Bool = false,
+  while_high: Bool? = none,
+  settle: Int? = none,
 }
 
 data Verdict {
@@ -32,7 +35,12 @@ data Verdict {
   stopped_at: Int? = none,
   has_early_edge: Bool = false,
   bounces: Int = 0,
+  stretches: Int = 0,
+  unheld: Int = 0,
+  bad_parts: List<(Int, Int)> = [],  // of stretches, under `nonstop` or `level`
 }
+
+data Stretch { ticks: List<Int>, end: Int }
 
 fn is_known(level: u8) -> Bool { level is '0' | '1' }
 
@@ -121,10 +129,71 @@ fn model_stop(exercise: Exercise, led: Str) -> Int? {
   if (led.size - 1 - last) * 3 > exercise.longest { last } else { none }
 }
 
+fn level_of(is_high: Bool) -> u8 {
+  if is_high { '1' } else { '0' }
+}
+
+fn model_stretches(exercise: Exercise, key: Str) -> List<Stretch> {
+  var found = List<Stretch>(), ticks = List<Int>(), waited = 0
+  for tick in 0..key.size {
+    if exercise.while_high is some(is_high) and key[tick] != level_of(is_high) {
+      found.push(Stretch { ticks: replace(edit ticks, []), end: tick })
+      waited = 0
+    } else if waited * 3 >= (exercise.settle else 0) {
+      ticks.push(tick)
+    } else {
+      waited += 1
+    }
+  }
+
+  found.push(Stretch { ticks, end: key.size - 1 })
+  found.filter(stretch => not stretch.ticks.is_empty())
+}
+
+fn model_bad_parts(exercise: Exercise, led: Str, stretch: Stretch) -> List<(Int, Int)> {
+  Stretch { ticks, end } = stretch
+  if exercise.kind is :level {
+    wrong = ticks.filter(tick => led[tick] != level_of(exercise.is_high))
+    return wrong.first_items(1).map(tick => (tick, end))
+  }
+
+  if not exercise.is_nonstop { return [] }
+  edges = ticks.filter(tick => has_edge(led, tick, exercise.answer))
+  waits: List<(Int, Int)> = if edges.is_empty() {
+    [(ticks[0], end)]
+  } else {
+    [(ticks[0], edges[0]), (edges[edges.size - 1], end)]
+  }
+
+  waits.filter(((from, to)) => (to - from) * 3 > exercise.longest)
+}
+
+// What's left of a verdict on the whole recording, and what's added, once it has its stretches.
+fn in_stretches(whole: Verdict, exercise: Exercise, led: Str, key: Str) -> Verdict {
+  if exercise.kind is :delay { return whole }
+
+  stretches = model_stretches(exercise, key)
+  measured = whole.measured.filter(((from, to)) => {
+    stretches.any(stretch => stretch.ticks.has(from) and stretch.ticks.has(to))
+  })
+
+  uses_key = exercise.while_high is not none
+  Verdict {
+    ..whole,
+    measured,
+    passes: not (uses_key and goes_unknown(key)),
+    failure_starts: if uses_key { lapse_starts(key) } else { [] },
+    stopped_at: if uses_key or exercise.is_nonstop { none } else { whole.stopped_at },
+    stretches: stretches.size,
+    unheld: whole.measured.size - measured.size,
+    bad_parts: stretches.flat_map(stretch => model_bad_parts(exercise, led, stretch)),
+  }
+}
+
 fn model(exercise: Exercise, drawings: [Text]) -> Verdict {
   led = drawings[exercise.output]
   key = drawings[1 - exercise.output]
-  found = match exercise.kind {
+  whole = match exercise.kind {
     :width if exercise.is_high => Verdict {
       measured: between_edges(led, :rising, :falling),
       passes: true,
@@ -136,19 +205,28 @@ fn model(exercise: Exercise, drawings: [Text]) -> Verdict {
       stopped_at: model_stop(exercise, led),
     }
     :delay => model_delays(exercise, led, key)
+    :level => Verdict { measured: [], passes: true }
   }
 
-  Verdict { measured, passes, failure_starts, .. } = found
+  found = in_stretches(whole, exercise, led, key)
+  Verdict { measured, passes, failure_starts, bad_parts, .. } = found
+  has_enough = if exercise.kind is :level {
+    found.stretches > 0
+  } else {
+    measured.size >= exercise.count
+  }
+
   badly_timed =
     measured.filter(((from, to)) => not (exercise.shortest <= (to - from) * 3 <= exercise.longest))
   Verdict {
     ..found,
     passes: passes
       and badly_timed.is_empty()
-      and measured.size >= exercise.count
+      and bad_parts.is_empty()
+      and has_enough
       and not goes_unknown(led),
     failure_starts: (
-      failure_starts + badly_timed.map(((from, _)) => from) + lapse_starts(led)
+      failure_starts + (badly_timed + bad_parts).map(((from, _)) => from) + lapse_starts(led)
     ).sorted(),
   }
 }
@@ -179,28 +257,55 @@ fn random_exercise(edit rng: random.Rng) -> Exercise {
   }
 }
 
+// Unless the sheet `says_when`, it has no `level`, `nonstop`, `while` or `settle`.
+fn random_exercises(edit rng: random.Rng, says_when: Bool) -> List<Exercise> {
+  List.filled_by(1 + rng.below(3), _ => {
+    var exercise = random_exercise(edit rng)
+    if says_when and rng.below(3) == 0 { exercise.kind = :level }
+    if says_when and exercise.kind is not :delay {
+      exercise.is_nonstop = exercise.kind is :period and rng.below(3) > 0
+      if rng.below(3) > 0 { exercise.while_high = rng.below(2) == 0 }
+      if rng.below(2) > 0 { exercise.settle = rng.below(11) }
+    }
+
+    exercise
+  })
+}
+
 // Unknown levels are rare after the start, or nearly nothing would pass.
-fn random_levels(edit rng: random.Rng, size: Int) -> Text {
+fn random_levels(edit rng: random.Rng, size: Int, is_slow: Bool = false) -> Text {
   var levels = "", level = "01xz"[rng.below(4)]
   for _ in 0..size {
     levels.add("{Char(level)}")
-    choice = rng.below(100)
+    choice = rng.below(if is_slow { 400 } else { 100 })
     if choice < 2 { level = "xz"[choice] } else if choice < 60 { level = "01"[choice % 2] }
   }
 
   levels
 }
 
+fn word_for(is_high: Bool) -> Str {
+  if is_high { "high" } else { "low" }
+}
+
 fn line_of(exercise: Exercise, unit: Str) -> Text {
   output = names[exercise.output]
   button = "{names[1 - exercise.output]} {exercise.press} debounce {exercise.debounce}{unit}"
-  quantity = match exercise.kind {
-    :width => "width {output} {if exercise.is_high { "high" } else { "low" }}"
-    :period => "period {output} {exercise.answer}"
-    :delay => "delay {button} {output} {exercise.answer}"
+  limits = "{exercise.shortest}{unit} to {exercise.longest}{unit} count {exercise.count}"
+  var line = match exercise.kind {
+    :width => "width {output} {word_for(exercise.is_high)} {limits}"
+    :period => "period {output} {exercise.answer} {limits}"
+    :delay => "delay {button} {output} {exercise.answer} {limits}"
+    :level => "level {output} {word_for(exercise.is_high)}"
   }
 
-  "{quantity} {exercise.shortest}{unit} to {exercise.longest}{unit} count {exercise.count}\n"
+  if exercise.is_nonstop { line.add(" nonstop") }
+  if exercise.while_high is some(is_high) {
+    line.add(" while {names[1 - exercise.output]} {word_for(is_high)}")
+  }
+
+  if exercise.settle is some(time) { line.add(" settle {time}{unit}") }
+  "{line}\n"
 }
 
 // The led is one bit of a bus. Each tick is written in one of the ways that mean the same.
@@ -235,6 +340,11 @@ fn verdict_of(mark: Mark, start: Int) -> Verdict {
     stopped_at: mark.stopped_at.map(time => time - start),
     has_early_edge: mark.has_early_edge,
     bounces: mark.bounces,
+    stretches: mark.stretches,
+    unheld: mark.unheld,
+    bad_parts: mark.failures
+      .filter(failure => failure.fault is :overdue(_, _) | :wrong_level(_, _, _))
+      .map(failure => (failure.span.from - start, failure.span.to - start)),
   }
 }
 
@@ -251,7 +361,8 @@ fn expect_verdicts_in(report: Str, verdicts: [Verdict]) {
 // The excerpt has this requirement's signals, as they were drawn, and no other.
 fn expect_same_levels(excerpt: Submission, exercise: Exercise, drawings: [Text], start: Int) {
   for signal, drawing in drawings {
-    is_used = signal == exercise.output or exercise.kind is :delay
+    is_used =
+      signal == exercise.output or exercise.kind is :delay or exercise.while_high is not none
     expect (excerpt.matches[signal] is :found(_)) == is_used
     if not is_used { continue }
 
@@ -263,10 +374,13 @@ fn expect_same_levels(excerpt: Submission, exercise: Exercise, drawings: [Text],
 
 test "marks, feedback and excerpts agree with the model" (seed: u64) {
   var rng = random.new(seed)
-  for _ in 0..20 {
-    exercises = List.filled_by(1 + rng.below(3), _ => random_exercise(edit rng))
+  for round in 0..40 {
+    exercises = random_exercises(edit rng, says_when: round >= 20)
     size = 1 + rng.below(30)
-    drawings = List.filled_by(2, _ => random_levels(edit rng, size))
+
+    // A slow signal makes stretches that are long enough to hold several periods.
+    drawings =
+      List.filled_by(2, signal => random_levels(edit rng, size, round >= 30 and signal == 1))
     start = [0, 7, Int.max_value() - size + 1][rng.below(3)]
     unit = units[rng.below(units.size)]
     verdicts = exercises.map(exercise => model(exercise, drawings))
@@ -305,8 +419,8 @@ fn results_of(sheet: Sheet, dump: Str) -> (Text, Bool, Text?) {
 test "adding a closing $dumpoff changes no feedback, verdict or excerpt" (seed: u64) {
   var rng = random.new(seed)
   values = ["bx !", "b0 !", "b111 !", "x?", "z?", "0?", "1?"]
-  for _ in 0..10 {
-    lines = List.filled_by(1 + rng.below(3), _ => line_of(random_exercise(edit rng), "ms"))
+  for round in 0..20 {
+    lines = random_exercises(edit rng, says_when: round >= 10).map(each => line_of(each, "ms"))
     sheet = sheets.parse("signal led port[1]\nsignal key\n{lines.join("")}")
     size = 1 + rng.below(30)
     drawings = List.filled_by(2, _ => random_levels(edit rng, size))
@@ -340,6 +454,16 @@ test "at every scale, a time on a limit passes and one tick outside it fails" {
   sheet = sheets.parse("signal led\nwidth led high {shortest}fs to {longest}fs")
   expect [-1, 0, 1, 2].map(offset => passes_with_pulse(sheet, "{number} {unit}", ticks + offset))
     == [false, true, true, false]
+}
+
+test "the longest settle time leaves no stretch, even at the last timestamp that there can be" {
+  longest = i128(1) << 126
+  sheet = sheets.parse(
+    "signal led\nsignal key\nlevel led low {each("", "while key low")} settle {longest}fs"
+  )
+  header = "$timescale 1fs $end $var wire 1 ! led $end $var wire 1 ? key $end $enddefinitions $end"
+  (report, passes, excerpt) = results_of(sheet, "{header} #0 0! 1? #{Int.max_value()} 0?")
+  expect report.contains("Needs at least 1 stretch.") and not passes and excerpt is not none
 }
 
 // Draws the sheet's signals, which have to be called led and key.
