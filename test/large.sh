@@ -35,3 +35,32 @@ grep -qF 'Measured 300,001 delays, from 0s to 2us.' out
 grep -qF 'Failure at 4s: a delay of 0s is 1us too short.' out
 [ "$(tail -n 2 excerpt.vcd | head -n 1)" = '#4000100' ]
 [ "$(wc -l < excerpt.vcd)" -eq 213 ]
+
+# A doorbell that's pressed a million times, which is ten million changes. It sticks on at the end.
+cat > lab <<SHEET
+signal buzzer
+signal button
+width buzzer high 5us to 5us while button low
+period buzzer rising 10us to 10us nonstop while button low settle 1us
+level buzzer low while button high settle 1us
+SHEET
+awk 'BEGIN {
+  print "$timescale 1us $end $var wire 1 k button $end $var wire 1 z buzzer $end $enddefinitions $end #0 1k 0z"
+  for (i = 1; i <= 1000000; i++) {
+    printf "#%d 0k\n", i * 100
+    for (j = 2; j < 40; j += 10) printf "#%d 1z #%d 0z\n", i * 100 + j, i * 100 + j + 5
+    printf "#%d 1k\n", i * 100 + 40
+  }
+  print "#100000050 1z"
+}' > bell.vcd
+
+code=0
+"$PROGRAM" lab bell.vcd > out || code=$?
+cat out
+[ "$code" = 1 ]
+grep -qF 'Checked 1,000,000 stretches.' out
+grep -qF 'Measured 4,000,000 pulses of 5us.' out
+grep -qF 'Left out 1,000,000 periods that no stretch holds.' out
+grep -qF 'Failure at 100.00005s: buzzer is high when it should be low.' out
+grep -qF '2 of 3 requirements met.' out
+[ "$(wc -c < excerpt.vcd)" -lt 1000 ]
