@@ -2,7 +2,7 @@
 import ./delays { Responder, has_own_answer, has_started, is_first_edge }
 import ./pulses { is_whole_pulse, stays_known }
 import ./sheets { Delay, Requirement }
-import ./stretches { Stretches }
+import ./stretches { Stretches, is_held, never_pauses, stays_at }
 import ./times { Femtoseconds, Limits, Scale, Ticks }
 import ./vcd_changes { Recording }
 import ./waves { Edge, Level, Span, Wave }
@@ -51,6 +51,10 @@ spec fn is_last_edge(wave: Wave, edge: Edge, time: Int) -> Bool {
   }
 }
 
+spec fn have_short_waits(checked: Stretches, wave: Wave, edge: Edge, most: Int) -> Bool {
+  every stretch in checked.all { stretch.has_short_waits(wave, edge, most) }
+}
+
 pub fn mark(requirement: Requirement, recording: Recording) -> Mark {
   require requirement.signals().all(signal => signal < recording.waves.size)
   require recording.waves.all(
@@ -67,11 +71,29 @@ pub fn mark(requirement: Requirement, recording: Recording) -> Mark {
 
   claim match requirement.quantity {
     :width(signal, level, _) => result.passes() == (is_in_order and are_known)
-      and result.measured == pulses.widths(waves[signal], level).filter(span => inside.hold(span))
-    :period(signal, edge, _) => result.passes() == (is_in_order and are_known)
-      and result.measured == pulses.periods(waves[signal], edge).filter(span => inside.hold(span))
+      and result.measured == inside.held(pulses.widths(waves[signal], level))
+    :period(signal, edge, limits) => {
+      keeps_going = if requirement.is_nonstop {
+        have_short_waits(inside, waves[signal], edge, limits.in_ticks(recording.scale).most)
+      }
+
+      result.passes() == (is_in_order and are_known and keeps_going)
+        and result.measured == inside.held(pulses.periods(waves[signal], edge))
+    }
     :delay(delay, limits) => result == mark_delay(requirement, delay, limits, recording)
-    :level(_, _) => result.measured.is_empty()
+    :level(signal, level) => result.passes()
+      == (are_known and not inside.all.is_empty() and every stretch in inside.all {
+        stays_at(waves[signal], level, stretch.first, stretch.last)
+      })
+  }
+
+  // Unless the sheet says when, every whole pulse or period is measured.
+  claim if not requirement.says_when() {
+    match requirement.quantity {
+      :width(signal, level, _) => result.measured == pulses.widths(waves[signal], level)
+      :period(signal, edge, _) => result.measured == pulses.periods(waves[signal], edge)
+      else => true
+    }
   }
 
   // Unless the sheet says when, nobody passes with a bad pulse anywhere in the recording.
@@ -113,10 +135,8 @@ pub fn mark(requirement: Requirement, recording: Recording) -> Mark {
       outcome.measure(pulses.periods(wave, edge), checked, limits, recording.scale)
       if requirement.is_nonstop {
         outcome.failures.append(overdue_edges(recording, signal, edge, limits, checked))
-      } else if requirement.condition is none
-          and wave.time_of_last(edge) is some(time)
-          and recording.span.to - time > limits.in_ticks(recording.scale).most {
-        outcome.stopped_at = time
+      } else if requirement.condition is none {
+        outcome.stopped_at = time_of_stop(wave, edge, limits, recording)
       }
     }
     :delay(delay, limits) => return mark_delay(requirement, delay, limits, recording)
@@ -128,7 +148,64 @@ pub fn mark(requirement: Requirement, recording: Recording) -> Mark {
   outcome
 }
 
+// Nobody passes `nonstop` with a pause beyond the longer limit, anywhere in a stretch.
+pub proof fn no_pause_passes(
+  requirement: Requirement,
+  signal: Size,
+  edge: Edge,
+  limits: Limits,
+  recording: Recording,
+) {
+  require requirement.quantity == :period(signal, edge, limits) and requirement.is_nonstop
+  require mark(requirement, recording).passes()
+
+  spec wave = recording.waves[signal]
+  spec most = limits.in_ticks(recording.scale).most
+  spec inside = stretches_of(requirement, recording)
+  claim every stretch in inside.all { never_pauses(stretch, wave, edge, most) }
+
+  prove stays_known(wave.changes)
+  spec measured = mark(requirement, recording).measured
+  prove measured == inside.held(pulses.periods(wave, edge))
+  prove every span in measured { is_within(limits, span.to - span.from, recording.scale) }
+  prove every span in measured { span.length() <= most }
+  prove every span in pulses.periods(wave, edge) {
+    if is_held(inside.all, span) { span.to - span.from <= most }
+  }
+
+  prove every stretch in inside.all { never_pauses(stretch, wave, edge, most) } by {
+    stretches.short_gaps_leave_no_pause(stretch, wave, edge, most)
+  }
+}
+
+// The requirement has settled by the span's start, and any other signal stays at its level from
+// before then to the span's end.
+spec fn applies_throughout(requirement: Requirement, recording: Recording, span: Span) -> Bool {
+  settle = requirement.settle else 0
+  condition = requirement.condition
+    else return (span.from - recording.span.from) * recording.scale >= settle
+      and span.to <= recording.span.to
+
+  changes = recording.waves[condition.signal].changes
+  any i in 0..changes.size {
+    changes[i].level == condition.level
+      and (span.from - changes[i].time) * recording.scale >= settle
+      and span.to <= stretches.last_tick(changes, i, recording.span)
+  }
+}
+
 fn stretches_of(requirement: Requirement, recording: Recording) -> Stretches {
+  require if requirement.condition is some(other) { other.signal < recording.waves.size }
+  claim every span: Span {
+    is_held(result.all, span) == applies_throughout(requirement, recording, span)
+  }
+
+  claim if recording.waves.all(
+    wave => wave.changes.all(change => change.time <= recording.span.to)
+  ) {
+    every stretch in result.all { stretch.end == min(stretch.last + 1, recording.span.to) }
+  }
+
   settle = times.ticks_to_cover(requirement.settle else 0, recording.scale)
   condition = requirement.condition else return stretches.throughout(recording.span, settle)
   stretches.while_at(recording.waves[condition.signal], condition.level, recording.span, settle)
@@ -143,10 +220,20 @@ fn Mark.measure(
   scale: Scale,
 ) {
   count = whole.size
-  whole.retain(span => checked.hold(span))
-  @unheld = count - whole.size
-  @failures = out_of_limits(whole, limits, scale)
-  @measured = whole
+  @measured = checked.held(whole)
+  @unheld = count - @measured.size
+  @failures = out_of_limits(@measured, limits, scale)
+}
+
+fn time_of_stop(wave: Wave, edge: Edge, limits: Limits, recording: Recording) -> Ticks? {
+  claim every time: Ticks {
+    (result == time)
+      == (is_last_edge(wave, edge, time)
+        and (recording.span.to - time) * recording.scale > limits.longest)
+  }
+
+  last = try wave.time_of_last(edge)
+  if recording.span.to - last > limits.in_ticks(recording.scale).most { last } else { none }
 }
 
 // The output has its edge in time, or the recording stops while there's still a tick left for it.
@@ -212,6 +299,8 @@ fn mark_delay(
   limits: Limits,
   recording: Recording,
 ) -> Mark {
+  require requirement.quantity == :delay(delay, limits)
+
   spec changes = recording.waves[delay.button].changes
   spec output = recording.waves[delay.output]
   spec all_presses = presses_of(delay, recording)
@@ -348,6 +437,14 @@ fn overdue_edges(
   limits: Limits,
   checked: Stretches,
 ) -> List<Failure> {
+  require signal < recording.waves.size
+  claim result.is_empty() == have_short_waits(
+    checked,
+    recording.waves[signal],
+    edge,
+    limits.in_ticks(recording.scale).most,
+  )
+
   longest = limits.in_ticks(recording.scale).most
   checked.all
     .flat_map(stretch => stretch.waits(recording.waves[signal], edge))
@@ -361,6 +458,10 @@ fn wrong_levels(
   level: Level,
   checked: Stretches,
 ) -> List<Failure> {
+  claim result.is_empty() == every stretch in checked.all {
+    stays_at(recording.waves[signal], level, stretch.first, stretch.last)
+  }
+
   checked.all.filter_map(stretch => {
     wrong = try stretch.first_wrong(recording.waves[signal], level)
     span = Span { from: wrong.time, to: stretch.end }

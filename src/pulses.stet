@@ -118,6 +118,29 @@ pub fn periods(wave: Wave, edge: Edge) -> List<Span> {
   spans
 }
 
+// If the level stays known, each tick between two such edges is in a whole period.
+pub proof fn has_period_around(wave: Wave, edge: Edge, first: Int, last: Int, tick: Int) {
+  require stays_known(wave.changes)
+  require 0 <= first < last < wave.changes.size
+  require wave.has_edge(first, edge) and wave.has_edge(last, edge)
+  require wave.changes[first].time <= tick < wave.changes[last].time
+  claim any span in periods(wave, edge) {
+    wave.changes[first].time <= span.from <= tick < span.to <= wave.changes[last].time
+  }
+
+  decreases last - first
+
+  if range_list(first + 1, last).first_where(k => wave.has_edge(k, edge)) is some(middle) {
+    if wave.changes[middle].time <= tick {
+      has_period_around(wave, edge, middle, last, tick)
+    } else {
+      has_period_around(wave, edge, first, middle, tick)
+    }
+  } else {
+    prove is_whole_period(wave, first, last, edge)
+  }
+}
+
 pub data Lapse { span: Span, level: Level }
 
 // Once the level has been known, it stays known.
@@ -129,7 +152,7 @@ pub spec fn stays_known(changes: [Change]) -> Bool {
   }
 }
 
-// The stretches in which the level is unknown, after it was first known. Before that, the board
+// The spans in which the level is unknown, after it was first known. Before that, the board
 // may still be starting.
 pub fn lapses(wave: Wave, end: Ticks) -> List<Lapse> {
   claim result.is_empty() == stays_known(wave.changes)

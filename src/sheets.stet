@@ -18,6 +18,7 @@ pub data Requirement {
 }
   where (quantity is :period(_, _, _) or not is_nonstop)
     and (quantity is not :delay(_, _) or (condition is none and settle is none))
+    and (quantity is not :level(_, _) or count == 1)
 
 // A requirement with a `while` applies only while this other signal is at this level.
 pub data Condition { signal: Size, level: Level }
