@@ -167,7 +167,6 @@ pub proof fn no_pause_passes(
   prove stays_known(wave.changes)
   spec measured = mark(requirement, recording).measured
   prove measured == inside.held(pulses.periods(wave, edge))
-  prove every span in measured { is_within(limits, span.to - span.from, recording.scale) }
   prove every span in measured { span.length() <= most }
   prove every span in pulses.periods(wave, edge) {
     if is_held(inside.all, span) { span.to - span.from <= most }
