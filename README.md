@@ -38,16 +38,41 @@ every requirement is met, 1 if not, 2 if an input can't be used, and 3 if output
 |-|-|
 | `title TEXT` | The heading of the feedback |
 | `signal NAME OTHER...` | A pin. The first of its names that the recording has is used |
-| `width SIGNAL LEVEL LIMITS` | How long each `high` or `low` pulse lasts |
-| `period SIGNAL EDGE LIMITS` | The time from each such edge to the next |
+| `width SIGNAL LEVEL LIMITS [WHEN]` | How long each `high` or `low` pulse lasts |
+| `period SIGNAL EDGE LIMITS [nonstop] [WHEN]` | The time from each such edge to the next |
+| `level SIGNAL LEVEL [WHEN]` | The pin is `high`, or `low`, at every tick |
 | `delay BUTTON EDGE [debounce TIME] OUTPUT EDGE LIMITS` | The time from each press to the output's next such edge |
 
 - A TIME is a number and a unit, as in `62.5ns`. The units are s, ms, us, ns, ps and fs.
 - LIMITS is `TIME to TIME [count N]`, and includes both ends. Every measurement has to be within
   them, and there have to be at least N, or else 1.
 - An EDGE is `rising`, `falling` or `changing`, which is either.
+- WHEN is `[while OTHER LEVEL] [settle TIME]`, where OTHER is a different signal.
 - With `debounce`, an edge is a press only if the button was seen to rest that long before it.
 - Names ignore ASCII case, and may leave out outer scopes. `PORTB[5]` is one bit of a bus.
+
+### When a pin must run or rest
+This doorbell has to sound for as long as its button is held, and be silent otherwise.
+
+```text
+signal buzzer
+signal button
+width buzzer high 4ms to 6ms while button low settle 10ms
+period buzzer rising 9ms to 11ms count 4 nonstop while button low settle 10ms
+level buzzer low while button high settle 10ms
+delay button falling debounce 20ms buzzer rising 0s to 10ms
+```
+
+- A *stretch* starts the `settle` time after OTHER takes its level, and lasts until OTHER leaves it
+  or the recording ends. So a bounce that's no longer than `settle` makes none. Without `while`
+  there's one stretch, from the `settle` time after the recording starts.
+- A pulse or a period is measured only if both of its edges are inside one stretch. `count` covers
+  all stretches together.
+- With `nonstop`, the longer limit also applies from each stretch's start to its first such edge,
+  and from its last to its end. That fails a heartbeat that dies, or never starts.
+- A `level` needs at least one stretch, and an unknown level inside one fails it.
+- **Give a `settle` that covers the board's start, or its answer to the button.** Otherwise a correct
+  board can fail, for a pin that's still floating or a buzzer that stops just after the release.
 
 ## The recording
 - Record with ticks that are much finer than the sheet's limits. Ticks are taken as exact however
@@ -67,18 +92,25 @@ These are proved, for any levels and times that have been read, in a run that fi
 Marks
 - A dump is marked at the scale that was read from it, and turning a sheet's limits into its ticks
   changes no comparison.
-- Every pulse or period with both of its edges recorded, and no unknown level in it, is measured
-  once, and nothing else is. So nothing that's cut off is measured.
+- A stretch has exactly the ticks at which OTHER has been at its level for the `settle` time, or
+  without `while`, at which the recording has run for that long.
+- Every pulse or period with both of its edges inside one stretch, and no unknown level in it, is
+  measured once, and nothing else is. So nothing that's cut off is measured.
 - A width or a period requirement passes exactly when there are enough measurements, all are within
-  the limits, and the signal never goes from a known level to an unknown one.
-- A delay requirement passes exactly when the same is true of it and both of its signals, and every
+  the limits, no wait under `nonstop` is beyond the longer one, and none of its signals ever goes
+  from a known level to an unknown one.
+- Nobody passes `nonstop` who goes beyond the longer limit without the edge, anywhere in a stretch.
+- A level passes exactly when there's a stretch, the signal is at that level on every tick of each,
+  and none of its signals ever goes from a known level to an unknown one.
+- A delay requirement passes exactly when it meets a width's conditions, for both signals, and every
   press finds the output known and is answered in time, or comes too near the end to tell. One edge
   may answer several presses, and only the first of those is held to the shorter limit.
 - Each delay runs from a press of its own, and never a bounce, to the output's first such edge from
   then on. If the output stays known and misses no press, each edge that answers is measured once,
   from the first press that it answers. Which late answers are measured is only tested.
 - A period's signal is found to have stopped exactly when the recording runs on for more than the
-  longer limit after its last such edge. The line of feedback that says so is only tested.
+  longer limit after its last such edge, and it has no `while` or `nonstop`. The line of feedback
+  that says so is only tested.
 - A button's edge is found to be too early exactly when it's of the pressing kind, ends the first
   known level and isn't a press. That it's then reported, and not as a bounce, is only tested.
 - No two of a sheet's signals are given the same wire. Finding the right wire is only tested.
@@ -99,11 +131,14 @@ The excerpt
 These are only tested:
 - Reading the text of dumps and sheets, matching names, and that a signal with no pin fails.
 - That a closing `$dumpoff` changes no feedback, exit code or excerpt.
-- The feedback, including its counts. A test compares the example above with a real run.
+- The feedback, including its counts. A test compares the first example above with a real run, and
+  another uses the doorbell's sheet.
+- Which of a requirement's failures is reported if they start together, and the excerpt's margins.
 - That a crash or a failing disk leaves the older excerpt or the new one, and never a part.
 
 The marks, the times of failures, the feedback's verdicts and the excerpts are also compared with a
 tick-by-tick model, on random recordings in every unit and sheets of up to three requirements.
 
 The dump is held in memory. One of 220 MB, with 20 million changes, took 3.5 s and 1 GB. Each
-further requirement that all of its pulses fail takes about 0.8 GB more.
+further requirement that all of its pulses fail takes about 0.8 GB more. Ten million changes with a
+million stretches took 1.5 s and 0.4 GB, for a width, a `nonstop` period and a level.

@@ -443,6 +443,16 @@ test "a doorbell that sounds only while its button is held passes" with scenario
     """)
 }
 
+test "the README's doorbell fails if it's left on after the release" with scenarios {
+  sheet = readme.utf8_lossy().split_text("```").list()[3].trim_prefix("text\n")
+  tone = List.filled_by(6, index => "#{105 + index * 10} 1! #{110 + index * 10} 0!").join(" ")
+  (silent_at, exit_code) = each((177, 0), (178, 1))
+  changes = "#0 z! 1% #3 0! #100 0% {tone} #165 1! #167 1% #{silent_at} 0! #300"
+  with_files(sheet, dump_in_ms(changes, "buzzer"), () => {
+    expect run_command("lab ann.vcd").exit_code == exit_code
+  })
+}
+
 test "a doorbell that dies or runs on fails" with scenarios {
   sheet = """
     signal buzzer
