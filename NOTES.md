@@ -53,8 +53,8 @@ Names
 - Spaces in a recorded name become underscores. Only the last 500 bytes of its scopes are kept.
 
 Stretches
-- A stretch starts the `settle` time, rounded up to whole ticks, after each time that OTHER takes its
-  level, by an edge or not. Without `while`, one starts that long after the first timestamp.
+- A stretch starts the `settle` time, rounded up to whole ticks, after each time that OTHER takes
+  its level, by an edge or not. Without `while`, one starts that long after the first timestamp.
 - It ends when OTHER leaves the level, and that tick is outside it. Otherwise it ends at the last
   timestamp, which is inside. One with no ticks isn't a stretch.
 - OTHER is the requirement's second signal, in the feedback and the excerpt, and needs a pin.

@@ -71,8 +71,9 @@ delay button falling debounce 20ms buzzer rising 0s to 10ms
 - With `nonstop`, the longer limit also applies from each stretch's start to its first such edge,
   and from its last to its end. That fails a heartbeat that dies, or never starts.
 - A `level` needs at least one stretch, and an unknown level inside one fails it.
-- **Give a `settle` that covers the board's start, or its answer to the button.** Otherwise a correct
-  board can fail, for a pin that's still floating or a buzzer that stops just after the release.
+- **Give a `settle` that covers the board's start, or its answer to the button.** Otherwise a
+  correct board can fail, for a pin that's still floating or a buzzer that stops just after the
+  release.
 
 ## The recording
 - Record with ticks that are much finer than the sheet's limits. Ticks are taken as exact however
@@ -102,9 +103,9 @@ Marks
 - Nobody passes `nonstop` who goes beyond the longer limit without the edge, anywhere in a stretch.
 - A level passes exactly when there's a stretch, the signal is at that level on every tick of each,
   and none of its signals ever goes from a known level to an unknown one.
-- A delay requirement passes exactly when it meets a width's conditions, for both signals, and every
-  press finds the output known and is answered in time, or comes too near the end to tell. One edge
-  may answer several presses, and only the first of those is held to the shorter limit.
+- A delay requirement passes exactly when it meets a width's conditions, for both signals, and
+  every press finds the output known and is answered in time, or comes too near the end to tell.
+  One edge may answer several presses, and only the first of those is held to the shorter limit.
 - Each delay runs from a press of its own, and never a bounce, to the output's first such edge from
   then on. If the output stays known and misses no press, each edge that answers is measured once,
   from the first press that it answers. Which late answers are measured is only tested.
@@ -141,4 +142,4 @@ tick-by-tick model, on random recordings in every unit and sheets of up to three
 
 The dump is held in memory. One of 220 MB, with 20 million changes, took 3.5 s and 1 GB. Each
 further requirement that all of its pulses fail takes about 0.8 GB more. Ten million changes with a
-million stretches took 1.5 s and 0.4 GB, for a width, a `nonstop` period and a level.
+million stretches took under 2 s and 0.4 GB, for a width, a `nonstop` period and a level.
