@@ -1,22 +1,34 @@
 # Notes
 
+## Open questions
+- Should a short unknown level be a glitch? The ticket for `glitch` says "any level", and that one
+  short spike never changes a verdict. But ignoring an x or a z after a high or a low would count it
+  as a passing level, against rule 3. So for now it's kept, isn't counted, and fails.
+- If a pin's first value comes after the first timestamp, is that its first level? For now it is, so
+  it's never a glitch. After a recorded x or z, the same level can be one.
+
 ## Rules that must always hold
 1. My times are compared exactly. A time on a limit passes and one tick outside it fails, whatever
    my recording's scale.
 2. A pulse that a stretch or either end of my recording cuts off is never measured, and every whole
-   one inside a stretch is.
-3. An unknown level never counts as a passing one.
+   one inside a stretch is, once any glitches are ignored.
+3. An unknown level never counts as a passing one, however short it is.
 4. Nobody passes with a bad measurement, or with too few measurements.
 5. A press that my board didn't answer in time fails, unless the recording stopped too soon to tell.
-6. The excerpt is small, and shows what my recording showed at the first failure.
+6. The excerpt is small, and shows what my recording showed at the first failure, glitches and all.
 7. Marking never overwrites my recording or the sheet, or a file that a link at the excerpt's name
    leads to.
 8. Adding a closing `$dumpoff`, with its values and its `$end`, to a sound recording that has none
    at its last timestamp changes nothing in my feedback, exit code or excerpt.
 9. I never pass if, inside a stretch, my pin is off the required `level` for even one tick, or under
-   `nonstop` goes beyond the longer limit without its edge.
+   `nonstop` goes beyond the longer limit without its edge, once any glitches are ignored.
 10. Stretches change nothing in the feedback, exit code or excerpt of a sheet that has no `level`,
     `nonstop`, `while` or `settle`.
+11. A level that lasts a `glitch` line's time or longer is never dropped, whatever my recording's
+    scale.
+12. One high or low spike shorter than that time, added to a steady high or low with at least that
+    time of it left on each side, never changes my verdicts.
+13. Glitches change nothing in the feedback, exit code or excerpt of a sheet that has no `glitch`.
 
 ## Other rules
 Recordings
@@ -52,6 +64,18 @@ Names
 - No name on a sheet can start with `#`, so a remark after a signal is refused, as on other lines.
 - Spaces in a recorded name become underscores. Only the last 500 bytes of its scopes are kept.
 
+Glitches
+- A `glitch` line may come anywhere after its signal's, and applies to every requirement. It isn't a
+  requirement itself, and a second one for the same signal is a mistake. Its time may be `0s`.
+- Each level of a burst is one glitch, even one at the level that the signal is taken to keep.
+- A short unknown level is a glitch only if the level before it, or before its burst, is unknown
+  too. One that's kept lasts through any glitches that follow it.
+- A high or a low that's a glitch doesn't end a board's start, so an unknown level may follow it.
+- The line of a signal that has a pin and a `glitch` line counts its glitches over the whole
+  recording, even if there are none, or no requirement uses it.
+- Each requirement's lines follow from its signals without their glitches, so a pin that has only
+  glitches is said to stay at its level.
+
 Stretches
 - A stretch starts the `settle` time, rounded up to whole ticks, after each time that OTHER takes
   its level, by an edge or not. Without `while`, one starts that long after the first timestamp.
@@ -65,6 +89,7 @@ Stretches
 - Each stretch that fails a `level` is one failure, from its first wrong tick to the stretch's end.
 
 Widths and periods
+- Pulses that the recording cuts off are counted over all of it, inside a stretch or not.
 - Whole pulses or periods that no one stretch holds are counted, before any other "Left out" line.
 - Without `nonstop`, a pin that sticks at the end doesn't fail, even if its cut-off pulse is already
   too long.
@@ -93,7 +118,7 @@ Excerpts
 - The first failure is the one that starts earliest, and a tie goes to the earlier requirement. Too
   few measurements or stretches comes last, and its excerpt starts where the recording does.
 - An excerpt has the failed requirement's signals, by the sheet's names and at their original times.
-  Of each it has at most 20 changes up to the failure's start, and 100 after.
+  Of each it has at most 20 changes up to the failure's start, and 100 after, counting a glitch's.
 - Its margins grow with the longest of the failure, the longer limit if there is one, and the
   `debounce` or `settle` time.
 - A pass, or a failure only for want of a pin, writes no excerpt and leaves an older one alone.
