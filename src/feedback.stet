@@ -39,7 +39,15 @@ pub fn excerpt_line(file_name: Str, window: Span, scale: Scale) -> Text {
 fn signal_lines(sheet: Sheet, submission: Submission) -> List<Text> {
   var lines = List<Text>()
   for index, signal in sheet.signals {
-    lines.push("{signal.name}: {describe_match(submission.matches[index], signal)}")
+    var line = "{signal.name}: {describe_match(submission.matches[index], signal)}"
+    if submission.matches[index] is :found(_)
+        and signal.glitch_threshold is some(threshold)
+        and submission.filtered is some(filtered) {
+      ignored = filtered.glitches[index].with_noun("glitch", "glitches")
+      line.add(", ignoring {ignored} shorter than {times.show(threshold)}")
+    }
+
+    lines.push(line)
   }
 
   if submission.matches.has(:missing) {
@@ -158,7 +166,7 @@ fn details(mark: Mark, sheet: Sheet, submission: Submission) -> List<Text> {
 
   if not mark.has_enough() { lines.push("Needs at least {counted(count, quantity)}.") }
   for signal in mark.requirement.signals() {
-    wave = submission.recording.waves[signal]
+    wave = submission.as_marked().waves[signal]
     level = wave.level_at(submission.recording.span.from)
     if wave.changes.all(change => change.level == level) {
       lines.push("{sheet.signals[signal].name} stays {level.description}.")

@@ -1,5 +1,7 @@
-// Takes the noise out of a wave, before it's marked.
+// Takes the noise out of a recording, before it's marked.
+import ./sheets { Signal }
 import ./times { Femtoseconds, Scale }
+import ./vcd_changes { Recording }
 import ./waves { Wave }
 
 // A wave without its glitches, and how many it had.
@@ -24,4 +26,24 @@ pub fn filter(recorded: Wave, threshold: Femtoseconds, scale: Scale) -> Filtered
   }
 
   Filtered { wave, glitches }
+}
+
+// A recording without its glitches, and how many each of its waves had.
+pub data FilteredRecording { recording: Recording, glitches: List<Size> }
+
+// Returns none if no signal has a threshold, to save a copy of a large recording.
+pub fn filter_signals(signals: [Signal], recorded: Recording) -> FilteredRecording? {
+  require signals.size == recorded.waves.size
+
+  if signals.all(signal => signal.glitch_threshold is none) { return none }
+
+  var waves = List<Wave>(), glitches = List<Size>()
+  for index, signal in signals {
+    filtered = filter(recorded.waves[index], signal.glitch_threshold else 0, recorded.scale)
+    glitches.push(filtered.glitches)
+    waves.push(take filtered.wave)
+  }
+
+  recording = Recording { scale: recorded.scale, span: recorded.span, waves }
+  FilteredRecording { recording, glitches }
 }

@@ -5,7 +5,11 @@ import ./waves { Edge, Level }
 pub data Sheet { title: Text?, signals: List<Signal>, requirements: List<Requirement> }
 
 // A recording may call the signal by its name or, failing that, by one of the others.
-pub data Signal { name: Text, other_names: List<Text> }
+pub data Signal {
+  name: Text,
+  other_names: List<Text>,
+  glitch_threshold: Femtoseconds? = none,  // Levels that are shorter than this are ignored.
+}
 
 pub type Count = Int where it >= 1
 
@@ -116,6 +120,15 @@ fn Sheet.add_line(edit self, edit words: Words) {
 
       @signals.push(Signal { name, other_names })
     }
+    "glitch" => {
+      index = words.signal(self)
+      edit signal = @signals[index]
+      if signal.glitch_threshold is not none {
+        fail words.mistake("'{signal.name}' already has a glitch line")
+      }
+
+      signal.glitch_threshold = words.time()
+    }
     "width" => {
       quantity = Quantity.width(words.signal(self), words.level(), words.limits())
       @add_requirement(Requirement { quantity, count: words.count() }, edit words)
@@ -131,7 +144,7 @@ fn Sheet.add_line(edit self, edit words: Words) {
       quantity = Quantity.level(words.signal(self), words.level())
       @add_requirement(Requirement { quantity }, edit words)
     }
-    else => fail words.unexpected("title, signal, width, period, delay or level", keyword)
+    else => fail words.unexpected("title, signal, glitch, width, period, delay or level", keyword)
   }
 
   if words.next() is some(extra) { fail words.unexpected("the end of the line", extra) }

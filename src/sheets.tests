@@ -44,6 +44,12 @@ test "a width or a period may say when it applies" {
   expect sheet.requirements.map(each => each.settle) == [2000, none, 0]
 }
 
+test "a `glitch` line may come anywhere after its signal, and isn't a requirement" {
+  sheet = parse("signal a\nglitch a 2ps\nsignal b\nsignal c\nlevel c low\nglitch C 0s")
+  expect sheet.signals.map(signal => signal.glitch_threshold) == [2000, none, 0]
+  expect sheet.requirements == [Requirement { quantity: :level(2, :low) }]
+}
+
 test "a sheet may come from Windows" {
   sheet = parse("\u{feff}signal led\r\n\t#comment\r\nperiod\tled changing 1fs to 1fs\r\n")
   limits = Limits { shortest: 1, longest: 1 }
@@ -54,6 +60,7 @@ test "a sheet may come from Windows" {
 test "a remark after any word of a line is refused, or changes nothing" {
   words = each(
     "signal lamp D13 D12",
+    "glitch led 1s",
     "width led high 1s to 2s count 2",
     "period led rising 1s to 2s count 2",
     "period led rising 1s to 2s nonstop while button low settle 1s",
@@ -71,12 +78,17 @@ test "a remark after any word of a line is refused, or changes nothing" {
 
 test mistake_in {
   ""                               => "2: the sheet has no requirements"
-  "pulse led"                      => "3: expected title, signal, width, period, delay or level, but found 'pulse'"
+  "pulse led"                      => "3: expected title, signal, glitch, width, period, delay or level, but found 'pulse'"
   "title a\ntitle b"               => "4: the sheet already has a title"
   "signal"                         => "3: expected a signal's name, but the line ends"
   "signal $end D13"                => "3: '$end' can't be a signal's name, since dumps reserve it"
   "signal lamp D13 # was D12"      => "3: a comment needs a line of its own, and no name can start with #"
   "signal LED"                     => "3: 'LED' is already a signal"
+  "glitch led 1s"                  => "3: the sheet has no requirements"
+  "glitch lamp 1s\nsignal lamp"    => "3: expected a signal that's declared above, but found 'lamp'"
+  "glitch led"                     => "3: expected a time such as 2.5ms, in whole femtoseconds, but the line ends"
+  "glitch led 1s 2s"               => "3: expected the end of the line, but found '2s'"
+  "glitch led 0s\nglitch LED 0s"   => "4: 'led' already has a glitch line"
   "width lamp"                     => "3: expected a signal that's declared above, but found 'lamp'"
   "width led unknown"              => "3: expected high or low, but found 'unknown'"
   "width led floating"             => "3: expected high or low, but found 'floating'"

@@ -1,4 +1,5 @@
 // One student's dump, marked against a whole sheet.
+import ./glitches { FilteredRecording }
 import ./marking { Mark }
 import ./matching { Match }
 import ./sheets { Sheet }
@@ -8,15 +9,19 @@ import ./vcd_tokens { Tokens }
 
 pub data Submission {
   variables: List<Variable>,
-  matches: List<Match>,  // one for each of the sheet's signals
-  recording: Recording,  // with a wave for each of them
-  marks: List<Mark>,     // one for each requirement
+  matches: List<Match>,          // one for each of the sheet's signals
+  recording: Recording,          // with a wave for each of them
+  filtered: FilteredRecording?,  // none if the sheet has no `glitch` line
+  marks: List<Mark>,             // one for each requirement
 }
+
+// The recording that the marks are of, which has no glitches.
+pub fn Submission.as_marked(self) -> read Recording { @filtered?.recording else @recording }
 
 // A signal that has no pin is never known, so its requirements fail with nothing measured.
 pub fn mark_dump(sheet: Sheet, dump: [u8]) -> Submission {
   claim if succeeds {
-    result.marks == sheet.requirements.map(each => marking.mark(each, result.recording))
+    result.marks == sheet.requirements.map(each => marking.mark(each, result.as_marked()))
   }
 
   // The marks are at the scale that the dump declares.
@@ -28,8 +33,9 @@ pub fn mark_dump(sheet: Sheet, dump: [u8]) -> Submission {
   header = vcd_header.read(edit tokens)
   matches = matching.match_signals(sheet.signals, header.variables)
   recording = vcd_changes.read(edit tokens, header, matches.map(each => each.pin()))
-  marks = sheet.requirements.map(each => marking.mark(each, recording))
-  Submission { variables: header.variables, matches, recording, marks }
+  filtered = glitches.filter_signals(sheet.signals, recording)
+  marks = sheet.requirements.map(each => marking.mark(each, filtered?.recording else recording))
+  Submission { variables: header.variables, matches, recording, filtered, marks }
 }
 
 pub fn Submission.passes(self) -> Bool {
