@@ -190,6 +190,34 @@ fn in_stretches(whole: Verdict, exercise: Exercise, led: Str, key: Str) -> Verdi
   }
 }
 
+// The first tick of the level that has this one, and the tick after its last.
+fn run_around(levels: Str, tick: Int) -> (Int, Int) {
+  var from = tick, to = tick
+  while from > 0 and levels[from - 1] == levels[tick] { from -= 1 }
+  while to < levels.size and levels[to] == levels[tick] { to += 1 }
+  (from, to)
+}
+
+fn is_brief(levels: Str, tick: Int, threshold: Int) -> Bool {
+  (from, to) = run_around(levels, tick)
+  from > 0 and to < levels.size and (to - from) * 3 < threshold
+}
+
+// The drawing without its glitches, and how many it had.
+fn model_glitches(levels: Str, threshold: Int) -> (Text, Int) {
+  var kept = "", count = 0
+  for tick in 0..levels.size {
+    var before_burst = tick
+    while is_brief(levels, before_burst, threshold) { before_burst -= 1 }
+    would_hide_unknown = not is_known(levels[tick]) and is_known(levels[before_burst])
+    is_glitch = is_brief(levels, tick, threshold) and not would_hide_unknown
+    if is_glitch and levels[tick] != levels[tick - 1] { count += 1 }
+    kept.add("{Char(if is_glitch { kept[tick - 1] } else { levels[tick] })}")
+  }
+
+  (kept, count)
+}
+
 fn model(exercise: Exercise, drawings: [Text]) -> Verdict {
   led = drawings[exercise.output]
   key = drawings[1 - exercise.output]
@@ -416,6 +444,81 @@ fn results_of(sheet: Sheet, dump: Str) -> (Text, Bool, Text?) {
   (feedback.report(sheet, submission), submission.passes(), excerpt?.dump())
 }
 
+fn sheet_with_glitches(exercises: [Exercise], thresholds: [Int?], unit: Str) -> Sheet {
+  var text = "signal led port[1]\nsignal key\n"
+  for exercise in exercises { text.add(line_of(exercise, unit)) }
+  for signal, threshold in thresholds {
+    if threshold is some(time) { text.add("glitch {names[signal]} {time}{unit}\n") }
+  }
+
+  sheets.parse(text) catch e { panic("{e.message}") }
+}
+
+// The feedback without the signals' lines.
+fn requirements_in(report: Str) -> Str { report.cut_text("\n\n").1 else panic("a line is blank") }
+
+test "with glitches, marks follow the model and excerpts show the recording" (seed: u64) {
+  var rng = random.new(seed)
+  for round in 0..20 {
+    exercises = random_exercises(edit rng, says_when: round >= 10)
+    size = 1 + rng.below(40)
+    drawings = List.filled_by(2, _ => random_levels(edit rng, size))
+    thresholds = List.filled_by(2, _ => if rng.below(4) > 0 { some(rng.below(11)) } else { none })
+    start = [0, 7, Int.max_value() - size + 1][rng.below(3)]
+    unit = units[rng.below(units.size)]
+    modeled = List.filled_by(2, at => model_glitches(drawings[at], thresholds[at] else 0))
+    clean = modeled.map(((levels, _)) => levels)
+    verdicts = exercises.map(exercise => model(exercise, clean))
+
+    sheet = sheet_with_glitches(exercises, thresholds, unit)
+    submission = mark_dump(sheet, dump_of(edit rng, drawings, start, unit).bytes)
+    expect submission.marks.map(mark => verdict_of(mark, start)) == verdicts
+
+    report = feedback.report(sheet, submission)
+    for signal, (_, count) in modeled {
+      line = report.lines()[signal]
+      expect line.contains("ignoring") == (thresholds[signal] is not none)
+      expect line.contains(", ignoring {count} glitch") == (thresholds[signal] is not none)
+    }
+
+    plain_sheet = sheet_with_glitches(exercises, [], unit)
+    (clean_report, _, _) = results_of(plain_sheet, dump_of(edit rng, clean, start, unit))
+    expect requirements_in(report) == requirements_in(clean_report)
+
+    excerpt = excerpts.of_first_failure(sheet, submission)
+    expect (excerpt is none) == verdicts.all(verdict => verdict.passes)
+    dump = excerpt?.dump() else continue
+    (index, tick) = model_first_failure(verdicts, size) else panic("a requirement failed")
+    expect dump.starts_with("$comment The first failure is from #{start + tick} to ")
+    expect_same_levels(mark_dump(sheet, dump.bytes), exercises[index], drawings, start)
+  }
+}
+
+test "a short spike on a steady high or low changes no requirement's feedback" (seed: u64) {
+  var rng = random.new(seed)
+  for round in 0..20 {
+    threshold = 4 + rng.below(9)
+    margin = threshold.ceil_div(3)
+    width = 1 + rng.below(margin - 1)
+    exercises = random_exercises(edit rng, says_when: round >= 10)
+    sheet = sheet_with_glitches(exercises, [threshold, threshold], "us")
+
+    before = random_levels(edit rng, rng.below(15))
+    after = random_levels(edit rng, rng.below(15))
+    (level, other) = [("0", "1"), ("1", "0")][rng.below(2)]
+    side = level.repeat(margin)
+    steady = "{before}{side}{level.repeat(width)}{side}{after}"
+    spiked = "{before}{side}{other.repeat(width)}{side}{after}"
+
+    var drawings = List.filled(2, random_levels(edit rng, steady.size))
+    drawings[round % 2] = steady
+    (steady_report, _, _) = results_of(sheet, dump_of(edit rng, drawings, 0, "us"))
+    drawings[round % 2] = spiked
+    (spiked_report, _, _) = results_of(sheet, dump_of(edit rng, drawings, 0, "us"))
+    expect requirements_in(spiked_report) == requirements_in(steady_report)
+  }
+}
+
 test "adding a closing $dumpoff changes no feedback, verdict or excerpt" (seed: u64) {
   var rng = random.new(seed)
   values = ["bx !", "b0 !", "b111 !", "x?", "z?", "0?", "1?"]
@@ -430,6 +533,12 @@ test "adding a closing $dumpoff changes no feedback, verdict or excerpt" (seed: 
     inside = List.filled_by(rng.below(4), _ => values[rng.below(values.size)]).join(" ")
     expect results_of(sheet, "{dump} $dumpoff {inside} $end") == results_of(sheet, dump)
   }
+}
+
+test "a closing $dumpoff doesn't make the last level a glitch" {
+  sheet = sheets.parse("signal led\nglitch led 5s\nlevel led low")
+  dump = "$timescale 1s $end $var wire 1 ! led $end $enddefinitions $end #0 0! #9 1! #10"
+  expect results_of(sheet, "{dump} $dumpoff {each("x!", "0!")} $end") == results_of(sheet, dump)
 }
 
 test "a closing $dumpoff adds nothing to the excerpt of a pin that never had a value" {
