@@ -64,3 +64,25 @@ grep -qF 'Left out 1,000,000 periods that no stretch holds.' out
 grep -qF 'Failure at 100.00005s: buzzer is high when it should be low.' out
 grep -qF '2 of 3 requirements met.' out
 [ "$(wc -c < excerpt.vcd)" -lt 1000 ]
+
+# A million pulses on a noisy wire, which is ten million changes. The last has a gap that's no glitch.
+printf 'signal led\nglitch led 2us\nwidth led high 40us to 40us\nperiod led rising 100us to 100us\n' > lab
+awk 'BEGIN {
+  print "$timescale 1us $end $var wire 1 ! led $end $enddefinitions $end #0 0!"
+  for (i = 1; i <= 1000000; i++) {
+    t = i * 100
+    printf "#%d 1! #%d 0! #%d 1!\n", t - 2, t - 1, t
+    printf "#%d 0! #%d 1! #%d 0!\n", t + 20, t + (i == 1000000 ? 22 : 21), t + 40
+    printf "#%d 1! #%d 0! #%d 1! #%d 0!\n", t + 60, t + 61, t + 70, t + 71
+  }
+}' > noisy.vcd
+
+code=0
+"$PROGRAM" lab noisy.vcd > out || code=$?
+cat out
+[ "$code" = 1 ]
+grep -qF 'led: recorded as led, ignoring 4,999,999 glitches shorter than 2us' out
+grep -qF 'Measured 1,000,001 pulses, from 18us to 40us.' out
+grep -qF 'First of 2 failures, at 100s: a pulse of 20us is 20us too short.' out
+grep -qx '#99999999' excerpt.vcd
+[ "$(wc -c < excerpt.vcd)" -lt 1000 ]
