@@ -1,28 +1,129 @@
 // Takes the noise out of a recording, before it's marked.
 import ./sheets { Signal }
-import ./times { Femtoseconds, Scale }
+import ./times { Femtoseconds, Scale, Ticks }
 import ./vcd_changes { Recording }
-import ./waves { Wave }
+import ./waves { Change, Wave, has_level }
 
 // A wave without its glitches, and how many it had.
 pub data Filtered { wave: Wave, glitches: Size }
 
+// The level that starts at this change is neither the first nor the last, and is over too soon.
+spec fn is_brief(changes: [Change], index: Int, threshold: Int, scale: Int) -> Bool {
+  0 < index < changes.size - 1
+    and (changes[index + 1].time - changes[index].time) * scale < threshold
+}
+
+// Before this change there's an unknown level, and from there on only brief ones.
+spec fn follows_unknown(changes: [Change], index: Int, threshold: Int, scale: Int) -> Bool {
+  index <= changes.size and any i in 0..index {
+    changes[i].level is :unknown | :floating
+      and not is_brief(changes, i, threshold, scale)
+      and every j in i + 1..index { is_brief(changes, j, threshold, scale) }
+  }
+}
+
+spec fn is_glitch(changes: [Change], index: Int, threshold: Int, scale: Int) -> Bool {
+  is_brief(changes, index, threshold, scale)
+    and (changes[index].level is :low | :high or follows_unknown(changes, index, threshold, scale))
+}
+
+// Of the first `count` changes, this is the latest by the tick that doesn't start a glitch.
+spec fn prevails(
+  changes: [Change],
+  count: Int,
+  index: Int,
+  tick: Int,
+  threshold: Int,
+  scale: Int,
+) -> Bool {
+  0 <= index < count <= changes.size
+    and changes[index].time <= tick
+    and not is_glitch(changes, index, threshold, scale)
+    and every j in index + 1..count {
+      tick < changes[j].time or is_glitch(changes, j, threshold, scale)
+    }
+}
+
+spec fn is_unknown_at(changes: [Change], tick: Int) -> Bool {
+  has_level(changes, tick, :unknown) or has_level(changes, tick, :floating)
+}
+
 // Through each level that lasts for less than the threshold, the wave keeps its earlier one. But an
 // unknown level is never replaced by a high or a low, which could pass.
 pub fn filter(recorded: Wave, threshold: Femtoseconds, scale: Scale) -> Filtered {
+  spec all = recorded.changes
+  claim every i in 0..all.size {
+    every tick: Ticks {
+      if prevails(all, all.size, i, tick, threshold, scale) {
+        has_level(result.wave.changes, tick, all[i].level)
+      }
+    }
+  }
+
+  claim every change in result.wave.changes {
+    any i in 0..all.size { all[i] == change and not is_glitch(all, i, threshold, scale) }
+  }
+
+  claim result.glitches == range_list(0, all.size).count(i => is_glitch(all, i, threshold, scale))
+
+  // A level that lasts for the threshold or longer is never dropped.
+  claim every i in 1..all.size {
+    if (all[i].time - all[i - 1].time) * scale >= threshold {
+      every tick in all[i - 1].time..all[i].time {
+        has_level(result.wave.changes, tick, all[i - 1].level)
+      }
+    }
+  }
+
+  // No tick at which the level was unknown becomes a high or a low.
+  claim every tick: Ticks {
+    if is_unknown_at(all, tick) { is_unknown_at(result.wave.changes, tick) }
+  }
+
+  claim if threshold == 0 { result.wave.changes == all }
+
   changes = recorded.changes
   fewest = times.ticks_to_cover(threshold, scale)
   var wave = Wave(), glitches: Size = 0
   var was_known = false  // at the latest level that wasn't brief
   for index, change in changes {
-    is_brief = 0 < index < changes.size - 1 and changes[index + 1].time - change.time < fewest
-    if is_brief and (change.level.is_known or not was_known) {
+    invariant if index > 0 { was_known != follows_unknown(all, index, threshold, scale) }
+    invariant glitches == range_list(0, index).count(i => is_glitch(all, i, threshold, scale))
+    invariant every kept in wave.changes {
+      any i in 0..index { all[i] == kept and not is_glitch(all, i, threshold, scale) }
+    }
+
+    invariant every i in 0..index {
+      every tick: Ticks {
+        if prevails(all, index, i, tick, threshold, scale) {
+          has_level(wave.changes, tick, all[i].level)
+        }
+      }
+    }
+
+    invariant if index > 0 and not was_known {
+      wave.changes.last() is some(last) and not last.level.is_known
+    }
+
+    invariant every i in 0..index {
+      every tick: Ticks {
+        if not all[i].level.is_known
+            and all[i].time <= tick
+            and (i == index - 1 or tick < all[i + 1].time) {
+          is_unknown_at(wave.changes, tick)
+        }
+      }
+    }
+
+    is_short = 0 < index < changes.size - 1 and changes[index + 1].time - change.time < fewest
+    prove is_short == is_brief(all, index, threshold, scale)
+    if is_short and (change.level.is_known or not was_known) {
       glitches += 1
     } else {
       wave.record(change.time, change.level)
     }
 
-    if not is_brief { was_known = change.level.is_known }
+    if not is_short { was_known = change.level.is_known }
   }
 
   Filtered { wave, glitches }
@@ -34,6 +135,18 @@ pub data FilteredRecording { recording: Recording, glitches: List<Size> }
 // Returns none if no signal has a threshold, to save a copy of a large recording.
 pub fn filter_signals(signals: [Signal], recorded: Recording) -> FilteredRecording? {
   require signals.size == recorded.waves.size
+  claim (result is none) == every signal in signals { signal.glitch_threshold is none }
+
+  // Each wave is filtered by its own signal's threshold, if it has one.
+  claim if result is some(found) {
+    found.recording.scale == recorded.scale
+      and found.recording.span == recorded.span
+      and found.recording.waves.size == found.glitches.size == signals.size
+      and every i in 0..signals.size {
+        own = filter(recorded.waves[i], signals[i].glitch_threshold else 0, recorded.scale)
+        found.recording.waves[i] == own.wave and found.glitches[i] == own.glitches
+      }
+  }
 
   if signals.all(signal => signal.glitch_threshold is none) { return none }
 

@@ -24,9 +24,17 @@ pub fn mark_dump(sheet: Sheet, dump: [u8]) -> Submission {
     result.marks == sheet.requirements.map(each => marking.mark(each, result.as_marked()))
   }
 
+  // Only the sheet's glitches are left out of what's marked, and none out of what was recorded.
+  claim if succeeds {
+    result.filtered == glitches.filter_signals(sheet.signals, result.recording)
+      and any vcd_changes.read(_, _, _) returned recording { result.recording == recording }
+  }
+
   // The marks are at the scale that the dump declares.
   claim if succeeds {
-    any vcd_header.read(_) returned header { result.recording.scale == header.scale }
+    any vcd_header.read(_) returned header {
+      result.recording.scale == result.as_marked().scale == header.scale
+    }
   }
 
   var tokens = Tokens(dump)
