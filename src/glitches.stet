@@ -44,6 +44,17 @@ spec fn prevails(
     }
 }
 
+// The change doesn't start a glitch, and nor does it only go back to the level before one.
+spec fn is_kept(changes: [Change], index: Int, threshold: Int, scale: Int) -> Bool {
+  0 <= index < changes.size
+    and not is_glitch(changes, index, threshold, scale)
+    and not any i in 0..index {
+      changes[i].level == changes[index].level
+        and not is_glitch(changes, i, threshold, scale)
+        and every j in i + 1..index { is_glitch(changes, j, threshold, scale) }
+    }
+}
+
 spec fn is_unknown_at(changes: [Change], tick: Int) -> Bool {
   has_level(changes, tick, :unknown) or has_level(changes, tick, :floating)
 }
@@ -61,7 +72,11 @@ pub fn filter(recorded: Wave, threshold: Femtoseconds, scale: Scale) -> Filtered
   }
 
   claim every change in result.wave.changes {
-    any i in 0..all.size { all[i] == change and not is_glitch(all, i, threshold, scale) }
+    any i in 0..all.size { all[i] == change and is_kept(all, i, threshold, scale) }
+  }
+
+  claim every i in 0..all.size {
+    if is_kept(all, i, threshold, scale) { result.wave.changes.has(all[i]) }
   }
 
   claim result.glitches == range_list(0, all.size).count(i => is_glitch(all, i, threshold, scale))
@@ -90,7 +105,19 @@ pub fn filter(recorded: Wave, threshold: Femtoseconds, scale: Scale) -> Filtered
     invariant if index > 0 { was_known != follows_unknown(all, index, threshold, scale) }
     invariant glitches == range_list(0, index).count(i => is_glitch(all, i, threshold, scale))
     invariant every kept in wave.changes {
-      any i in 0..index { all[i] == kept and not is_glitch(all, i, threshold, scale) }
+      any i in 0..index { all[i] == kept and is_kept(all, i, threshold, scale) }
+    }
+
+    invariant every i in 0..index {
+      if is_kept(all, i, threshold, scale) { wave.changes.has(all[i]) }
+    }
+
+    invariant if index > 0 {
+      any i in 0..index {
+        wave.changes.last()?.level == all[i].level
+          and not is_glitch(all, i, threshold, scale)
+          and every j in i + 1..index { is_glitch(all, j, threshold, scale) }
+      }
     }
 
     invariant every i in 0..index {
@@ -159,4 +186,58 @@ pub fn filter_signals(signals: [Signal], recorded: Recording) -> FilteredRecordi
 
   recording = Recording { scale: recorded.scale, span: recorded.span, waves }
   FilteredRecording { recording, glitches }
+}
+
+// A short spike on a high or a low, with the threshold's time left on each side, leaves no trace.
+pub proof fn spike_leaves_no_trace(
+  steady: Wave,
+  spiked: Wave,
+  at: Size,
+  threshold: Femtoseconds,
+  scale: Scale,
+) {
+  spec before = steady.changes
+  spec after = spiked.changes
+
+  require at < before.size and after.size == before.size + 2
+  require every i in 0..at + 1 { after[i] == before[i] }
+  require every i in at + 1..before.size { after[i + 2] == before[i] }
+  require after[at].level.is_known and after[at + 1].level.is_known
+  require after[at + 2].level == after[at].level
+  require is_brief(after, at + 1, threshold, scale)
+  require not is_brief(after, at, threshold, scale)
+    and not is_brief(after, at + 2, threshold, scale)
+
+  claim filter(spiked, threshold, scale).wave == filter(steady, threshold, scale).wave
+
+  prove not is_brief(before, at, threshold, scale)
+  prove every i in 0..at + 1 {
+    is_brief(after, i, threshold, scale) == is_brief(before, i, threshold, scale)
+  }
+
+  prove every i in at + 1..before.size {
+    is_brief(after, i + 2, threshold, scale) == is_brief(before, i, threshold, scale)
+  }
+
+  prove every i in 0..at + 1 {
+    is_glitch(after, i, threshold, scale) == is_glitch(before, i, threshold, scale)
+  }
+
+  prove every i in at + 1..before.size {
+    is_glitch(after, i + 2, threshold, scale) == is_glitch(before, i, threshold, scale)
+  }
+
+  prove every i in 0..at + 1 {
+    is_kept(after, i, threshold, scale) == is_kept(before, i, threshold, scale)
+  }
+
+  prove every i in at + 1..before.size {
+    is_kept(after, i + 2, threshold, scale) == is_kept(before, i, threshold, scale)
+  }
+
+  prove not is_kept(after, at + 1, threshold, scale)
+    and not is_kept(after, at + 2, threshold, scale)
+  spec first = filter(spiked, threshold, scale).wave
+  spec second = filter(steady, threshold, scale).wave
+  same_members_sorted(first.changes, second.changes, (a, b) => a.time < b.time)
 }
