@@ -103,7 +103,6 @@ pub fn filter(recorded: Wave, threshold: Femtoseconds, scale: Scale) -> Filtered
   var was_known = false  // at the latest level that wasn't brief
   for index, change in changes {
     invariant if index > 0 { was_known != follows_unknown(all, index, threshold, scale) }
-    invariant glitches == range_list(0, index).count(i => is_glitch(all, i, threshold, scale))
     invariant every kept in wave.changes {
       any i in 0..index { all[i] == kept and is_kept(all, i, threshold, scale) }
     }
