@@ -38,6 +38,7 @@ every requirement is met, 1 if not, 2 if an input can't be used, and 3 if output
 |-|-|
 | `title TEXT` | The heading of the feedback |
 | `signal NAME OTHER...` | A pin. The first of its names that the recording has is used |
+| `glitch SIGNAL TIME` | Ignores the pin's levels that are shorter than TIME. Not a requirement |
 | `width SIGNAL LEVEL LIMITS [WHEN]` | How long each `high` or `low` pulse lasts |
 | `period SIGNAL EDGE LIMITS [nonstop] [WHEN]` | The time from each such edge to the next |
 | `level SIGNAL LEVEL [WHEN]` | The pin is `high`, or `low`, at every tick |
@@ -75,6 +76,20 @@ delay button falling debounce 20ms buzzer rising 0s to 10ms
   correct board can fail, for a pin that's still floating or a buzzer that stops just after the
   release.
 
+### When a wire picks up noise
+With `glitch led 5us`, anywhere after `signal led`, every requirement is marked as if the led had
+kept its earlier level through each glitch. The feedback counts them:
+
+    led: recorded as board.D13, ignoring 3 glitches shorter than 5us
+
+- A *glitch* is a level that lasts for less than TIME, as recorded, and isn't the signal's first or
+  last. A burst of them is dropped whole. If the signal comes out of it at another level, the edge
+  is where that level starts, so a press is timed from the end of any bounces that are glitches.
+- A short unknown level after a high or a low isn't ignored, and still fails.
+- The excerpt shows what was recorded, glitches and all.
+- **Give a TIME that's well below the shortest real pulse.** A pin that only toggles faster than
+  that looks still.
+
 ## The recording
 - Record with ticks that are much finer than the sheet's limits. Ticks are taken as exact however
   coarse they are, so with ticks of 1s, an edge at the same tick as the press passes `0s to 50ms`.
@@ -90,7 +105,15 @@ delay button falling debounce 20ms buzzer rising 0s to 10ms
 ## What's proved, and what's tested
 These are proved, for any levels and times that have been read, in a run that finishes.
 
-Marks
+Glitches
+- A signal with a `glitch` line is marked without exactly its glitches, and each of them is counted.
+  It keeps its earlier level through each. Any other signal is marked as it was recorded.
+- A level that lasts TIME or longer is never dropped, at any scale.
+- A tick at which a signal was unknown is never marked as a high or a low.
+- One high or low spike that's shorter than TIME, on a steady high or low with at least TIME of it
+  left on each side, changes nothing in the signal that's marked.
+
+Marks, which are of the signals without their glitches
 - A dump is marked at the scale that was read from it, and turning a sheet's limits into its ticks
   changes no comparison.
 - A stretch has exactly the ticks at which OTHER has been at its level for the `settle` time, or
@@ -122,9 +145,9 @@ The excerpt
 - It's written exactly when a requirement that has all of its pins fails, unless the run stops.
 - Of the failures that were found, it's of the one that starts first, and a tie goes to the earlier
   requirement. That each failure is found at the right time is only tested.
-- It holds that requirement's signals as they were recorded. It starts before the failure, or with
-  the recording, and reaches the failure's end unless a signal has changed 100 times by then.
-  Writing those levels out as text is only tested.
+- It holds that requirement's signals as they were recorded, with any glitches. It starts before the
+  failure, or with the recording, and reaches the failure's end unless a signal has changed 100
+  times by then. Writing those levels out as text is only tested.
 - The file has at most 7,000 bytes, besides the names of its one or two signals.
 - It's the only file that's changed, and only after a check on each run that it's neither input,
   and that its name isn't a symbolic link. A link that's made after that check isn't seen.
@@ -142,4 +165,5 @@ tick-by-tick model, on random recordings in every unit and sheets of up to three
 
 The dump is held in memory. One of 220 MB, with 20 million changes, took 3.5 s and 1 GB. Each
 further requirement that all of its pulses fail takes about 0.8 GB more. Ten million changes with a
-million stretches took under 2 s and 0.4 GB, for a width, a `nonstop` period and a level.
+million stretches took under 2 s and 0.4 GB, for a width, a `nonstop` period and a level. A
+`glitch` line adds a second copy of the signals' levels, which took 0.1 GB more there.
