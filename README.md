@@ -103,11 +103,12 @@ kept its earlier level through each glitch. The feedback counts them:
 [NOTES.md](NOTES.md) has the finer rules.
 
 ## What's proved, and what's tested
-These are proved, for any levels and times that have been read, in a run that finishes.
+These are proved for any run that finishes. They start from the levels and times that were read, so
+they don't show that a dump or a sheet was read rightly.
 
 Glitches
-- A signal with a `glitch` line is marked without exactly its glitches, and each of them is counted.
-  It keeps its earlier level through each. Any other signal is marked as it was recorded.
+- A signal with a `glitch` line keeps its earlier level through each glitch, and each is counted.
+  Nothing else in it changes. Any other signal is marked as it was recorded.
 - A level that lasts TIME or longer is never dropped, at any scale.
 - A tick at which a signal was unknown is never marked as a high or a low.
 - One high or low spike that's shorter than TIME, on a steady high or low with at least TIME of it
@@ -126,12 +127,15 @@ Marks, which are of the signals without their glitches
 - Nobody passes `nonstop` who goes beyond the longer limit without the edge, anywhere in a stretch.
 - A level passes exactly when there's a stretch, the signal is at that level on every tick of each,
   and none of its signals ever goes from a known level to an unknown one.
-- A delay requirement passes exactly when it meets a width's conditions, for both signals, and
-  every press finds the output known and is answered in time, or comes too near the end to tell.
-  One edge may answer several presses, and only the first of those is held to the shorter limit.
-- Each delay runs from a press of its own, and never a bounce, to the output's first such edge from
-  then on. If the output stays known and misses no press, each edge that answers is measured once,
-  from the first press that it answers. Which late answers are measured is only tested.
+- A delay requirement passes exactly when there are enough measurements, all are within the limits,
+  neither signal ever goes from a known level to an unknown one, and no press is missed. A press is
+  missed if the output is unknown just before it, or doesn't answer in time though the recording
+  runs long enough to tell.
+- Each delay runs from a press of its own to the output's first such edge from then on. A press is
+  an edge that follows a rest of the `debounce` time, so without `debounce` a bounce can be one.
+- If the output stays known and misses no press, each edge that answers is measured once, from the
+  first press that it answers. So later presses that share that edge aren't held to the shorter
+  limit. Which late answers are measured is only tested.
 - A period's signal is found to have stopped exactly when the recording runs on for more than the
   longer limit after its last such edge, and it has no `while` or `nonstop`. The line of feedback
   that says so is only tested.
@@ -144,16 +148,21 @@ Marks, which are of the signals without their glitches
 The excerpt
 - It's written exactly when a requirement that has all of its pins fails, unless the run stops.
 - Of the failures that were found, it's of the one that starts first, and a tie goes to the earlier
-  requirement. That each failure is found at the right time is only tested.
+  requirement. Too few measurements or stretches comes last. That each failure is found at the right
+  time is only tested.
 - It holds that requirement's signals as they were recorded, with any glitches. It starts before the
-  failure, or with the recording, and reaches the failure's end unless a signal has changed 100
-  times by then. Writing those levels out as text is only tested.
+  failure, or with the recording. It reaches the failure's end, unless a signal changes 100 times
+  during the failure, counting glitches. Writing those levels out as text is only tested.
 - The file has at most 7,000 bytes, besides the names of its one or two signals.
-- It's the only file that's changed, and only after a check on each run that it's neither input,
-  and that its name isn't a symbolic link. A link that's made after that check isn't seen.
+- Nothing else is saved. That it goes to the file that you named is only tested.
+- Before it's saved, each run checks that its file is neither input, and that its name isn't a
+  symbolic link, other than `/dev/stdout` or `/dev/stderr`. A link to a folder on the way is still
+  followed, and so is a link that's made after the check. So don't save it in a folder that
+  students can change.
 
 These are only tested:
-- Reading the text of dumps and sheets, matching names, and that a signal with no pin fails.
+- Reading the text of dumps and sheets, including where a recording ends.
+- Matching names, and that a signal with no pin fails.
 - That a closing `$dumpoff` changes no feedback, exit code or excerpt.
 - The feedback, including its counts. A test compares the first example above with a real run, and
   another uses the doorbell's sheet.
