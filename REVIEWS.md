@@ -69,3 +69,53 @@ These still pass, as earlier tickets decided:
   streams, an excerpt marked in its turn, and 20 runs at once. No input was changed.
 - Ten million changes against 20 requirements took 7 s and 1.1 GB. A million variables took 1 s,
   and 4 GB through a pipe took 16 s.
+
+## 2027-01-08, of 56dc371
+No new bug. The code is as the review above found it, so its `$vcdclose` bug and its gaps still
+stand. This one looked at the feedback's whole text, names, the command line and failing disks.
+Sheets and dumps start as they do above, unless they declare their own signals or variables.
+
+### More gaps that could hurt, for the owner to decide
+Each was seen. None is counted as a bug, since it follows a written rule or could be meant.
+
+1. **A buzzer that sticks on until after the release passes its width.** With
+   `width led high 10us to 10us while button low`, the dump
+   `#0 0! 1% #100 0% #110 1! #120 0! #130 1! #9000 1% #9001 0!` passes, with "Left out 1 pulse that
+   no stretch holds". That pulse is high for 8.87ms of the stretch. If it ends just before the
+   release, it fails. Rule 2 allows this, so such a sheet needs a `nonstop` period too.
+2. **An ignored first press passes if the button floated until then.** With
+   `delay button falling led rising 0s to 50us`, the dump
+   `#0 0! z% #100 0% #900 1% #1000 0% #1010 1!` passes, and no "Left out" line mentions the press at
+   100us. With `1%` at `#0`, it fails.
+3. **A remark that doesn't start with `#` can choose the pin.** With `signal led D13 // was D2`, a
+   dump that has D2 and no D13 passes on D2, and says "recorded as D2". `D13# was D2` does the same.
+4. **A lone carriage return in a sheet can drop a requirement.** If one ends a comment's line, the
+   next line is part of the comment. So `level button high`, `# rest`, a CR and `level led low` pass
+   an led that's always high, as "1 of 1". A sheet with only such line ends is refused.
+5. **A variable that isn't a pin hides the signal's other names.** With `signal led D13`, a dump
+   that has a wire D13 and also `$var integer 32 % led $end`, or an analog `led`, fails for want of
+   a pin. Its D13 is never tried.
+6. **Values before a late first timestamp can fail a correct board.** With
+   `period led rising 100us to 100us nonstop`, the dump
+   `$dumpvars 0! $end #5000 #5050 1! #5100 0! #5150 1!` fails for a wait of 5.05ms, though it may
+   have been recorded only from 5ms. With `#5000` before `$dumpvars`, it passes.
+7. **Anything before a dump's first keyword is passed over, even values.** `#0 1! #50 0!`, then the
+   declarations, then `#60 0! #100`, passes `level led low`. Neither README.md nor NOTES.md says so.
+8. **Two command lines can mislead a marker's script.** A student's file named `-h` or `--help`
+   gets the usage and exit code 0, as a pass does, unless `./` or `--` comes before it. And
+   `--excerpt out > out` replaces the feedback with the excerpt, with no warning.
+
+### What was tried
+- 30,000 random sheets and dumps of one requirement, against a new tick-by-tick model of the whole
+  feedback. Every line but the excerpt's agreed, with its counts, its order and the exit code.
+- 10,000 random declarations and names, with scopes, aliases, buses numbered either way, short
+  values and codes that look like values. The right bit, or no pin, was found each time.
+- Dumps written by hand in the styles of simavr, sigrok and GHDL. The tools themselves weren't here.
+  Escaped names, `[ 7 : 0 ]`, UTF-16, padding and a width of 0 get no pin or no mark, never a pass.
+- Odd command lines and paths: `-`, a trailing slash, names that aren't UTF-8, a pipe or a hard link
+  at the excerpt's name, and `/dev/stdout` added to a log. No input was changed.
+- Failed reads, syncs and renames, a file size limit, and a kill during the save. The excerpt was
+  always the old one or the new. A dump that was replaced during 200 runs was always read whole.
+- Large, odd shapes: a million aliases or `$dumpoff`s, names of 20 MB, 3,000 signals, and three
+  million presses with no answer each took under 2 s. All 64 bits of a bus that changes a million
+  times took 6 s.
