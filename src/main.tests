@@ -789,3 +789,50 @@ test "an excerpt shows the glitches that were ignored" with scenarios {
       and excerpt.ends_with("#0\n0a\n#100\n1a\n#140\n0a\n#141\n1a\n#200\n0a\n#400\n")
   })
 }
+
+test "a board that answers a bouncing button's first contact passes with `glitch`" with scenarios {
+  sheet = """
+    signal led
+    signal button
+    glitch button 5us
+    delay button falling debounce 50us led rising 0s to 50us
+    """
+  expect_output(sheet, dump_in_us("#0 0! 1% #100 0% #102 1% #103 1! #104 0% #400"), 0, """
+    led: recorded as led
+    button: recorded as button, ignoring 2 glitches shorter than 5us
+
+    PASS  led rises 0s to 50us after button falls
+          Measured 1 delay of 3us.
+
+    1 of 1 requirement met.
+
+    """)
+}
+
+test "a press is timed from its burst's start only if it's answered in the burst" with scenarios {
+  sheet = """
+    signal led
+    signal button
+    glitch button 5us
+    delay button falling led rising 0s to 50us
+    width button low 91us to 96us
+    """
+  changes = """
+    #0 0! 1% #100 0% 1! #102 1% #104 0% #107 1% #109 0% #200 1% 0! #300 0% #302 1% #304 0% #354 1!
+    #400 1% 0! #499 1! #500 0% #502 1% #504 0% #600 1% #700
+    """
+  expect_output(sheet, dump_in_us(changes), 1, """
+    led: recorded as led
+    button: recorded as button, ignoring 8 glitches shorter than 5us
+
+    FAIL  led rises 0s to 50us after button falls
+          Measured 2 delays, from 0s to 50us.
+          Failure at 504us: led has no rising edge within 50us of the press.
+    PASS  button is low for 91us to 96us
+          Measured 3 pulses, from 91us to 96us.
+
+    1 of 2 requirements met.
+    excerpt.vcd shows the first failure, from 403us to 655us.
+
+    """)
+}
