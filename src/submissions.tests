@@ -95,10 +95,22 @@ fn ends_first_level(key: Str, tick: Int) -> Bool {
   before[before.skip(0, ascii_set("xz"))..].all(level => level == key[tick - 1])
 }
 
-fn model_delays(exercise: Exercise, led: Str, key: Str) -> Verdict {
+// The tick that a press is timed from. `noisy` has the ticks of the key's glitches.
+fn model_press_time(exercise: Exercise, led: Str, press: Int, noisy: [Int]) -> Int {
+  var tick = press, is_answered = false
+  while noisy.has(tick - 1) {
+    tick -= 1
+    if has_edge(led, tick, exercise.answer) { is_answered = true }
+  }
+
+  if is_answered { tick } else { press }
+}
+
+fn model_delays(exercise: Exercise, led: Str, key: Str, noisy: [Int]) -> Verdict {
   ticks = List.filled_by(key.size, tick => tick)
-  presses = ticks.filter(tick => is_press(key, tick, exercise))
-  others = ticks.filter(tick => has_edge(key, tick, exercise.press) and not presses.has(tick))
+  edges = ticks.filter(tick => is_press(key, tick, exercise))
+  presses = edges.map(tick => model_press_time(exercise, led, tick, noisy))
+  others = ticks.filter(tick => has_edge(key, tick, exercise.press) and not edges.has(tick))
   has_early_edge = others.any(tick => ends_first_level(key, tick))
   var bounces = others.count(tick => not ends_first_level(key, tick))
   var measured = List<(Int, Int)>(), passes = not goes_unknown(key), last_in_time: Int? = none
@@ -203,22 +215,24 @@ fn is_brief(levels: Str, tick: Int, threshold: Int) -> Bool {
   from > 0 and to < levels.size and (to - from) * 3 < threshold
 }
 
-// The drawing without its glitches, and how many it had.
-fn model_glitches(levels: Str, threshold: Int) -> (Text, Int) {
-  var kept = "", count = 0
+// The drawing without its glitches, how many it had, and their ticks.
+fn model_glitches(levels: Str, threshold: Int) -> (Text, Int, List<Int>) {
+  var kept = "", count = 0, noisy = List<Int>()
   for tick in 0..levels.size {
     var before_burst = tick
     while is_brief(levels, before_burst, threshold) { before_burst -= 1 }
     would_hide_unknown = not is_known(levels[tick]) and is_known(levels[before_burst])
     is_glitch = is_brief(levels, tick, threshold) and not would_hide_unknown
     if is_glitch and levels[tick] != levels[tick - 1] { count += 1 }
+    if is_glitch { noisy.push(tick) }
     kept.add("{Char(if is_glitch { kept[tick - 1] } else { levels[tick] })}")
   }
 
-  (kept, count)
+  (kept, count, noisy)
 }
 
-fn model(exercise: Exercise, drawings: [Text]) -> Verdict {
+// `noisy` has the ticks at which each drawing had a glitch.
+fn model(exercise: Exercise, drawings: [Text], noisy: List<List<Int>> = [[], []]) -> Verdict {
   led = drawings[exercise.output]
   key = drawings[1 - exercise.output]
   whole = match exercise.kind {
@@ -232,7 +246,7 @@ fn model(exercise: Exercise, drawings: [Text]) -> Verdict {
       passes: true,
       stopped_at: model_stop(exercise, led),
     }
-    :delay => model_delays(exercise, led, key)
+    :delay => model_delays(exercise, led, key, noisy[1 - exercise.output])
     :level => Verdict { measured: [], passes: true }
   }
 
@@ -467,23 +481,27 @@ test "with glitches, marks follow the model and excerpts show the recording" (se
     start = [0, 7, Int.max_value() - size + 1][rng.below(3)]
     unit = units[rng.below(units.size)]
     modeled = List.filled_by(2, at => model_glitches(drawings[at], thresholds[at] else 0))
-    clean = modeled.map(((levels, _)) => levels)
-    verdicts = exercises.map(exercise => model(exercise, clean))
+    clean = modeled.map(((levels, _, _)) => levels)
+    noisy = modeled.map(((_, _, ticks)) => ticks)
+    verdicts = exercises.map(exercise => model(exercise, clean, noisy))
 
     sheet = sheet_with_glitches(exercises, thresholds, unit)
     submission = mark_dump(sheet, dump_of(edit rng, drawings, start, unit).bytes)
     expect submission.marks.map(mark => verdict_of(mark, start)) == verdicts
 
     report = feedback.report(sheet, submission)
-    for signal, (_, count) in modeled {
+    for signal, (_, count, _) in modeled {
       line = report.lines()[signal]
       expect line.contains("ignoring") == (thresholds[signal] is not none)
       expect line.contains(", ignoring {count} glitch") == (thresholds[signal] is not none)
     }
 
-    plain_sheet = sheet_with_glitches(exercises, [], unit)
-    (clean_report, _, _) = results_of(plain_sheet, dump_of(edit rng, clean, start, unit))
-    expect requirements_in(report) == requirements_in(clean_report)
+    // Unless a press is timed from its burst, it's as if the glitches had never been recorded.
+    if verdicts == exercises.map(exercise => model(exercise, clean)) {
+      plain_sheet = sheet_with_glitches(exercises, [], unit)
+      (clean_report, _, _) = results_of(plain_sheet, dump_of(edit rng, clean, start, unit))
+      expect requirements_in(report) == requirements_in(clean_report)
+    }
 
     excerpt = excerpts.of_first_failure(sheet, submission)
     expect (excerpt is none) == verdicts.all(verdict => verdict.passes)
@@ -491,6 +509,48 @@ test "with glitches, marks follow the model and excerpts show the recording" (se
     (index, tick) = model_first_failure(verdicts, size) else panic("a requirement failed")
     expect dump.starts_with("$comment The first failure is from #{start + tick} to ")
     expect_same_levels(mark_dump(sheet, dump.bytes), exercises[index], drawings, start)
+  }
+}
+
+// The key has 20 ticks of rest, then bounces for up to 12, and is held until its 60th tick. The led
+// rises `delay` ticks after the first contact, if at all. Returns the drawings of both.
+fn bouncing_press(edit rng: random.Rng, delay: Int?) -> (Text, Text) {
+  var key = "1".repeat(20)
+  for _ in 0..rng.below(4) {
+    key.add("0".repeat(1 + rng.below(2)) + "1".repeat(1 + rng.below(2)))
+  }
+
+  led = "0".repeat(20 + (delay else 40)).pad_end(60, '1')
+  (led, key.pad_end(60, '0'))
+}
+
+test "however a button bounces, a prompt board passes and a slow or deaf one fails" (seed: u64) {
+  var rng = random.new(seed)
+  for _ in 0..20 {
+    patience = rng.below(15)
+    sheet = sheets.parse("""
+      signal led port[1]
+      signal key
+      glitch key 9us
+      delay key falling debounce {rng.below(60)}us led rising 0s to {patience * 3}us
+      """)
+
+    // A slow answer is too late even for the last of the bounces.
+    var drawings: List<Text> = ["", ""], is_prompt = true
+    for _ in 0..=rng.below(3) {
+      delay: Int? = match rng.below(8) {
+        0 => none
+        1 => 13 + patience + rng.below(10)
+        else => rng.below(patience + 1)
+      }
+
+      if not (delay is some(ticks) and ticks <= patience) { is_prompt = false }
+      (led, key) = bouncing_press(edit rng, delay)
+      drawings[0].add(led)
+      drawings[1].add(key)
+    }
+
+    expect mark_dump(sheet, dump_of(edit rng, drawings, 0, "us").bytes).passes() == is_prompt
   }
 }
 
