@@ -74,7 +74,10 @@ Glitches
 - The line of a signal that has a pin and a `glitch` line counts its glitches over the whole
   recording, even if there are none, or no requirement uses it.
 - Each requirement's lines follow from its signals without their glitches, so a pin that has only
-  glitches is said to stay at its level.
+  glitches is said to stay at its level. The exception is a press that's timed from its burst.
+- A press that's timed from its burst's start is taken to come then in all of the rules for delays,
+  except in deciding that it's a press. So its answer can be too early or too late, its output has
+  to be known from then on, and its answer isn't also a late one to the press before.
 
 Stretches
 - A stretch starts the `settle` time, rounded up to whole ticks, after each time that OTHER takes

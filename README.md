@@ -84,7 +84,13 @@ kept its earlier level through each glitch. The feedback counts them:
 
 - A *glitch* is a level that lasts for less than TIME, as recorded, and isn't the signal's first or
   last. A burst of them is dropped whole. If the signal comes out of it at another level, the edge
-  is where that level starts, so a press is timed from the end of any bounces that are glitches.
+  is where that level starts, so a press is usually timed from the end of any bounces that are
+  glitches.
+- A board may answer the first contact. If a press comes straight out of a burst, and the output,
+  without its own glitches, has the answering kind of edge during that burst, the press is timed
+  from the burst's start. The burst includes its first tick, but not the press's.
+- A glitch that doesn't run straight into a press can't be told from noise, so a board that answers
+  only that still fails. **Give a button a TIME that's longer than each level of its bouncing.**
 - A short unknown level after a high or a low isn't ignored, and still fails.
 - The excerpt shows what was recorded, glitches and all.
 - **Give a TIME that's well below the shortest real pulse.** A pin that only toggles faster than

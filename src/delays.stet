@@ -39,6 +39,14 @@ pub fn presses(button: Wave, edge: Edge, debounce: i128) -> List<Ticks> {
   found
 }
 
+// A board may answer a button's first contact, before the bounces are over. So a press is timed
+// from the start of the burst that it comes out of, if the output has such an edge during that
+// burst.
+pub fn timed_from(press: Ticks, bursts: [Span], output: Wave, edge: Edge) -> Ticks {
+  burst = bursts.get(bursts.partition_point(each => each.to < press)) else return press
+  if burst.to == press and output.has_edge_during(burst, edge) { burst.from } else { press }
+}
+
 // What an output does first, from the time of a press on.
 type Response = edge(time: Ticks) | unknown(time: Ticks, level: Level) | nothing
 

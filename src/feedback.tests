@@ -137,6 +137,44 @@ test "several bounces are counted in the plural" {
     == "Left out 2 bounces or repeats of the button."
 }
 
+// What's said of a led that has 0 to 6ms to rise, when the key's levels under 5ms are glitches.
+fn after_bounces(changes: Str) -> Text {
+  lines = "glitch key 5ms\nglitch led 2ms\ndelay key falling led rising 0s to 6ms"
+  said_of(lines, "#0 1k {changes} #400")[1..].join(" ")
+}
+
+test "a burst includes its first tick, but not the press's" {
+  expect after_bounces("0l #100 0k 1l #102 1k #104 0k") == "Measured 1 delay of 0s."
+  expect after_bounces("0l #100 0k #102 1k #103 1l #104 0k") == "Measured 1 delay of 3ms."
+  expect after_bounces("0l #100 0k #102 1k #104 0k 1l") == "Measured 1 delay of 0s."
+}
+
+test "the output's own glitch, or its other edge, doesn't move a press" {
+  expect after_bounces("0l #100 0k #101 1l #102 1k 0l #104 0k #109 1l")
+    == "Measured 1 delay of 5ms."
+  expect after_bounces("1l #100 0k #102 1k 0l #104 0k #109 1l") == "Measured 1 delay of 5ms."
+}
+
+test "an answer in a long burst can be too late" {
+  expect after_bounces("0l #100 0k #104 1k #107 1l #108 0k")
+    == "Measured 1 delay of 7ms. Failure at 100ms: a delay of 7ms is 1ms too long."
+}
+
+test "a board that answers only a glitch that doesn't run straight into the press fails" {
+  expect after_bounces("0l #100 0k #101 1l #102 1k #107 0k")
+    .ends_with("Failure at 107ms: led has no rising edge within 6ms of the press.")
+}
+
+test "a press that's timed from its burst needs a known output from there on" {
+  expect after_bounces("xl #100 0k #101 0l #102 1k #103 1l #104 0k")
+    .ends_with("Failure at 100ms: led is unknown (x) when it should answer the press.")
+}
+
+test "an answer in a burst isn't also a late one to the press before" {
+  expect after_bounces("0l #20 0k #50 1k #100 0k #102 1k #103 1l #104 0k")
+    == "Measured 1 delay of 3ms. Failure at 20ms: led has no rising edge within 6ms of the press."
+}
+
 test "a clean press near the start isn't called a bounce" {
   sheet = "signal key\nsignal led\ndelay key falling debounce 20ms led rising 0s to 50ms"
   variables = "$var wire 1 k key $end $var wire 1 l led $end"

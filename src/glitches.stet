@@ -2,10 +2,11 @@
 import ./sheets { Signal }
 import ./times { Femtoseconds, Scale, Ticks }
 import ./vcd_changes { Recording }
-import ./waves { Change, Wave, has_level }
+import ./waves { Change, Span, Wave, has_level }
 
-// A wave without its glitches, and how many it had.
-pub data Filtered { wave: Wave, glitches: Size }
+// A wave without its glitches, how many it had, and the bursts of them that ran straight into one
+// of its changes. A burst's span ends at that change.
+pub data Filtered { wave: Wave, glitches: Size, bursts: List<Span> }
 
 // The level that starts at this change is neither the first nor the last, and is over too soon.
 spec fn is_brief(changes: [Change], index: Int, threshold: Int, scale: Int) -> Bool {
@@ -100,6 +101,7 @@ pub fn filter(recorded: Wave, threshold: Femtoseconds, scale: Scale) -> Filtered
   changes = recorded.changes
   fewest = times.ticks_to_cover(threshold, scale)
   var wave = Wave(), glitches: Size = 0
+  var bursts = List<Span>(), burst_start: Ticks? = none
   var was_known = false  // at the latest level that wasn't brief
   for index, change in changes {
     invariant if index > 0 { was_known != follows_unknown(all, index, threshold, scale) }
@@ -145,18 +147,24 @@ pub fn filter(recorded: Wave, threshold: Femtoseconds, scale: Scale) -> Filtered
     prove is_short == is_brief(all, index, threshold, scale)
     if is_short and (change.level.is_known or not was_known) {
       glitches += 1
+      if burst_start is none { burst_start = change.time }
     } else {
+      if burst_start is some(from) and wave.changes.last()?.level != change.level {
+        bursts.push(Span { from, to: change.time })
+      }
+
+      burst_start = none
       wave.record(change.time, change.level)
     }
 
     if not is_short { was_known = change.level.is_known }
   }
 
-  Filtered { wave, glitches }
+  Filtered { wave, glitches, bursts }
 }
 
-// A recording without its glitches, and how many each of its waves had.
-pub data FilteredRecording { recording: Recording, glitches: List<Size> }
+// A recording without its glitches, and each of its waves' count and bursts of them.
+pub data FilteredRecording { recording: Recording, glitches: List<Size>, bursts: List<List<Span>> }
 
 // Returns none if no signal has a threshold, to save a copy of a large recording.
 pub fn filter_signals(signals: [Signal], recorded: Recording) -> FilteredRecording? {
@@ -167,24 +175,27 @@ pub fn filter_signals(signals: [Signal], recorded: Recording) -> FilteredRecordi
   claim if result is some(found) {
     found.recording.scale == recorded.scale
       and found.recording.span == recorded.span
-      and found.recording.waves.size == found.glitches.size == signals.size
+      and found.recording.waves.size == found.glitches.size == found.bursts.size == signals.size
       and every i in 0..signals.size {
         own = filter(recorded.waves[i], signals[i].glitch_threshold else 0, recorded.scale)
-        found.recording.waves[i] == own.wave and found.glitches[i] == own.glitches
+        found.recording.waves[i] == own.wave
+          and found.glitches[i] == own.glitches
+          and found.bursts[i] == own.bursts
       }
   }
 
   if signals.all(signal => signal.glitch_threshold is none) { return none }
 
-  var waves = List<Wave>(), glitches = List<Size>()
+  var waves = List<Wave>(), glitches = List<Size>(), bursts = List<List<Span>>()
   for index, signal in signals {
     filtered = filter(recorded.waves[index], signal.glitch_threshold else 0, recorded.scale)
     glitches.push(filtered.glitches)
     waves.push(take filtered.wave)
+    bursts.push(take filtered.bursts)
   }
 
   recording = Recording { scale: recorded.scale, span: recorded.span, waves }
-  FilteredRecording { recording, glitches }
+  FilteredRecording { recording, glitches, bursts }
 }
 
 // A short spike on a high or a low, with the threshold's time left on each side, leaves no trace.

@@ -17,6 +17,18 @@ test without_glitches_under_3_ticks {
   "0101010101"   => ("0000000001", 8)
 }
 
+fn bursts_under_3_ticks(drawing: Str) -> List<(Int, Int)> {
+  filter(drawn(drawing), threshold: 30, scale: 10).bursts.map(burst => (burst.from, burst.to))
+}
+
+test bursts_under_3_ticks {
+  "111000"           => []
+  "1110111000"       => []
+  "11101000"         => [(3, 5)]
+  "1010"             => [(1, 3)]
+  "1110010100010111" => [(3, 8), (11, 13)]
+}
+
 test "an unknown level is never replaced by a high or a low" {
   expect without_glitches_under_3_ticks("000x000") == ("000x000", 0)
   expect without_glitches_under_3_ticks("111zx000") == ("111zx000", 0)

@@ -55,7 +55,9 @@ spec fn have_short_waits(checked: Stretches, wave: Wave, edge: Edge, most: Int) 
   every stretch in checked.all { stretch.has_short_waits(wave, edge, most) }
 }
 
-pub fn mark(requirement: Requirement, recording: Recording) -> Mark {
+// `bursts` has the bursts of glitches that led into each wave's changes. It's empty if the
+// recording wasn't filtered.
+pub fn mark(requirement: Requirement, recording: Recording, bursts: [List<Span>]) -> Mark {
   require requirement.signals().all(signal => signal < recording.waves.size)
   require recording.waves.all(
     wave => wave.changes.all(change => recording.span.from <= change.time <= recording.span.to)
@@ -80,7 +82,8 @@ pub fn mark(requirement: Requirement, recording: Recording) -> Mark {
       result.passes() == (is_in_order and are_known and keeps_going)
         and result.measured == inside.held(pulses.periods(waves[signal], edge))
     }
-    :delay(delay, limits) => result == mark_delay(requirement, delay, limits, recording)
+    :delay(delay, limits) =>
+      result == mark_delay(requirement, delay, limits, recording, bursts.get(delay.button) else [])
     :level(signal, level) => result.passes()
       == (are_known and not inside.all.is_empty() and every stretch in inside.all {
         stays_at(waves[signal], level, stretch.first, stretch.last)
@@ -139,7 +142,8 @@ pub fn mark(requirement: Requirement, recording: Recording) -> Mark {
         outcome.stopped_at = time_of_stop(wave, edge, limits, recording)
       }
     }
-    :delay(delay, limits) => return mark_delay(requirement, delay, limits, recording)
+    :delay(delay, limits) =>
+      return mark_delay(requirement, delay, limits, recording, bursts.get(delay.button) else [])
     :level(signal, level) => outcome.failures = wrong_levels(recording, signal, level, checked)
   }
 
@@ -155,9 +159,10 @@ pub proof fn no_pause_passes(
   edge: Edge,
   limits: Limits,
   recording: Recording,
+  bursts: [List<Span>],
 ) {
   require requirement.quantity == :period(signal, edge, limits) and requirement.is_nonstop
-  require mark(requirement, recording).passes()
+  require mark(requirement, recording, bursts).passes()
 
   spec wave = recording.waves[signal]
   spec most = limits.in_ticks(recording.scale).most
@@ -165,7 +170,7 @@ pub proof fn no_pause_passes(
   claim every stretch in inside.all { never_pauses(stretch, wave, edge, most) }
 
   prove stays_known(wave.changes)
-  spec measured = mark(requirement, recording).measured
+  spec measured = mark(requirement, recording, bursts).measured
   prove measured == inside.held(pulses.periods(wave, edge))
   prove every span in measured { span.length() <= most }
   prove every span in pulses.periods(wave, edge) {
@@ -275,6 +280,12 @@ fn presses_of(delay: Delay, recording: Recording) -> List<Ticks> {
   delays.presses(recording.waves[delay.button], delay.press, debounce)
 }
 
+// The time that each of those presses is timed from.
+fn press_times(delay: Delay, recording: Recording, bursts: [Span]) -> List<Ticks> {
+  output = recording.waves[delay.output]
+  presses_of(delay, recording).map(press => delays.timed_from(press, bursts, output, delay.answer))
+}
+
 // Whether the button's first known level ends in an edge that would be a press, if the recording
 // showed a longer rest before it.
 fn starts_too_early(delay: Delay, recording: Recording) -> Bool {
@@ -297,12 +308,13 @@ fn mark_delay(
   delay: Delay,
   limits: Limits,
   recording: Recording,
+  bursts: [Span],
 ) -> Mark {
   require requirement.quantity == :delay(delay, limits)
 
   spec changes = recording.waves[delay.button].changes
   spec output = recording.waves[delay.output]
-  spec all_presses = presses_of(delay, recording)
+  spec all_presses = press_times(delay, recording, bursts)
   spec is_attentive = stays_known(output.changes) and every press in all_presses {
     has_started(output, press) and is_excused(press, delay, limits, recording)
   }
@@ -340,7 +352,7 @@ fn mark_delay(
     }
   }
 
-  presses = presses_of(delay, recording)
+  presses = press_times(delay, recording, bursts)
   patience = limits.in_ticks(recording.scale).most
   responder = Responder {
     output: recording.waves[delay.output],

@@ -21,7 +21,9 @@ pub fn Submission.as_marked(self) -> read Recording { @filtered?.recording else 
 // A signal that has no pin is never known, so its requirements fail with nothing measured.
 pub fn mark_dump(sheet: Sheet, dump: [u8]) -> Submission {
   claim if succeeds {
-    result.marks == sheet.requirements.map(each => marking.mark(each, result.as_marked()))
+    result.marks == sheet.requirements.map(
+      each => marking.mark(each, result.as_marked(), result.filtered?.bursts else [])
+    )
   }
 
   // Only the sheet's glitches are left out of what's marked, and none out of what was recorded.
@@ -42,7 +44,9 @@ pub fn mark_dump(sheet: Sheet, dump: [u8]) -> Submission {
   matches = matching.match_signals(sheet.signals, header.variables)
   recording = vcd_changes.read(edit tokens, header, matches.map(each => each.pin()))
   filtered = glitches.filter_signals(sheet.signals, recording)
-  marks = sheet.requirements.map(each => marking.mark(each, filtered?.recording else recording))
+  marks = sheet.requirements.map(
+    each => marking.mark(each, filtered?.recording else recording, filtered?.bursts else [])
+  )
   Submission { variables: header.variables, matches, recording, filtered, marks }
 }
 

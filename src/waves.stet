@@ -68,6 +68,20 @@ pub fn Wave.has_edge(self, index: Int, edge: Edge) -> Bool {
   0 < index < @changes.size and is_edge(edge, @changes[index - 1].level, @changes[index].level)
 }
 
+// The span includes its first tick, but not its last.
+pub fn Wave.has_edge_during(self, span: Span, edge: Edge) -> Bool {
+  claim result == any i in 0..@changes.size {
+    @has_edge(i, edge) and span.from <= @changes[i].time < span.to
+  }
+
+  for index in @changes.partition_point(change => change.time < span.from)..@changes.size {
+    if @changes[index].time >= span.to { break }
+    if @has_edge(index, edge) { return true }
+  }
+
+  false
+}
+
 pub fn Wave.time_of_last(self, edge: Edge) -> Ticks? {
   for index, change in reverse @changes {
     if @has_edge(index, edge) { return change.time }
