@@ -836,3 +836,35 @@ test "a press is timed from its burst's start only if it's answered in the burst
 
     """)
 }
+
+test "a board that dies fails though `$vcdclose` gives the end" with scenarios {
+  sheet = """
+    signal led
+    signal button
+    period led rising 100us to 100us nonstop
+    delay button falling led rising 0s to 50us
+    """
+  changes = "#0 0! 1% #90 0% #100 1! #150 0! 1% #200 1! #250 0! #300 0% $vcdclose #9000 $end"
+  expect_output(sheet, dump_in_us(changes), 1, """
+    led: recorded as led
+    button: recorded as button
+
+    FAIL  led rises every 100us to 100us, nonstop
+          Checked 1 stretch.
+          Measured 1 period of 100us.
+          Failure at 200us: led has no rising edge for 8.8ms.
+    FAIL  led rises 0s to 50us after button falls
+          Measured 1 delay of 10us.
+          Failure at 300us: led has no rising edge within 50us of the press.
+
+    0 of 2 requirements met.
+    excerpt.vcd shows the first failure, from 0s to 9ms.
+
+    """)
+}
+
+test "a `$vcdclose` that goes back in time gets no mark" with scenarios {
+  with_files("signal led\nlevel led low", dump_in_us("#0 0! 1%\n#250\n$vcdclose #249 $end"), () => {
+    expect run_command("lab ann.vcd") == refusal("ann.vcd:7: time goes back from #250 to #249")
+  })
+}
