@@ -595,6 +595,20 @@ test "adding a closing $dumpoff changes no feedback, verdict or excerpt" (seed: 
   }
 }
 
+test "feedback, verdict and excerpt are the same whichever way the end is given" (seed: u64) {
+  var rng = random.new(seed)
+  pauses = ["", "$dumpoff $end", "$dumpoff x?"]
+  for round in 0..20 {
+    exercises = random_exercises(edit rng, says_when: round >= 10)
+    sheet = sheet_with_glitches(exercises, [rng.below(8), rng.below(8)], "ms")
+    size = 1 + rng.below(30)
+    drawings = List.filled_by(2, _ => random_levels(edit rng, size))
+    dump = "{dump_of(edit rng, drawings, 0, "ms")} {pauses[rng.below(pauses.size)]}"
+    end = size - 1 + [0, 1, rng.below(20)][rng.below(3)]
+    expect results_of(sheet, "{dump} $vcdclose #{end} $end") == results_of(sheet, "{dump} #{end}")
+  }
+}
+
 test "a closing $dumpoff doesn't make the last level a glitch" {
   sheet = sheets.parse("signal led\nglitch led 5s\nlevel led low")
   dump = "$timescale 1s $end $var wire 1 ! led $end $enddefinitions $end #0 0! #9 1! #10"

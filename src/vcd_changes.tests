@@ -163,6 +163,28 @@ test "whatever follows a section that lost its $end, it's refused or read as it 
   }
 }
 
+test "between any two items, a $vcdclose is read or refused just as its timestamp would be" {
+  time = each("#0", "#1", "#2", "#4", "#", "#1.5", "#9223372036854775808")
+  for first in sound_items + ["$dumpoff z!", "$dumpall"] {
+    for second in sound_items + ["$end", "#3"] {
+      before = "#0 0! b100 # #1 {first}"
+      expect outcome_of("{before} $vcdclose {time} $end {second}")
+        == outcome_of("{before} {time} {second}")
+    }
+  }
+}
+
+test "a $vcdclose that holds anything but one timestamp is refused" {
+  items = sound_items + ["2", "note"]
+  for first in items {
+    for second in items {
+      held = "{first} {second}".trim()
+      is_refused = outcome_of("#0 0! $vcdclose {held} $end #3").starts_with("3: ")
+      expect is_refused == (held != "#2")
+    }
+  }
+}
+
 // The model below takes a dump as a list of these words, where "#" is the same time again and "#+"
 // is the next tick.
 const model_phrases =
