@@ -29,6 +29,8 @@
 12. One high or low spike shorter than that time, added to a steady high or low with at least that
     time of it left on each side, never changes my verdicts.
 13. Glitches change nothing in the feedback, exit code or excerpt of a sheet that has no `glitch`.
+14. My feedback, exit code and excerpt are the same whether `$vcdclose` or a plain timestamp gives
+    the end.
 
 ## Other rules
 Recordings
@@ -46,8 +48,9 @@ Recordings
 - A comment is passed over as far as its `$end`. Among the values, it's taken to have lost its
   `$end` if it has `$dumpoff` anywhere in its text, or both a keyword and a timestamp or a level.
   Then the dump gets no mark. The same goes for any other section that's passed over there.
-- A tool's own section is passed over among the declarations. Among the values, a keyword that isn't
-  in the standard is refused, since it may be a misspelled command.
+- A tool's own section is passed over among the declarations, and so is a `$vcdclose`. Among the
+  values, a keyword that isn't in the standard is refused, since it may be a misspelled command.
+- Values and timestamps may follow a `$vcdclose`. Its `$end` doesn't close a `$dumpoff`.
 - A scale may be any whole number of femtoseconds below 2^63, and a timestamp any below 2^63.
 - Ticks are exact, however coarse they are. With ticks of 1s, an edge at the same tick as the press
   passes `0s to 50ms`.

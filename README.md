@@ -101,6 +101,8 @@ kept its earlier level through each glitch. The feedback counts them:
   coarse they are, so with ticks of 1s, an edge at the same tick as the press passes `0s to 50ms`.
 - A `$dumpoff` makes every level unknown, unless it's at the last timestamp and no value follows its
   `$end`. Then it only ends the recording.
+- Among the values, `$vcdclose #9000 $end` means just what `#9000` would there, so a time that goes
+  back is refused. If it holds anything but one timestamp, the dump gets no mark.
 - After the declarations, a comment can't mention `$dumpoff`, and nor can a section such as
   `$version`. Even a sound one is taken to have lost its `$end`, and the dump gets no mark.
 - A value inside a comment that isn't refused is only text. So a comment whose `$end` is lost or
@@ -169,7 +171,8 @@ The excerpt
 These are only tested:
 - Reading the text of dumps and sheets, including where a recording ends.
 - Matching names, and that a signal with no pin fails.
-- That a closing `$dumpoff` changes no feedback, exit code or excerpt.
+- That a closing `$dumpoff` changes no feedback, exit code or excerpt, and nor does giving the end
+  by `$vcdclose`.
 - The feedback, including its counts. A test compares the first example above with a real run, and
   another uses the doorbell's sheet.
 - Which of a requirement's failures is reported if they start together, and the excerpt's margins.

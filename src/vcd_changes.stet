@@ -106,12 +106,20 @@ fn Reader.read_command(edit self, keyword: [u8], edit tokens: Tokens) {
     "$timescale" | "$var" | "$enddefinitions" => {
       fail tokens.damaged("{quote(keyword)} comes after $enddefinitions")
     }
-    "$comment" | "$date" | "$version" | "$scope" | "$upscope" | "$vcdclose" => {
-      @pass_over(keyword, edit tokens)
-    }
+    "$vcdclose" => @read_closing_time(keyword, edit tokens)
+    "$comment" | "$date" | "$version" | "$scope" | "$upscope" => @pass_over(keyword, edit tokens)
 
     // It may be a misspelled command, so passing over it could hide a failure.
     else => fail tokens.damaged("{quote(keyword)} isn't a command of a dump")
+  }
+}
+
+// Its $end is its own, so it doesn't close a $dumpoff.
+fn Reader.read_closing_time(edit self, keyword: [u8], edit tokens: Tokens) {
+  opening = tokens
+  match tokens.section(keyword) {
+    [word] if word.starts_with("#") => @read_timestamp(word.bytes, opening)
+    else => fail opening.damaged("{quote(keyword)} needs one timestamp, and then its $end")
   }
 }
 

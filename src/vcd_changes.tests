@@ -76,7 +76,7 @@ test after_high_levels {
 
 test "comments and other variables are passed over" {
   expect outcome_of("#0 0! $comment 1! #9 $end r3.3 $ 1b #1") == "#0 00 xx"
-  expect outcome_of("#0 0! R1e-3 $ sidle $ Sbusy $ $vcdclose #9 $end #1") == "#0 00 xx"
+  expect outcome_of("#0 0! R1e-3 $ sidle $ Sbusy $ #1") == "#0 00 xx"
 }
 
 test "a comment may mention a command, as the standard's own example does" {
@@ -129,6 +129,8 @@ test outcome_of {
   "r0.5 !"                  => "3: 'r0.5' isn't a level of a pin"
   "r0.5"                    => "3: 'r0.5' has no code"
   "#0 $comment 1!"          => "3: '$comment' has no $end"
+  "#0 $vcdclose 9 $end"     => "3: '$vcdclose' needs one timestamp, and then its $end"
+  "#0 $vcdclose #9"         => "3: '$vcdclose' has no $end"
   "#0 $dumpof $end"         => "3: '$dumpof' isn't a command of a dump"
   "#0 $var wire 1 ! a $end" => "3: '$var' comes after $enddefinitions"
   "#0 $enddefinitions $end" => "3: '$enddefinitions' comes after $enddefinitions"
@@ -151,7 +153,7 @@ const sound_items: List<Text> = [
 ]
 
 test "whatever follows a section that lost its $end, it's refused or read as it was meant" {
-  section = each("$comment", "$date", "$version", "$scope", "$upscope", "$vcdclose")
+  section = each("$comment", "$date", "$version", "$scope", "$upscope")
   for first in sound_items {
     for second in sound_items {
       (before, after) = ("#0 0! b100 # #1 {section} note", "{first} {second} #3")
@@ -181,6 +183,16 @@ test "a $vcdclose that holds anything but one timestamp is refused" {
       held = "{first} {second}".trim()
       is_refused = outcome_of("#0 0! $vcdclose {held} $end #3").starts_with("3: ")
       expect is_refused == (held != "#2")
+    }
+  }
+}
+
+test "whatever follows a $vcdclose that lost its $end, it's refused" {
+  slip = each(" ", "$end ", " end ")
+  for first in sound_items {
+    for second in sound_items {
+      expect outcome_of("#0 0! $vcdclose #1{slip}{first} {second} #3")
+        .starts_with("3: '$vcdclose' ")
     }
   }
 }
