@@ -152,12 +152,39 @@ test "a pass writes no excerpt" with scenarios {
   })
 }
 
-test "a pass, or a failure for want of a pin, leaves an older excerpt alone" with scenarios {
-  (name, exit_code) = each(("D13", 0), ("D12", 1))
-  with_files("signal {name}\nwidth {name} high 0s to 1s", dump_of(long_pulse), () => {
+test "a pass leaves an older excerpt alone" with scenarios {
+  with_files("signal D13\nwidth D13 high 0s to 1s", dump_of(long_pulse), () => {
     write_file("excerpt.vcd", "older")
-    expect run_command("lab ann.vcd").exit_code == exit_code
+    expect run_command("lab ann.vcd").exit_code == 0
     expect read_file("excerpt.vcd") == "older"
+  })
+}
+
+test "a failure only for want of a pin replaces an older excerpt with a blank one" with scenarios {
+  sheet = "signal led\nsignal buzzer\nlevel led low\nlevel buzzer low"
+  (option, file) = each(("", "excerpt.vcd"), (" --excerpt out.vcd", "out.vcd"))
+  with_files(sheet, dump_in_us("#0 0! 1% #100"), () => {
+    write_file(file, "$comment The first failure is from #0 to #100. $end\n")
+    outcome = run_command("lab ann.vcd{option}")
+    expect read_file(file) == "$comment There is no failure to show. $end\n"
+    expect outcome == CommandResult {
+      exit_code: 1,
+      stdout: """
+        led: recorded as led
+        buzzer: nothing is named buzzer
+        The recording has led, button.
+
+        PASS  led is always low
+              Checked 1 stretch.
+              led stays low.
+        FAIL  buzzer is always low
+              No pin was matched to buzzer.
+
+        1 of 2 requirements met.
+        {file} is blank, since the only failures are for want of a pin.
+
+        """,
+    }
   })
 }
 
@@ -754,6 +781,7 @@ test "first and last levels aren't glitches, and a signal with no pin has no cou
           No pin was matched to buzzer.
 
     1 of 2 requirements met.
+    excerpt.vcd is blank, since the only failures are for want of a pin.
 
     """)
 }
