@@ -107,6 +107,16 @@ fn run(options: Options) -> Bool {
     }
   }
 
+  // Nobody who fails is left with an older excerpt, and a pass leaves it alone.
+  claim if succeeds {
+    if result { io.save never called } else { io.save returned _ }
+  }
+
+  claim before io.save(saved, _, _) {
+    saved.bytes
+      == if options.excerpt is some(file) { file.path().bytes } else { "excerpt.vcd".bytes }
+  }
+
   // It's of the recording that was named, against the sheet that was named.
   claim before mark_file(sheet, file) {
     file.path().bytes == options.recording.path().bytes and any read_sheet(named) returned found {
