@@ -31,6 +31,7 @@
 13. Glitches change nothing in the feedback, exit code or excerpt of a sheet that has no `glitch`.
 14. My feedback, exit code and excerpt are the same whether `$vcdclose` or a plain timestamp gives
     the end.
+15. After a marking with exit code 1, the excerpt's file is from that run.
 
 ## Other rules
 Recordings
@@ -127,9 +128,9 @@ Excerpts
   Of each it has at most 20 changes up to the failure's start, and 100 after, counting a glitch's.
 - Its margins grow with the longest of the failure, the longer limit if there is one, and the
   `debounce` or `settle` time.
-- A pass, or a failure only for want of a pin, writes no excerpt and leaves an older one alone.
+- A pass, or a run that gives no mark, writes no excerpt and leaves an older one alone.
 - If the excerpt's file is one of the inputs, nothing is marked, and the exit code is 2.
-- Any other trouble with that file matters only if there's an excerpt to write. Then the feedback is
-  still printed, and the exit code is 3.
+- Any other trouble with that file matters only if there's an excerpt to write, even a blank one.
+  Then the feedback is still printed, without its line about the excerpt, and the exit code is 3.
 - No excerpt is written to a name that's a symbolic link, other than `/dev/stdout` or `/dev/stderr`.
   A link to a folder on the way there is followed.

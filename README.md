@@ -31,6 +31,10 @@ excerpt.vcd shows the first failure, from 2.646999s to 3.304501s.
 The excerpt replaces `excerpt.vcd`, or the file named by `--excerpt FILE`. The exit code is 0 if
 every requirement is met, 1 if not, 2 if an input can't be used, and 3 if output can't be written.
 
+With exit code 1, the excerpt is always from that run. If the only failures are for want of a pin,
+it's blank but for `$comment There is no failure to show. $end`, and the feedback's last line says
+so. A pass leaves an older excerpt alone.
+
 ## The sheet
 [example/lab3.sheet](example/lab3.sheet) is a whole one. A line that starts with `#` is a comment.
 
@@ -154,7 +158,8 @@ Marks, which are of the signals without their glitches
   not, 2 if an input can't be used or is the excerpt's file, and 3 if it stops for anything else.
 
 The excerpt
-- It's written exactly when a requirement that has all of its pins fails, unless the run stops.
+- Every run with exit code 1 has written it, and no pass has. It's the blank one exactly when no
+  requirement that has all of its pins fails. The next three points are about any other.
 - Of the failures that were found, it's of the one that starts first, and a tie goes to the earlier
   requirement. Too few measurements or stretches comes last. That each failure is found at the right
   time is only tested.
@@ -162,7 +167,7 @@ The excerpt
   failure, or with the recording. It reaches the failure's end, unless a signal changes 100 times
   during the failure, counting glitches. Writing those levels out as text is only tested.
 - The file has at most 7,000 bytes, besides the names of its one or two signals.
-- Nothing else is saved. That it goes to the file that you named is only tested.
+- Nothing else is saved, and it goes to the file that you named, or else to `excerpt.vcd`.
 - Before it's saved, each run checks that its file is neither input, and that its name isn't a
   symbolic link, other than `/dev/stdout` or `/dev/stderr`. A link to a folder on the way is still
   followed, and so is a link that's made after the check. So don't save it in a folder that

@@ -10,6 +10,9 @@ import ./waves { Change, Span, Wave, has_level }
 const max_changes_before = 20
 const max_changes_after = 100
 
+// What takes an older excerpt's place when a marking fails with nothing to show.
+pub const blank: Text = "$comment There is no failure to show. $end\n"
+
 // A requirement that isn't met, by its place on the sheet, and where it goes wrong.
 pub data Culprit { index: Size, span: Span }
 

@@ -36,6 +36,11 @@ pub fn excerpt_line(file_name: Str, window: Span, scale: Scale) -> Text {
   "{printf.replace_control_chars(file_name)} shows the first failure, from {times_shown}.\n"
 }
 
+pub fn blank_excerpt_line(file_name: Str) -> Text {
+  shown_name = printf.replace_control_chars(file_name)
+  "{shown_name} is blank, since the only failures are for want of a pin.\n"
+}
+
 fn signal_lines(sheet: Sheet, submission: Submission) -> List<Text> {
   var lines = List<Text>()
   for index, signal in sheet.signals {

@@ -224,4 +224,5 @@ test "a pin is said to stay at a level exactly when it has that level at every t
 test "an excerpt's name is shown safely" {
   expect excerpt_line("\u{1b}[2J", Span { from: 1, to: 2 }, 1000)
     == "\u{fffd}[2J shows the first failure, from 1ps to 2ps.\n"
+  expect blank_excerpt_line("\u{1b}[2J").starts_with("\u{fffd}[2J is blank")
 }

@@ -99,11 +99,13 @@ fn run(options: Options) -> Bool {
 
   claim never uses files except [files.read, io.save]
 
-  // What's written is the excerpt of this submission, and it's written whenever there is one.
+  // What's written is the excerpt of this submission, or a blank if it has none.
   claim before io.save(_, contents, _) {
     any mark_file(sheet, _) returned submission {
-      excerpts.of_first_failure(sheet, submission) is some(excerpt)
-        and contents == excerpt.dump().bytes
+      match excerpts.of_first_failure(sheet, submission) {
+        some(excerpt) => contents == excerpt.dump().bytes
+        none => contents == excerpts.blank.bytes
+      }
     }
   }
 
@@ -126,10 +128,7 @@ fn run(options: Options) -> Bool {
 
   // The answer is that submission's.
   claim if succeeds {
-    any mark_file(sheet, _) returned submission {
-      result == submission.passes()
-        and (excerpts.of_first_failure(sheet, submission) is none or io.save returned _)
-    }
+    any mark_file(_, _) returned submission { result == submission.passes() }
   }
 
   excerpt_path: Path = if options.excerpt is some(file) { file.path() } else { "excerpt.vcd" }
@@ -140,16 +139,18 @@ fn run(options: Options) -> Bool {
   sheet = read_sheet(options.sheet)
   submission = mark_file(sheet, options.recording)
   print(feedback.report(sheet, submission))
-  if excerpts.of_first_failure(sheet, submission) is some(excerpt) {
-    save_excerpt(options, excerpt_path, excerpt.dump()) catch io.Error(e) {
-      fail no_excerpt(e.unquoted())
-    }
+  if submission.passes() { return true }
 
-    file_name = options.excerpt?.text() else "excerpt.vcd"
-    print(feedback.excerpt_line(file_name, excerpt.window, excerpt.scale))
+  file_name = options.excerpt?.text() else "excerpt.vcd"
+  (dump, last_line) = match excerpts.of_first_failure(sheet, submission) {
+    some(excerpt) =>
+      (excerpt.dump(), feedback.excerpt_line(file_name, excerpt.window, excerpt.scale))
+    none => (excerpts.blank, feedback.blank_excerpt_line(file_name))
   }
 
-  submission.passes()
+  save_excerpt(options, excerpt_path, dump) catch io.Error(e) { fail no_excerpt(e.unquoted()) }
+  print(last_line)
+  false
 }
 
 fn main() -> u8 {

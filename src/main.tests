@@ -198,26 +198,30 @@ test "an excerpt goes only to the file that's named" with scenarios {
   })
 }
 
+// Its signal has no pin, so its excerpt is blank.
+const pinless_sheet = "signal buzzer\nlevel buzzer low"
+
 test "a crash or a failing disk leaves the inputs, and no part of an excerpt" with scenarios {
-  with_files(blink_sheet, dump_of(long_pulse), () => {
+  with_files(each(blink_sheet, pinless_sheet), dump_of(long_pulse), () => {
     write_file("excerpt.vcd", "older")
     scenarios.check_all_or_nothing("lab ann.vcd")
   })
 }
 
 test "an excerpt never replaces an input" with scenarios {
-  with_files(blink_sheet, dump_of(long_pulse), () => {
+  sheet = each(blink_sheet, pinless_sheet)
+  with_files(sheet, dump_of(long_pulse), () => {
     write_file("excerpt.vcd", dump_of(long_pulse))
     arguments = each("ann.vcd --excerpt ./ann.vcd", "ann.vcd --excerpt lab", "excerpt.vcd")
     expect run_command("lab {arguments}")
       == refusal("the excerpt would overwrite an input, so name another file with --excerpt")
-    expect read_file("lab") == blink_sheet
+    expect read_file("lab") == sheet
     expect read_file("ann.vcd") == dump_of(long_pulse) == read_file("excerpt.vcd")
   })
 }
 
 test "feedback is printed even if the excerpt can't be written" with scenarios {
-  with_files(blink_sheet, dump_of(long_pulse), () => {
+  with_files(each(blink_sheet, pinless_sheet), dump_of(long_pulse), () => {
     outcome = run_command("lab ann.vcd --excerpt nowhere/a.vcd")
     expect outcome.exit_code == 3 and outcome.stdout.ends_with("0 of 1 requirement met.\n")
     expect outcome.stderr.starts_with("pinmark: no excerpt was written: nowhere/a.vcd")

@@ -52,6 +52,9 @@ echo marks > marks.csv
 mkdir ann
 ln -s ../marks.csv ann/excerpt.vcd
 ln -s ../new.vcd ann/dangling.vcd
+printf 'signal buzzer\nlevel buzzer low\n' > pinless
+expect_exit 3 "$PROGRAM" pinless bad.vcd --excerpt ann/excerpt.vcd
+expect_text err 'is a symbolic link'
 (cd ann && expect_exit 3 "$PROGRAM" ../lab ../bad.vcd)
 for excerpt in ann/excerpt.vcd ann/dangling.vcd; do
   expect_exit 3 "$PROGRAM" lab bad.vcd --excerpt "$excerpt"
