@@ -900,3 +900,32 @@ test "a `$vcdclose` that goes back in time gets no mark" with scenarios {
     expect run_command("lab ann.vcd") == refusal("ann.vcd:7: time goes back from #250 to #249")
   })
 }
+
+test "a requirement that follows a comment and a lone carriage return is marked" with scenarios {
+  sheet = "title Lab 1\rsignal led\rsignal button\r\nlevel button high\n# rest\rlevel led low\r"
+  expect_output(sheet, dump_in_us("#0 1! 1% #100"), 1, """
+    Lab 1
+
+    led: recorded as led
+    button: recorded as button
+
+    PASS  button is always high
+          Checked 1 stretch.
+          button stays high.
+    FAIL  led is always low
+          Checked 1 stretch.
+          led stays high.
+          Failure at 0s: led is high when it should be low.
+
+    1 of 2 requirements met.
+    excerpt.vcd shows the first failure, from 0s to 100us.
+
+    """)
+}
+
+test "a mistake's line number counts lone carriage returns" with scenarios {
+  sheet = "signal led\r\n# rest\r\rlevel led low\n\rlevel led dim\n"
+  with_files(sheet, dump_in_us("#0 0! 1% #100"), () => {
+    expect run_command("lab ann.vcd") == refusal("lab:6: expected high or low, but found 'dim'")
+  })
+}
