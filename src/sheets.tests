@@ -56,6 +56,40 @@ test "a sheet may come from Windows" {
   expect sheet.requirements == [Requirement { quantity: :period(0, :changing, limits) }]
 }
 
+table Ending | text: Str {
+  lf         | "\n"
+  cr         | "\r"
+  crlf       | "\r\n"
+}
+
+table Line    | text: Str {
+  blank       | ""
+  comment     | "# rest"
+  title       | "title Lab 1"
+  signal      | "signal key"
+  requirement | "level led low"
+}
+
+test "however its lines end, a sheet keeps each requirement and each line's number" (
+  lines: List<(Line, Ending)>,
+) {
+  var text = "signal led\n", plain = "signal led\n"
+  for (line, ending) in lines {
+    // Together these would be one line end.
+    if text.ends_with("\r") and line is :blank and ending is :lf { text.add(" ") }
+    text.add(line.text + ending.text)
+    plain.add("{line.text}\n")
+  }
+
+  sheet = parse(text) catch Mistake(mistake) {
+    expect parse(plain) fails mistake
+    return
+  }
+
+  expect sheet == parse(plain)
+  expect sheet.requirements.size == lines.count(((line, _)) => line is :requirement)
+}
+
 // The title is left out, since a # is part of its text.
 test "a remark after any word of a line is refused, or changes nothing" {
   words = each(
