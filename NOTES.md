@@ -57,7 +57,8 @@ Recordings
   passes `0s to 50ms`.
 - A dump gets no mark if it has no `$timescale`, goes back in time, uses an undeclared code or is
   otherwise damaged. The digits of a bus that the sheet doesn't use aren't checked.
-- A dump has no closing mark, so one that's cut short may be marked as a shorter recording.
+- Only line feeds count in the line number of a dump's damage.
+- A dump needs no closing mark, so one that's cut short may be marked as a shorter recording.
 
 Names
 - A signal has no pin if it's missing, if its name fits two different wires, if it's a whole bus or

@@ -37,6 +37,7 @@ so. A pass leaves an older excerpt alone.
 
 ## The sheet
 [example/lab3.sheet](example/lab3.sheet) is a whole one. A line that starts with `#` is a comment.
+A line ends with a line feed, a carriage return, or a carriage return and then a line feed.
 
 | Line | Meaning |
 |-|-|

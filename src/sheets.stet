@@ -81,7 +81,10 @@ pub fn parse(text: Str) -> Sheet {
   claim if succeeds { not result.requirements.is_empty() }
 
   var sheet = Sheet { title: none, signals: [], requirements: [] }
-  lines = text.trim_prefix("\u{feff}").lines()
+
+  // By itself, `lines` wouldn't end one at a lone carriage return.
+  with_line_feeds = text.trim_prefix("\u{feff}").replace("\r\n", "\n").replace("\r", "\n")
+  lines = with_line_feeds.lines()
   for index, line in lines {
     var words = Words { line: index + 1, rest: line.words().map(word => copy word).reversed() }
     sheet.add_line(edit words)
