@@ -929,3 +929,27 @@ test "a mistake's line number counts lone carriage returns" with scenarios {
     expect run_command("lab ann.vcd") == refusal("lab:6: expected high or low, but found 'dim'")
   })
 }
+
+test "a name that isn't a pin's is passed over, but not one that fits two" with scenarios {
+  sheet = "signal led volts D13\nsignal button PORTD D2\nsignal buzzer D8 D9\nlevel led low\n"
+  variables = """
+    $var integer 32 & led $end $var real 64 v volts $end $var wire 1 ! D13 $end
+    $var real 64 w button $end $var wire 8 p PORTD $end
+    $var wire 4 q buzzer $end $var wire 1 d D9 $end
+    $scope module one $end $var wire 1 a D8 $end $upscope $end
+    $scope module two $end $var wire 1 c D8 $end $upscope $end
+    """
+  dump = dump_of("#0 0! b1 & r3.3 v r0 w b0 p b0 q 0a 0c 0d #100", variables)
+  expect_output(sheet, dump, 0, """
+    led: recorded as D13
+    button: button isn't a single digital pin
+    buzzer: could be any of one.D8, two.D8
+
+    PASS  led is always low
+          Checked 1 stretch.
+          led stays low.
+
+    1 of 1 requirement met.
+
+    """)
+}

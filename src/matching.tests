@@ -49,7 +49,10 @@ test matched {
   "odd[7]"                       => "missing"
   "pins[3], lane[1].pins[2]"     => "board.lane[1].pins[3] o1, board.lane[1].pins[2] o0"
   "tick"                         => "board.tick isn't a pin"
-  "volts D0"                     => "board.volts isn't a pin"
+  "volts D0"                     => "board.D0 b0"
+  "portb tick lamp D0"           => "board.D0 b0"
+  "lamp volts portb bulb"        => "board.volts isn't a pin"
+  "volts clock D0"               => "board.clock or board.timer.clock"
   "up[7], down[7], up[8]"        => "board.up[7] f0, board.down[7] g3, missing"
   "led, D0, timer.led"           => "board.LED is shared, board.D0 b0, board.timer.led is shared"
 }
