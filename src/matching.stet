@@ -46,7 +46,20 @@ pub fn match_signals(signals: [Signal], variables: [Variable]) -> List<Match> {
   })
 }
 
+spec fn fits_a_wire(name: Str, variables: [Variable]) -> Bool {
+  any variable in variables { find_pin(name, variable) is not none }
+}
+
 fn match_signal(signal: Signal, variables: [Variable]) -> Match {
+  // The first name that fits a wire decides, whatever else the names before it fit.
+  spec names = [signal.name] + signal.other_names
+  claim every i in 0..names.size {
+    if fits_a_wire(names[i], variables)
+        and every j in 0..i { not fits_a_wire(names[j], variables) } {
+      result == match_name(names[i], variables)
+    }
+  }
+
   for name in [signal.name] + signal.other_names {
     outcome = match_name(name, variables)
     if outcome is not :missing { return outcome }
@@ -56,6 +69,8 @@ fn match_signal(signal: Signal, variables: [Variable]) -> Match {
 }
 
 fn match_name(name: Str, variables: [Variable]) -> Match {
+  claim (result is :found(_) | :ambiguous(_)) == fits_a_wire(name, variables)
+
   // Variables that share a code are one wire, seen from several scopes.
   var pins = Map<Pin, Text>(), unusable: Text? = none
   for variable in variables {
