@@ -61,8 +61,10 @@ Recordings
 - A dump needs no closing mark, so one that's cut short may be marked as a shorter recording.
 
 Names
-- A signal has no pin if it's missing, if its name fits two different wires, if it's a whole bus or
-  an analog value, or if another signal is the same wire. Then only its own requirements fail.
+- A signal has no pin if none of its names fits a wire, if the first that does fits two different
+  wires, or if another signal is the same wire. Then only its own requirements fail.
+- A name that fits only whole buses or things without levels is passed over. If no name fits a wire,
+  the signal's line is about the first such name.
 - If a name fits one pin, and also a bus or an analog value, the pin is used.
 - A dot in a recorded name counts as the end of a scope, so the name `3` fits `P1.3`.
 - A sheet can't call a signal `$end`, since its excerpt couldn't be read.

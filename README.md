@@ -42,7 +42,7 @@ A line ends with a line feed, a carriage return, or a carriage return and then a
 | Line | Meaning |
 |-|-|
 | `title TEXT` | The heading of the feedback |
-| `signal NAME OTHER...` | A pin. The first of its names that the recording has is used |
+| `signal NAME OTHER...` | A pin. The first of its names that fits a wire of the recording is used |
 | `glitch SIGNAL TIME` | Ignores the pin's levels that are shorter than TIME. Not a requirement |
 | `width SIGNAL LEVEL LIMITS [WHEN]` | How long each `high` or `low` pulse lasts |
 | `period SIGNAL EDGE LIMITS [nonstop] [WHEN]` | The time from each such edge to the next |

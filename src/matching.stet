@@ -60,12 +60,14 @@ fn match_signal(signal: Signal, variables: [Variable]) -> Match {
     }
   }
 
+  var without_pin = Match.missing
   for name in [signal.name] + signal.other_names {
     outcome = match_name(name, variables)
-    if outcome is not :missing { return outcome }
+    if outcome is :found(_) | :ambiguous(_) { return outcome }
+    if without_pin is :missing { without_pin = outcome }
   }
 
-  :missing
+  without_pin
 }
 
 fn match_name(name: Str, variables: [Variable]) -> Match {
