@@ -1,12 +1,5 @@
 # Notes
 
-## Open questions
-- Should a short unknown level be a glitch? The ticket for `glitch` says "any level", and that one
-  short spike never changes a verdict. But ignoring an x or a z after a high or a low would count it
-  as a passing level, against rule 3. So for now it's kept, isn't counted, and fails.
-- If a pin's first value comes after the first timestamp, is that its first level? For now it is, so
-  it's never a glitch. After a recorded x or z, the same level can be one.
-
 ## Rules that must always hold
 1. My times are compared exactly. A time on a limit passes and one tick outside it fails, whatever
    my recording's scale.
@@ -76,7 +69,9 @@ Glitches
   requirement itself, and a second one for the same signal is a mistake. Its time may be `0s`.
 - Each level of a burst is one glitch, even one at the level that the signal is taken to keep.
 - A short unknown level is a glitch only if the level before it, or before its burst, is unknown
-  too. One that's kept lasts through any glitches that follow it.
+  too. Any other is kept, isn't counted, and fails. It lasts through any glitches that follow it.
+- A pin's first value is its first level, even if it comes after the first timestamp, so it's never
+  a glitch. After a recorded x or z, the same level can be one.
 - A high or a low that's a glitch doesn't end a board's start, so an unknown level may follow it.
 - The line of a signal that has a pin and a `glitch` line counts its glitches over the whole
   recording, even if there are none, or no requirement uses it.
