@@ -125,7 +125,10 @@ Glitches
 - A level that lasts TIME or longer is never dropped, at any scale.
 - A tick at which a signal was unknown is never marked as a high or a low.
 - One high or low spike that's shorter than TIME, on a steady high or low with at least TIME of it
-  left on each side, changes nothing in the signal that's marked.
+  left on each side, changes nothing in the signal that's marked, or in the bursts that can time a
+  press.
+- A press is timed from a burst's start exactly when it comes straight out of that burst, and the
+  output has the answering kind of edge during it. Below, it's taken to come at that time.
 
 Marks, which are of the signals without their glitches
 - A dump is marked at the scale that was read from it, and turning a sheet's limits into its ticks

@@ -1,7 +1,7 @@
 // Measurements from a press of a button to the edge with which an output answers it.
 import ./pulses { stays_known }
 import ./times { Ticks }
-import ./waves { Edge, Level, Span, Wave }
+import ./waves { Edge, Level, Span, Wave, end_in_order }
 
 // An edge is a press if the button was seen to rest for `debounce` ticks before it. That leaves out
 // the bounces of a release as well as those of a press.
@@ -43,6 +43,15 @@ pub fn presses(button: Wave, edge: Edge, debounce: i128) -> List<Ticks> {
 // from the start of the burst that it comes out of, if the output has such an edge during that
 // burst.
 pub fn timed_from(press: Ticks, bursts: [Span], output: Wave, edge: Edge) -> Ticks {
+  proved require end_in_order(bursts)
+  claim every burst in bursts {
+    if burst.to == press and output.has_edge_during(burst, edge) { result == burst.from }
+  }
+
+  claim result == press or any burst in bursts {
+    burst.from == result and burst.to == press and output.has_edge_during(burst, edge)
+  }
+
   burst = bursts.get(bursts.partition_point(each => each.to < press)) else return press
   if burst.to == press and output.has_edge_during(burst, edge) { burst.from } else { press }
 }

@@ -2,7 +2,7 @@
 import ./sheets { Signal }
 import ./times { Femtoseconds, Scale, Ticks }
 import ./vcd_changes { Recording }
-import ./waves { Change, Span, Wave, has_level }
+import ./waves { Change, Span, Wave, end_in_order, has_level }
 
 // A wave without its glitches, how many it had, and the bursts of them that ran straight into one
 // of its changes. A burst's span ends at that change.
@@ -56,6 +56,25 @@ spec fn is_kept(changes: [Change], index: Int, threshold: Int, scale: Int) -> Bo
     }
 }
 
+// Every change from `first` up to `next` starts a glitch, and the one before them doesn't.
+spec fn is_burst(changes: [Change], first: Int, next: Int, threshold: Int, scale: Int) -> Bool {
+  0 < first < next <= changes.size
+    and not is_glitch(changes, first - 1, threshold, scale)
+    and every i in first..next { is_glitch(changes, i, threshold, scale) }
+}
+
+// The span is a whole burst, and runs straight into one of the first `count` changes that's kept.
+spec fn leads_in(changes: [Change], count: Int, span: Span, threshold: Int, scale: Int) -> Bool {
+  any next in 0..count {
+    any first in 0..next {
+      is_kept(changes, next, threshold, scale)
+        and is_burst(changes, first, next, threshold, scale)
+        and span.from == changes[first].time
+        and span.to == changes[next].time
+    }
+  }
+}
+
 spec fn is_unknown_at(changes: [Change], tick: Int) -> Bool {
   has_level(changes, tick, :unknown) or has_level(changes, tick, :floating)
 }
@@ -96,7 +115,14 @@ pub fn filter(recorded: Wave, threshold: Femtoseconds, scale: Scale) -> Filtered
     if is_unknown_at(all, tick) { is_unknown_at(result.wave.changes, tick) }
   }
 
-  claim if threshold == 0 { result.wave.changes == all }
+  claim if threshold == 0 { result.wave.changes == all and result.bursts.is_empty() }
+
+  // The bursts are just those that run straight into a change that's kept.
+  claim every span: Span {
+    result.bursts.has(span) == leads_in(all, all.size, span, threshold, scale)
+  }
+
+  claim result.wave.is_steady_through(result.bursts)
 
   changes = recorded.changes
   fewest = times.ticks_to_cover(threshold, scale)
@@ -142,6 +168,19 @@ pub fn filter(recorded: Wave, threshold: Femtoseconds, scale: Scale) -> Filtered
         }
       }
     }
+
+    invariant match burst_start {
+      some(from) => any first in 0..index {
+        is_burst(all, first, index, threshold, scale) and from == all[first].time
+      }
+      none => not is_glitch(all, index - 1, threshold, scale)
+    }
+
+    invariant every span: Span {
+      bursts.has(span) == leads_in(all, index, span, threshold, scale)
+    }
+
+    invariant end_in_order(bursts)
 
     is_short = 0 < index < changes.size - 1 and changes[index + 1].time - change.time < fewest
     prove is_short == is_brief(all, index, threshold, scale)
@@ -219,6 +258,7 @@ pub proof fn spike_leaves_no_trace(
     and not is_brief(after, at + 2, threshold, scale)
 
   claim filter(spiked, threshold, scale).wave == filter(steady, threshold, scale).wave
+  claim filter(spiked, threshold, scale).bursts == filter(steady, threshold, scale).bursts
 
   prove not is_brief(before, at, threshold, scale)
   prove every i in 0..at + 1 {
@@ -250,4 +290,42 @@ pub proof fn spike_leaves_no_trace(
   spec first = filter(spiked, threshold, scale).wave
   spec second = filter(steady, threshold, scale).wave
   same_members_sorted(first.changes, second.changes, (a, b) => a.time < b.time)
+
+  prove every next in 0..at + 1 {
+    every start in 0..next {
+      is_burst(after, start, next, threshold, scale)
+        == is_burst(before, start, next, threshold, scale)
+    }
+  }
+
+  prove every next in at + 1..before.size {
+    every start in at + 1..next {
+      is_burst(after, start + 2, next + 2, threshold, scale)
+        == is_burst(before, start, next, threshold, scale)
+    }
+  }
+
+  prove every start in 0..at + 3 {
+    every next in at + 3..after.size { not is_burst(after, start, next, threshold, scale) }
+  }
+
+  prove every start in 0..at + 1 {
+    every next in at + 1..before.size { not is_burst(before, start, next, threshold, scale) }
+  }
+
+  prove every span: Span {
+    if leads_in(after, after.size, span, threshold, scale) {
+      leads_in(before, before.size, span, threshold, scale)
+    }
+  }
+
+  prove every span: Span {
+    if leads_in(before, before.size, span, threshold, scale) {
+      leads_in(after, after.size, span, threshold, scale)
+    }
+  }
+
+  spec spiked_bursts = filter(spiked, threshold, scale).bursts
+  spec steady_bursts = filter(steady, threshold, scale).bursts
+  same_members_sorted(spiked_bursts, steady_bursts, (a, b) => a.to < b.to)
 }

@@ -62,6 +62,9 @@ pub fn mark(requirement: Requirement, recording: Recording, bursts: [List<Span>]
   require recording.waves.all(
     wave => wave.changes.all(change => recording.span.from <= change.time <= recording.span.to)
   )
+  proved require every i in 0..bursts.size {
+    i < recording.waves.size and recording.waves[i].is_steady_through(bursts[i])
+  }
 
   spec waves = recording.waves
   spec is_in_order = result.measured.size >= requirement.count
@@ -162,6 +165,10 @@ pub proof fn no_pause_passes(
   bursts: [List<Span>],
 ) {
   require requirement.quantity == :period(signal, edge, limits) and requirement.is_nonstop
+  require every i in 0..bursts.size {
+    i < recording.waves.size and recording.waves[i].is_steady_through(bursts[i])
+  }
+
   require mark(requirement, recording, bursts).passes()
 
   spec wave = recording.waves[signal]
@@ -282,6 +289,15 @@ fn presses_of(delay: Delay, recording: Recording) -> List<Ticks> {
 
 // The time that each of those presses is timed from.
 fn press_times(delay: Delay, recording: Recording, bursts: [Span]) -> List<Ticks> {
+  proved require recording.waves[delay.button].is_steady_through(bursts)
+
+  spec edges = presses_of(delay, recording)
+  claim result.size == edges.size and every k in 0..edges.size {
+    result[k] == delays.timed_from(edges[k], bursts, recording.waves[delay.output], delay.answer)
+  }
+
+  claim delays.are_in_order(result)
+
   output = recording.waves[delay.output]
   presses_of(delay, recording).map(press => delays.timed_from(press, bursts, output, delay.answer))
 }
@@ -311,6 +327,7 @@ fn mark_delay(
   bursts: [Span],
 ) -> Mark {
   require requirement.quantity == :delay(delay, limits)
+  proved require recording.waves[delay.button].is_steady_through(bursts)
 
   spec changes = recording.waves[delay.button].changes
   spec output = recording.waves[delay.output]
@@ -324,6 +341,8 @@ fn mark_delay(
       and stays_known(changes)
       and result.measured.size >= requirement.count
       and result.measured.all(span => is_within(limits, span.to - span.from, recording.scale)))
+
+  claim result.stopped_at is none
 
   // Each measurement runs from a press of its own to the output's first such edge from then on.
   claim every span in result.measured {
@@ -342,12 +361,16 @@ fn mark_delay(
     }
   }
 
-  // Nobody passes with a press that the board ignored.
+  // Nobody passes with a press that the board ignored, both during its burst and after it.
   claim if result.passes() {
     every i in 1..changes.size {
       if recording.waves[delay.button].has_edge(i, delay.press)
           and (changes[i].time - changes[i - 1].time) * recording.scale >= delay.debounce {
-        is_excused(changes[i].time, delay, limits, recording)
+        is_excused(changes[i].time, delay, limits, recording) or any burst in bursts {
+          burst.to == changes[i].time
+            and output.has_edge_during(burst, delay.answer)
+            and is_excused(burst.from, delay, limits, recording)
+        }
       }
     }
   }

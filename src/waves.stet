@@ -30,6 +30,12 @@ pub data Span { from: Ticks, to: Ticks } where from <= to
 
 pub fn Span.length(self) -> Ticks { @to - @from }
 
+pub spec fn end_in_order(spans: [Span]) -> Bool {
+  every j in 0..spans.size {
+    every i in 0..j { spans[i].to < spans[j].to }
+  }
+}
+
 // The level is unknown until the first change.
 pub type Wave { pub readonly changes: List<Change> = [] }
   // Each change comes later than the one before it, and is to another level.
@@ -80,6 +86,13 @@ pub fn Wave.has_edge_during(self, span: Span, edge: Edge) -> Bool {
   }
 
   false
+}
+
+// The bursts are in order, and none has a change of this wave before its end.
+pub spec fn Wave.is_steady_through(self, bursts: [Span]) -> Bool {
+  end_in_order(bursts) and every burst in bursts {
+    every change in @changes { not (burst.from <= change.time < burst.to) }
+  }
 }
 
 pub fn Wave.time_of_last(self, edge: Edge) -> Ticks? {
