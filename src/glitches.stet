@@ -309,10 +309,6 @@ pub proof fn spike_leaves_no_trace(
     every next in at + 3..after.size { not is_burst(after, start, next, threshold, scale) }
   }
 
-  prove every start in 0..at + 1 {
-    every next in at + 1..before.size { not is_burst(before, start, next, threshold, scale) }
-  }
-
   prove every span: Span {
     if leads_in(after, after.size, span, threshold, scale) {
       leads_in(before, before.size, span, threshold, scale)
