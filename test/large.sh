@@ -86,3 +86,25 @@ grep -qF 'Measured 1,000,001 pulses, from 18us to 40us.' out
 grep -qF 'First of 2 failures, at 100s: a pulse of 20us is 20us too short.' out
 grep -qx '#99999999' excerpt.vcd
 [ "$(wc -c < excerpt.vcd)" -lt 1000 ]
+
+# A million presses that each bounce three times, which is ten million changes. The board answers
+# each first contact, but for the last.
+printf 'signal key\nsignal led\nglitch key 5us\ndelay key falling debounce 20us led rising 0s to 9us\n' > lab
+awk 'BEGIN {
+  print "$timescale 1us $end $var wire 1 k key $end $var wire 1 l led $end $enddefinitions $end #0 1k 0l"
+  for (i = 1; i <= 1000000; i++) {
+    t = i * 100
+    printf "#%d 0k #%d 1k #%d %dl\n", t, t + 2, t + 3, i < 1000000
+    printf "#%d 0k #%d 1k #%d 0k #%d 1k #%d 0k #%d 1k 0l\n", t + 4, t + 6, t + 8, t + 10, t + 12, t + 50
+  }
+  print "$vcdclose #100000100 $end"
+}' > bouncy.vcd
+
+code=0
+"$PROGRAM" lab bouncy.vcd > out || code=$?
+cat out
+[ "$code" = 1 ]
+grep -qF 'key: recorded as key, ignoring 6,000,000 glitches shorter than 5us' out
+grep -qF 'Measured 999,999 delays of 3us.' out
+grep -qF 'Failure at 100.000012s: led has no rising edge within 9us of the press.' out
+[ "$(wc -c < excerpt.vcd)" -lt 1000 ]
