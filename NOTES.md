@@ -69,7 +69,8 @@ Glitches
   requirement itself, and a second one for the same signal is a mistake. Its time may be `0s`.
 - Each level of a burst is one glitch, even one at the level that the signal is taken to keep.
 - A short unknown level is a glitch only if the level before it, or before its burst, is unknown
-  too. Any other is kept, isn't counted, and fails. It lasts through any glitches that follow it.
+  too. One after a high or a low is kept, isn't counted, and fails. One that's kept lasts through
+  any glitches that follow it.
 - A pin's first value is its first level, even if it comes after the first timestamp, so it's never
   a glitch. After a recorded x or z, the same level can be one.
 - A high or a low that's a glitch doesn't end a board's start, so an unknown level may follow it.

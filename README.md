@@ -157,7 +157,8 @@ Marks, which are of the signals without their glitches
   that says so is only tested.
 - A button's edge is found to be too early exactly when it's of the pressing kind, ends the first
   known level and isn't a press. That it's then reported, and not as a bounce, is only tested.
-- No two of a sheet's signals are given the same wire. Finding the right wire is only tested.
+- The search for a signal's pin ends at the first of its names that fits a wire, and no two signals
+  are given the same wire. Which wires a name fits is only tested.
 - Every sheet has a requirement. The exit code of a marking is 0 if every requirement is met, 1 if
   not, 2 if an input can't be used or is the excerpt's file, and 3 if it stops for anything else.
 
@@ -179,7 +180,7 @@ The excerpt
 
 These are only tested:
 - Reading the text of dumps and sheets, including where a recording ends.
-- Matching names, and that a signal with no pin fails.
+- Fitting names to wires, the reason that's given for having no pin, and that such a signal fails.
 - That a closing `$dumpoff` changes no feedback, exit code or excerpt, and nor does giving the end
   by `$vcdclose`.
 - The feedback, including its counts. A test compares the first example above with a real run, and
@@ -193,4 +194,5 @@ tick-by-tick model, on random recordings in every unit and sheets of up to three
 The dump is held in memory. One of 220 MB, with 20 million changes, took 3.5 s and 1 GB. Each
 further requirement that all of its pulses fail takes about 0.8 GB more. Ten million changes with a
 million stretches took under 2 s and 0.4 GB, for a width, a `nonstop` period and a level. A
-`glitch` line adds a second copy of the signals' levels, which took 0.1 GB more there.
+`glitch` line adds a second copy of the signals' levels, which took 0.1 GB more there. A million
+bouncing presses, in ten million changes, took about 1 s and 0.3 GB.

@@ -24,6 +24,10 @@ fn Match.is_wire_of(self, pin: Pin) -> Bool {
 // Returns a match for each signal.
 pub fn match_signals(signals: [Signal], variables: [Variable]) -> List<Match> {
   claim result.size == signals.size
+  claim every i in 0..result.size {
+    own = match_signal(signals[i], variables)
+    result[i] == own or (own is :found(_) and result[i] is :shared(_))
+  }
 
   // No two signals are given the same wire.
   claim every j in 0..result.size {
