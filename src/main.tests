@@ -474,8 +474,12 @@ test "a doorbell that sounds only while its button is held passes" with scenario
     """)
 }
 
+fn readme_doorbell() -> Text {
+  readme.utf8_lossy().split_text("```").list()[3].trim_prefix("text\n")
+}
+
 test "the README's doorbell fails if it's left on after the release" with scenarios {
-  sheet = readme.utf8_lossy().split_text("```").list()[3].trim_prefix("text\n")
+  sheet = readme_doorbell()
   tone = List.filled_by(6, index => "#{105 + index * 10} 1! #{110 + index * 10} 0!").join(" ")
   (silent_at, exit_code) = each((177, 0), (178, 1))
   changes = "#0 z! 1% #3 0! #100 0% {tone} #165 1! #167 1% #{silent_at} 0! #300"
@@ -624,7 +628,9 @@ test "a `while` can't name the requirement's own signal" with scenarios {
   })
 }
 
-fn dump_in_us(changes: Str) -> Text { dump_in_ms(changes).replace("1ms", "1us") }
+fn dump_in_us(changes: Str, output: Str = "led") -> Text {
+  dump_in_ms(changes, output).replace("1ms", "1us")
+}
 
 test "glitches inside and between pulses are ignored and counted" with scenarios {
   sheet = """
@@ -865,6 +871,184 @@ test "a press is timed from its burst's start only if it's answered in the burst
 
     1 of 2 requirements met.
     excerpt.vcd shows the first failure, from 403us to 655us.
+
+    """)
+}
+
+test "the README's doorbell passes with a bouncing button, with `glitch` or not" with scenarios {
+  sheet = readme_doorbell() + each("", "glitch button 1ms")
+  press = "#100000 0% #100020 1! #100300 1% #100700 0% #101200 1% #101500 0%"
+  tone = List.filled_by(6, index => "#{105020 + index * 10000} 0! #{110020 + index * 10000} 1!")
+  release = "#162000 1% #162020 0! #162400 0% #162900 1%"
+  changes = "#0 0! 1% {press} {tone.join(" ")} {release} #300000"
+  with_files(sheet, dump_in_us(changes, "buzzer"), () => {
+    expect run_command("lab ann.vcd").exit_code == 0
+  })
+}
+
+test "a board that follows a bouncing button's first contact passes a `level`" with scenarios {
+  sheet = """
+    signal led
+    signal button
+    glitch button 5us
+    level led low while button high settle 10us
+    """
+  expect_output(sheet, dump_in_us("#0 0! 1% #100 0% #102 1% #103 1! #104 0% #400"), 0, """
+    led: recorded as led
+    button: recorded as button, ignoring 2 glitches shorter than 5us
+
+    PASS  led is always low, while button is high, after 10us to settle
+          Checked 1 stretch.
+
+    1 of 1 requirement met.
+
+    """)
+}
+
+test "a board that stops at a bouncing release's first contact passes" with scenarios {
+  sheet = """
+    signal led
+    signal button
+    glitch button 5us
+    width led high 10us to 10us while button low
+    period led rising 20us to 20us nonstop while button low
+    """
+  changes = """
+    #0 0! 1% #100 0% #105 1! #115 0! #125 1! #135 0! #145 1! #150 1% #151 0! #153 0% #156 1%
+    #159 0% #162 1% #165 0% #168 1% #300
+    """
+  expect_output(sheet, dump_in_us(changes), 0, """
+    led: recorded as led
+    button: recorded as button, ignoring 6 glitches shorter than 5us
+
+    PASS  led is high for 10us to 10us, while button is low
+          Checked 1 stretch.
+          Measured 2 pulses of 10us.
+          Left out 1 pulse that no stretch holds.
+    PASS  led rises every 20us to 20us, nonstop, while button is low
+          Checked 1 stretch.
+          Measured 2 periods of 20us.
+
+    2 of 2 requirements met.
+
+    """)
+}
+
+test "a `level` holds up to the tick before a burst, and not at its first" with scenarios {
+  sheet = """
+    signal led
+    signal button
+    glitch button 5us
+    level led low while button high
+    """
+  changes = "#0 0! 1% #100 0% 1! #102 1% #104 0% #200 1% 0! #299 1! #300 0% #302 1% #304 0% #400"
+  expect_output(sheet, dump_in_us(changes), 1, """
+    led: recorded as led
+    button: recorded as button, ignoring 4 glitches shorter than 5us
+
+    FAIL  led is always low, while button is high
+          Checked 2 stretches.
+          Failure at 299us: led is high when it should be low.
+
+    0 of 1 requirement met.
+    excerpt.vcd shows the first failure, from 296us to 303us.
+
+    """)
+}
+
+test "a last wait under `nonstop` ends where the burst starts" with scenarios {
+  sheet = """
+    signal led
+    signal button
+    glitch button 5us
+    period led rising 20us to 21us nonstop while button low
+    period led rising 20us to 20us nonstop while button low
+    """
+  changes = "#0 0! 1% #100 0% #105 1! #115 0! #125 1! #135 0! #146 1% #148 0% #150 1% #300"
+  expect_output(sheet, dump_in_us(changes), 1, """
+    led: recorded as led
+    button: recorded as button, ignoring 2 glitches shorter than 5us
+
+    PASS  led rises every 20us to 21us, nonstop, while button is low
+          Checked 1 stretch.
+          Measured 1 period of 20us.
+    FAIL  led rises every 20us to 20us, nonstop, while button is low
+          Checked 1 stretch.
+          Measured 1 period of 20us.
+          Failure at 125us: led has no rising edge for 21us.
+
+    1 of 2 requirements met.
+    excerpt.vcd shows the first failure, from 82us to 189us.
+
+    """)
+}
+
+test "a stretch that a burst leaves with no ticks isn't one" with scenarios {
+  sheet = """
+    signal led
+    signal button
+    glitch button 5us
+    level led low while button low settle 19us
+    level led low while button low settle 20us
+    """
+  changes = "#0 0! 1% #96 0% #98 1% #100 0% #120 1% #122 0% #124 1% #200"
+  expect_output(sheet, dump_in_us(changes), 1, """
+    led: recorded as led
+    button: recorded as button, ignoring 4 glitches shorter than 5us
+
+    PASS  led is always low, while button is low, after 19us to settle
+          Checked 1 stretch.
+          led stays low.
+    FAIL  led is always low, while button is low, after 20us to settle
+          Checked 0 stretches.
+          Needs at least 1 stretch.
+          led stays low.
+
+    1 of 2 requirements met.
+    excerpt.vcd shows the first failure, from 0s to 200us.
+
+    """)
+}
+
+test "a burst that goes back to the same level doesn't end a stretch" with scenarios {
+  sheet = """
+    signal led
+    signal button
+    glitch button 5us
+    level led low while button high
+    """
+  expect_output(sheet, dump_in_us("#0 0! 1% #100 0% #101 1! #102 1% #107 0% #400"), 1, """
+    led: recorded as led
+    button: recorded as button, ignoring 1 glitch shorter than 5us
+
+    FAIL  led is always low, while button is high
+          Checked 1 stretch.
+          Failure at 101us: led is high when it should be low.
+
+    0 of 1 requirement met.
+    excerpt.vcd shows the first failure, from 88us to 120us.
+
+    """)
+}
+
+test "a stretch isn't ended by a burst of the pin that's checked" with scenarios {
+  sheet = """
+    signal led
+    signal button
+    glitch button 5us
+    glitch led 5us
+    level led low while button high
+    """
+  expect_output(sheet, dump_in_us("#0 0! 1% #95 1! #97 0! #99 1! #100 0% #400"), 1, """
+    led: recorded as led, ignoring 2 glitches shorter than 5us
+    button: recorded as button, ignoring 0 glitches shorter than 5us
+
+    FAIL  led is always low, while button is high
+          Checked 1 stretch.
+          Failure at 99us: led is high when it should be low.
+
+    0 of 1 requirement met.
+    excerpt.vcd shows the first failure, from 96us to 103us.
 
     """)
 }
