@@ -145,11 +145,15 @@ fn level_of(is_high: Bool) -> u8 {
   if is_high { '1' } else { '0' }
 }
 
-fn model_stretches(exercise: Exercise, key: Str) -> List<Stretch> {
+// `noisy` has the ticks of the key's glitches.
+fn model_stretches(exercise: Exercise, key: Str, noisy: [Int]) -> List<Stretch> {
   var found = List<Stretch>(), ticks = List<Int>(), waited = 0
   for tick in 0..key.size {
     if exercise.while_high is some(is_high) and key[tick] != level_of(is_high) {
-      found.push(Stretch { ticks: replace(edit ticks, []), end: tick })
+      var end = tick
+      while noisy.has(end - 1) { end -= 1 }
+      found.push(Stretch { ticks: ticks.filter(each => each < end), end })
+      ticks.clear()
       waited = 0
     } else if waited * 3 >= (exercise.settle else 0) {
       ticks.push(tick)
@@ -181,10 +185,10 @@ fn model_bad_parts(exercise: Exercise, led: Str, stretch: Stretch) -> List<(Int,
 }
 
 // What's left of a verdict on the whole recording, and what's added, once it has its stretches.
-fn in_stretches(whole: Verdict, exercise: Exercise, led: Str, key: Str) -> Verdict {
+fn in_stretches(whole: Verdict, exercise: Exercise, led: Str, key: Str, noisy: [Int]) -> Verdict {
   if exercise.kind is :delay { return whole }
 
-  stretches = model_stretches(exercise, key)
+  stretches = model_stretches(exercise, key, noisy)
   measured = whole.measured.filter(((from, to)) => {
     stretches.any(stretch => stretch.ticks.has(from) and stretch.ticks.has(to))
   })
@@ -250,7 +254,7 @@ fn model(exercise: Exercise, drawings: [Text], noisy: List<List<Int>> = [[], []]
     :level => Verdict { measured: [], passes: true }
   }
 
-  found = in_stretches(whole, exercise, led, key)
+  found = in_stretches(whole, exercise, led, key, noisy[1 - exercise.output])
   Verdict { measured, passes, failure_starts, bad_parts, .. } = found
   has_enough = if exercise.kind is :level {
     found.stretches > 0
@@ -496,7 +500,7 @@ test "with glitches, marks follow the model and excerpts show the recording" (se
       expect line.contains(", ignoring {count} glitch") == (thresholds[signal] is not none)
     }
 
-    // Unless a press is timed from its burst, it's as if the glitches had never been recorded.
+    // Unless a burst times a press or ends a stretch, it's as if no glitch had been recorded.
     if verdicts == exercises.map(exercise => model(exercise, clean)) {
       plain_sheet = sheet_with_glitches(exercises, [], unit)
       (clean_report, _, _) = results_of(plain_sheet, dump_of(edit rng, clean, start, unit))
@@ -512,16 +516,21 @@ test "with glitches, marks follow the model and excerpts show the recording" (se
   }
 }
 
-// The key has 20 ticks of rest, then bounces for up to 12, and is held until its 60th tick. The led
-// rises `delay` ticks after the first contact, if at all. Returns the drawings of both.
-fn bouncing_press(edit rng: random.Rng, delay: Int?) -> (Text, Text) {
-  var key = "1".repeat(20)
+// From its first contact, a key bounces for up to 12 ticks, and then rests at the level `to`.
+fn bouncing(edit rng: random.Rng, from: Str, to: Str, size: Int) -> Text {
+  var key = ""
   for _ in 0..rng.below(4) {
-    key.add("0".repeat(1 + rng.below(2)) + "1".repeat(1 + rng.below(2)))
+    key.add(to.repeat(1 + rng.below(2)) + from.repeat(1 + rng.below(2)))
   }
 
+  key + to.repeat(size - key.size)
+}
+
+// The key has 20 ticks of rest, then bounces, and is held until its 60th tick. The led rises
+// `delay` ticks after the first contact, if at all. Returns the drawings of both.
+fn bouncing_press(edit rng: random.Rng, delay: Int?) -> (Text, Text) {
   led = "0".repeat(20 + (delay else 40)).pad_end(60, '1')
-  (led, key.pad_end(60, '0'))
+  (led, "1".repeat(20) + bouncing(edit rng, from: "1", to: "0", size: 40))
 }
 
 test "however a button bounces, a prompt board passes and a slow or deaf one fails" (seed: u64) {
@@ -551,6 +560,53 @@ test "however a button bounces, a prompt board passes and a slow or deaf one fai
     }
 
     expect mark_dump(sheet, dump_of(edit rng, drawings, 0, "us").bytes).passes() == is_prompt
+  }
+}
+
+// A correct doorbell sounds from a press's first contact to a release's. The others are one tick
+// out: one sounds before the press, and one's last rise is 5 ticks before the release.
+type Doorbell = correct | starts_early | dies_early
+
+// The key has 5 ticks of rest, and then a press and a release that both bounce. The led's tone has
+// a period of 4 ticks. Returns the drawings of both.
+fn bouncing_ring(edit rng: random.Rng, doorbell: Doorbell) -> (Text, Text) {
+  held = 30 + rng.below(12)
+  press = bouncing(edit rng, from: "1", to: "0", size: held)
+  release = bouncing(edit rng, from: "0", to: "1", size: 20)
+
+  tone = "0".repeat(rng.below(4)) + "1100".repeat(11)
+  led = match doorbell {
+    :correct => "00000{tone[..held]}"
+    :starts_early => "00001{tone[..held]}"
+    :dies_early => "{"1100".repeat((held - 1) / 4)}0".pad_start(5 + held, '0')
+  }
+
+  (led.pad_end(held + 25, '0'), "11111{press}{release}")
+}
+
+test "however a button bounces, a doorbell passes exactly if it's correct" (seed: u64) {
+  var rng = random.new(seed)
+  for _ in 0..20 {
+    when = "settle {rng.below(13)}us"
+    sheet = sheets.parse("""
+      signal led port[1]
+      signal key
+      glitch key 9us
+      width led high 6us to 6us while key low {when}
+      period led rising 12us to 12us nonstop while key low {when}
+      level led low while key high {when}
+      """)
+
+    var drawings: List<Text> = ["", ""], is_correct = true
+    for _ in 0..=rng.below(3) {
+      doorbell = if rng.below(2) == 0 { Doorbell.correct } else { Doorbell.all[rng.below(3)] }
+      if doorbell is not :correct { is_correct = false }
+      (led, key) = bouncing_ring(edit rng, doorbell)
+      drawings[0].add(led)
+      drawings[1].add(key)
+    }
+
+    expect mark_dump(sheet, dump_of(edit rng, drawings, 0, "us").bytes).passes() == is_correct
   }
 }
 
