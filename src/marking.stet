@@ -71,7 +71,7 @@ pub fn mark(requirement: Requirement, recording: Recording, bursts: [List<Span>]
     and requirement.quantity.limits() is some(limits)
     and result.measured.all(span => is_within(limits, span.to - span.from, recording.scale))
 
-  spec inside = stretches_of(requirement, recording)
+  spec inside = stretches_of(requirement, recording, bursts)
   spec are_known = every signal in requirement.signals() { stays_known(waves[signal].changes) }
 
   claim match requirement.quantity {
@@ -128,7 +128,7 @@ pub fn mark(requirement: Requirement, recording: Recording, bursts: [List<Span>]
     else => result.stopped_at is none
   }
 
-  checked = stretches_of(requirement, recording)
+  checked = stretches_of(requirement, recording, bursts)
   var outcome = Mark { requirement, measured: [], failures: [], stretches: checked.all.size }
   match requirement.quantity {
     :width(signal, level, limits) => {
@@ -173,7 +173,7 @@ pub proof fn no_pause_passes(
 
   spec wave = recording.waves[signal]
   spec most = limits.in_ticks(recording.scale).most
-  spec inside = stretches_of(requirement, recording)
+  spec inside = stretches_of(requirement, recording, bursts)
   claim every stretch in inside.all { never_pauses(stretch, wave, edge, most) }
 
   prove stays_known(wave.changes)
@@ -190,8 +190,13 @@ pub proof fn no_pause_passes(
 }
 
 // The requirement has settled by the span's start, and any other signal stays at its level from
-// before then to the span's end.
-spec fn applies_throughout(requirement: Requirement, recording: Recording, span: Span) -> Bool {
+// before then to the span's end, without starting the burst by which it leaves.
+spec fn applies_throughout(
+  requirement: Requirement,
+  recording: Recording,
+  bursts: [List<Span>],
+  span: Span,
+) -> Bool {
   settle = requirement.settle else 0
   condition = requirement.condition
     else return (span.from - recording.span.from) * recording.scale >= settle
@@ -202,13 +207,31 @@ spec fn applies_throughout(requirement: Requirement, recording: Recording, span:
     changes[i].level == condition.level
       and (span.from - changes[i].time) * recording.scale >= settle
       and span.to <= stretches.last_tick(changes, i, recording.span)
+      and every burst in bursts.get(condition.signal) else [] {
+        if changes.get(i + 1)?.time == burst.to { span.to < burst.from }
+      }
   }
 }
 
-fn stretches_of(requirement: Requirement, recording: Recording) -> Stretches {
+fn stretches_of(requirement: Requirement, recording: Recording, bursts: [List<Span>]) -> Stretches {
   require if requirement.condition is some(other) { other.signal < recording.waves.size }
+  proved require every i in 0..bursts.size {
+    i < recording.waves.size and recording.waves[i].is_steady_through(bursts[i])
+  }
+
   claim every span: Span {
-    is_held(result.all, span) == applies_throughout(requirement, recording, span)
+    is_held(result.all, span) == applies_throughout(requirement, recording, bursts, span)
+  }
+
+  // No board is judged while the other signal is bouncing from one level to the next.
+  claim if requirement.condition is some(other) {
+    every burst in bursts.get(other.signal) else [] {
+      if recording.waves[other.signal].changes.any(change => change.time == burst.to) {
+        every tick in burst.from..burst.to {
+          every stretch in result.all { not (stretch.first <= tick <= stretch.last) }
+        }
+      }
+    }
   }
 
   claim if recording.waves.all(
