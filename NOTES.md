@@ -25,6 +25,8 @@
 14. My feedback, exit code and excerpt are the same whether `$vcdclose` or a plain timestamp gives
     the end.
 15. After a marking with exit code 1, the excerpt's file is from that run.
+16. No stretch includes a tick of the burst by which its OTHER leaves the level. Rule 9 holds up to
+    the tick before that burst.
 
 ## Other rules
 Recordings
@@ -77,7 +79,8 @@ Glitches
 - The line of a signal that has a pin and a `glitch` line counts its glitches over the whole
   recording, even if there are none, or no requirement uses it.
 - Each requirement's lines follow from its signals without their glitches, so a pin that has only
-  glitches is said to stay at its level. The exception is a press that's timed from its burst.
+  glitches is said to stay at its level. The exceptions are a press that's timed from its burst, and
+  a stretch that ends at one.
 - A press that's timed from its burst's start is taken to come then in all of the rules for delays,
   except in deciding that it's a press. So its answer can be too early or too late, its output has
   to be known from then on, and its answer isn't also a late one to the press before.
@@ -87,6 +90,9 @@ Stretches
   its level, by an edge or not. Without `while`, one starts that long after the first timestamp.
 - It ends when OTHER leaves the level, and that tick is outside it. Otherwise it ends at the last
   timestamp, which is inside. One with no ticks isn't a stretch.
+- If OTHER leaves straight out of a burst of its own glitches, even for an unknown level, the
+  stretch ends at the burst's first tick instead. That tick is outside it too, and is where a last
+  wait under `nonstop` or a failure of a `level` ends.
 - OTHER is the requirement's second signal, in the feedback and the excerpt, and needs a pin.
 - A signal that turns unknown is a further failure, inside a stretch or not. Of failures that start
   together, those come last, with SIGNAL's before OTHER's.

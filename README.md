@@ -83,7 +83,8 @@ delay button falling debounce 20ms buzzer rising 0s to 10ms
 
 ### When a wire picks up noise
 With `glitch led 5us`, anywhere after `signal led`, every requirement is marked as if the led had
-kept its earlier level through each glitch. The feedback counts them:
+kept its earlier level through each glitch, but for the two rules below about a button's first
+contact. The feedback counts them:
 
     led: recorded as board.D13, ignoring 3 glitches shorter than 5us
 
@@ -94,8 +95,12 @@ kept its earlier level through each glitch. The feedback counts them:
 - A board may answer the first contact. If a press comes straight out of a burst, and the output,
   without its own glitches, has the answering kind of edge during that burst, the press is timed
   from the burst's start. The burst includes its first tick, but not the press's.
-- A glitch that doesn't run straight into a press can't be told from noise, so a board that answers
-  only that still fails. **Give a button a TIME that's longer than each level of its bouncing.**
+- A board may follow the first contact under `while` too. If OTHER leaves its level straight out of
+  a burst, the stretch ends at the burst's start, whatever the board does. So nothing is checked
+  from that tick until the next stretch, however long the burst is.
+- A burst that goes back to the same level can't be told from noise. It doesn't break a stretch, so
+  a board that follows it still fails. So does one that answers only a glitch that doesn't run
+  straight into a press. **Give a button a TIME that's longer than each level of its bouncing.**
 - A short unknown level after a high or a low isn't ignored, and still fails.
 - The excerpt shows what was recorded, glitches and all.
 - **Give a TIME that's well below the shortest real pulse.** A pin that only toggles faster than

@@ -52,8 +52,8 @@ pub fn timed_from(press: Ticks, bursts: [Span], output: Wave, edge: Edge) -> Tic
     burst.from == result and burst.to == press and output.has_edge_during(burst, edge)
   }
 
-  burst = bursts.get(bursts.partition_point(each => each.to < press)) else return press
-  if burst.to == press and output.has_edge_during(burst, edge) { burst.from } else { press }
+  burst = waves.burst_into(press, bursts) else return press
+  if output.has_edge_during(burst, edge) { burst.from } else { press }
 }
 
 // What an output does first, from the time of a press on.

@@ -206,9 +206,11 @@ spec fn applies_throughout(
   any i in 0..changes.size {
     changes[i].level == condition.level
       and (span.from - changes[i].time) * recording.scale >= settle
-      and span.to <= stretches.last_tick(changes, i, recording.span)
-      and every burst in bursts.get(condition.signal) else [] {
-        if changes.get(i + 1)?.time == burst.to { span.to < burst.from }
+      and match changes.get(i + 1) {
+        some(next) => span.to < next.time and every burst in bursts.get(condition.signal) else [] {
+          if burst.to == next.time { span.to < burst.from }
+        }
+        none => span.to <= recording.span.to
       }
   }
 }
@@ -242,7 +244,13 @@ fn stretches_of(requirement: Requirement, recording: Recording, bursts: [List<Sp
 
   settle = times.ticks_to_cover(requirement.settle else 0, recording.scale)
   condition = requirement.condition else return stretches.throughout(recording.span, settle)
-  stretches.while_at(recording.waves[condition.signal], condition.level, recording.span, settle)
+  stretches.while_at(
+    recording.waves[condition.signal],
+    bursts.get(condition.signal) else [],
+    condition.level,
+    recording.span,
+    settle,
+  )
 }
 
 // Measures those of the whole pulses or periods that a stretch holds.

@@ -1,4 +1,5 @@
 import ./drawings { drawn }
+import ./glitches
 
 // A square bracket is an end that's inside its stretch.
 fn listed(found: Stretches) -> Text {
@@ -6,7 +7,7 @@ fn listed(found: Stretches) -> Text {
 }
 
 fn lows_of(drawing: Str, settle: i128) -> Stretches {
-  while_at(drawn(drawing), :low, Span { from: 0, to: drawing.size - 1 }, settle)
+  while_at(drawn(drawing), [], :low, Span { from: 0, to: drawing.size - 1 }, settle)
 }
 
 fn while_low(drawing: Str, settle: i128) -> Text { listed(lows_of(drawing, settle)) }
@@ -19,6 +20,23 @@ test while_low {
   "101000100", 2 => "[5-6)"
   "101000100", 3 => ""
   "1x1z", 0      => ""
+}
+
+fn while_low_with_glitches_under_3_ticks(drawing: Str, settle: i128) -> Text {
+  filtered = glitches.filter(drawn(drawing), threshold: 30, scale: 10)
+  recorded = Span { from: 0, to: drawing.size - 1 }
+  listed(while_at(filtered.wave, filtered.bursts, :low, recorded, settle))
+}
+
+test while_low_with_glitches_under_3_ticks {
+  "00010111", 0       => "[0-3)"
+  "00010111", 2       => "[2-3)"
+  "00010111", 3       => ""
+  "0101", 0           => "[0-1)"
+  "0001000111", 0     => "[0-7)"
+  "0001xxx", 0        => "[0-3)"
+  "000100", 0         => "[0-5]"
+  "11010001011100", 0 => "[4-7) [12-13]"
 }
 
 fn from_5_to_9(settle: i128) -> Text { listed(throughout(Span { from: 5, to: 9 }, settle)) }

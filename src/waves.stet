@@ -36,6 +36,17 @@ pub spec fn end_in_order(spans: [Span]) -> Bool {
   }
 }
 
+// The burst that runs straight into a change at this time, if there is one.
+pub fn burst_into(time: Ticks, bursts: [Span]) -> Span? {
+  proved require end_in_order(bursts)
+  claim every burst: Span {
+    (result == burst) == (bursts.has(burst) and burst.to == time)
+  }
+
+  burst = try bursts.get(bursts.partition_point(each => each.to < time))
+  if burst.to == time { burst } else { none }
+}
+
 // The level is unknown until the first change.
 pub type Wave { pub readonly changes: List<Change> = [] }
   // Each change comes later than the one before it, and is to another level.
