@@ -108,3 +108,34 @@ grep -qF 'key: recorded as key, ignoring 6,000,000 glitches shorter than 5us' ou
 grep -qF 'Measured 999,999 delays of 3us.' out
 grep -qF 'Failure at 100.000012s: led has no rising edge within 9us of the press.' out
 [ "$(wc -c < excerpt.vcd)" -lt 1000 ]
+
+# A million rings whose press and release both bounce, which is twelve million changes. The buzzer
+# follows each first contact, but sounds one tick before the last press.
+cat > lab <<SHEET
+signal buzzer
+signal button
+glitch button 5us
+width buzzer high 10us to 10us while button low
+period buzzer rising 20us to 20us nonstop while button low
+level buzzer low while button high
+SHEET
+awk 'BEGIN {
+  print "$timescale 1us $end $var wire 1 k button $end $var wire 1 z buzzer $end $enddefinitions $end #0 1k 0z"
+  for (i = 1; i <= 1000000; i++) {
+    t = i * 100
+    printf "#%d 1z #%d 0k #%d 1k #%d 0k #%d 0z\n", t - (i == 1000000), t, t + 2, t + 4, t + 10
+    printf "#%d 1z #%d 0z #%d 1z\n", t + 20, t + 30, t + 40
+    printf "#%d 1k 0z #%d 0k #%d 1k\n", t + 45, t + 47, t + 49
+  }
+}' > rings.vcd
+
+code=0
+"$PROGRAM" lab rings.vcd > out || code=$?
+cat out
+[ "$code" = 1 ]
+grep -qF 'button: recorded as button, ignoring 4,000,000 glitches shorter than 5us' out
+grep -qF 'Measured 1,000,000 pulses of 10us.' out
+grep -qF 'Checked 1,000,001 stretches.' out
+grep -qF 'Failure at 99.999999s: buzzer is high when it should be low.' out
+grep -qF '2 of 3 requirements met.' out
+[ "$(wc -c < excerpt.vcd)" -lt 1000 ]
