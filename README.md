@@ -131,15 +131,17 @@ Glitches
 - A tick at which a signal was unknown is never marked as a high or a low.
 - One high or low spike that's shorter than TIME, on a steady high or low with at least TIME of it
   left on each side, changes nothing in the signal that's marked, or in the bursts that can time a
-  press.
+  press or end a stretch.
 - A press is timed from a burst's start exactly when it comes straight out of that burst, and the
   output has the answering kind of edge during it. Below, it's taken to come at that time.
+- No stretch has a tick of a burst that takes its OTHER from one level to another.
 
 Marks, which are of the signals without their glitches
 - A dump is marked at the scale that was read from it, and turning a sheet's limits into its ticks
   changes no comparison.
-- A stretch has exactly the ticks at which OTHER has been at its level for the `settle` time, or
-  without `while`, at which the recording has run for that long.
+- A stretch has exactly the ticks at which OTHER has been at its level for the `settle` time, and
+  hasn't yet started the burst by which it leaves, if there is one. Without `while`, it has those at
+  which the recording has run for that long.
 - Every pulse or period with both of its edges inside one stretch, and no unknown level in it, is
   measured once, and nothing else is. So nothing that's cut off is measured.
 - A width or a period requirement passes exactly when there are enough measurements, all are within
@@ -189,7 +191,8 @@ These are only tested:
 - That a closing `$dumpoff` changes no feedback, exit code or excerpt, and nor does giving the end
   by `$vcdclose`.
 - The feedback, including its counts. A test compares the first example above with a real run, and
-  another uses the doorbell's sheet.
+  others use the doorbell's sheet.
+- That a doorbell which follows each first contact passes, however its button bounces in glitches.
 - Which of a requirement's failures is reported if they start together, and the excerpt's margins.
 - That a crash or a failing disk leaves the older excerpt or the new one, and never a part.
 
@@ -200,4 +203,5 @@ The dump is held in memory. One of 220 MB, with 20 million changes, took 3.5 s a
 further requirement that all of its pulses fail takes about 0.8 GB more. Ten million changes with a
 million stretches took under 2 s and 0.4 GB, for a width, a `nonstop` period and a level. A
 `glitch` line adds a second copy of the signals' levels, which took 0.1 GB more there. A million
-bouncing presses, in ten million changes, took about 1 s and 0.3 GB.
+bouncing presses, in ten million changes, took about 1 s and 0.3 GB. A million rings that bounce at
+both ends, in twelve million changes, took about 2.3 s and 0.5 GB.
