@@ -96,8 +96,8 @@ contact. The feedback counts them:
   without its own glitches, has the answering kind of edge during that burst, the press is timed
   from the burst's start. The burst includes its first tick, but not the press's.
 - A board may follow the first contact under `while` too. If OTHER leaves its level straight out of
-  a burst, the stretch ends at the burst's start, whatever the board does. So nothing is checked
-  from that tick until the next stretch, however long the burst is.
+  a burst, the stretch ends at the burst's start, whatever the board does. All of the burst is
+  outside the stretch, even its first tick, however long it lasts.
 - A burst that goes back to the same level can't be told from noise. It doesn't break a stretch, so
   a board that follows it still fails. So does one that answers only a glitch that doesn't run
   straight into a press. **Give a button a TIME that's longer than each level of its bouncing.**
