@@ -7,7 +7,7 @@ around the first failure, for a waveform viewer.
     stet build
     tmp/main example/lab3.sheet example/student.vcd
 
-```text
+```text feedback
 Lab 3: heartbeat and doorbell
 
 led: recorded as board.D13
@@ -60,7 +60,7 @@ A line ends with a line feed, a carriage return, or a carriage return and then a
 ### When a pin must run or rest
 This doorbell has to sound for as long as its button is held, and be silent otherwise.
 
-```text
+```text doorbell
 signal buzzer
 signal button
 width buzzer high 4ms to 6ms while button low settle 10ms

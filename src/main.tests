@@ -56,8 +56,15 @@ const readme: [u8] = embed "../README.md"
 const example_sheet: [u8] = embed "../example/lab3.sheet"
 const example_dump: [u8] = embed "../example/student.vcd"
 
+// The block of README.md that has this name after its opening fence, as in ```text doorbell.
+fn readme_example(name: Str) -> Text {
+  text = readme.utf8_lossy()
+  rest = text.cut_text("```text {name}\n").1 else panic("README.md has no example called {name}")
+  rest.cut_text("```").0
+}
+
 test "the README's example prints what the README shows" with scenarios {
-  shown = readme.utf8_lossy().split_text("```").list()[1].trim_prefix("text\n")
+  shown = readme_example("feedback")
   scenarios.run(main, autostart: false, () => {
     write_file("lab3.sheet", example_sheet)
     write_file("student.vcd", example_dump)
@@ -453,12 +460,8 @@ test "a doorbell that sounds only while its button is held passes" with scenario
     """)
 }
 
-fn readme_doorbell() -> Text {
-  readme.utf8_lossy().split_text("```").list()[3].trim_prefix("text\n")
-}
-
 test "the README's doorbell fails if it's left on after the release" with scenarios {
-  sheet = readme_doorbell()
+  sheet = readme_example("doorbell")
   tone = List.filled_by(6, index => "#{105 + index * 10} 1! #{110 + index * 10} 0!").join(" ")
   (silent_at, exit_code) = each<(Int, u8)>((177, 0), (178, 1))
   changes = "#0 z! 1% #3 0! #100 0% {tone} #165 1! #167 1% #{silent_at} 0! #300"
@@ -848,7 +851,7 @@ test "a press is timed from its burst's start only if it's answered in the burst
 }
 
 test "the README's doorbell passes with a bouncing button, with `glitch` or not" with scenarios {
-  sheet = readme_doorbell() + each("", "glitch button 1ms")
+  sheet = readme_example("doorbell") + each("", "glitch button 1ms")
   press = "#100000 0% #100020 1! #100300 1% #100700 0% #101200 1% #101500 0%"
   tone = List.filled_by(6, index => "#{105020 + index * 10000} 0! #{110020 + index * 10000} 1!")
   release = "#162000 1% #162020 0! #162400 0% #162900 1%"
