@@ -89,6 +89,52 @@ test "a failure's excerpt is written, and fails in the same way" with scenarios 
   })
 }
 
+test "an excerpt keeps a scale that isn't whole, and can be marked in its turn" with scenarios {
+  sheet = """
+    signal led D13
+    width led high 100ns to 120ns
+    period led rising 250ns to 250ns
+    """
+  with_files(sheet, dump_of("62.5 ns", "#0 0! #2 1! #4 0! #6 1! #8 0! #20", only_d13), () => {
+    expect run_command("lab ann.vcd") == CommandResult {
+      exit_code: 1,
+      stdout: """
+        led: recorded as D13
+
+        FAIL  led is high for 100ns to 120ns
+              Measured 2 pulses of 125ns.
+              First of 2 failures, at 125ns: a pulse of 125ns is 5ns too long.
+              The recording's ticks of 62.5ns are too coarse for these limits.
+        PASS  led rises every 250ns to 250ns
+              Measured 1 period of 250ns.
+              led has no rising edge after 375ns, though the recording runs to 1.25us.
+
+        1 of 2 requirements met.
+        excerpt.vcd shows the first failure, from 0s to 562.5ns.
+
+        """,
+    }
+
+    expect run_command("lab excerpt.vcd --excerpt again.vcd") == CommandResult {
+      exit_code: 1,
+      stdout: """
+        led: recorded as excerpt.led
+
+        FAIL  led is high for 100ns to 120ns
+              Measured 2 pulses of 125ns.
+              First of 2 failures, at 125ns: a pulse of 125ns is 5ns too long.
+              The recording's ticks of 62.5ns are too coarse for these limits.
+        PASS  led rises every 250ns to 250ns
+              Measured 1 period of 250ns.
+
+        1 of 2 requirements met.
+        again.vcd shows the first failure, from 0s to 562.5ns.
+
+        """,
+    }
+  })
+}
+
 test "an excerpt shows the glitches that were ignored" with scenarios {
   sheet = "signal led\nglitch led 5us\nwidth led high 50us to 50us"
   with_files(sheet, dump_of("1us", "#0 0! #100 1! #140 0! #141 1! #200 0! #400"), () => {
@@ -148,11 +194,37 @@ test "an excerpt never replaces an input" with scenarios {
   })
 }
 
+test "a recording that would pass isn't marked if it's the excerpt's file" with scenarios {
+  dump = dump_of("1us", "#0 0! 1% #100")
+  with_files("signal led\nlevel led low", dump, () => {
+    expect run_command("lab ann.vcd --excerpt ./ann.vcd")
+      == refusal("the excerpt would overwrite an input, so name another file with --excerpt")
+    expect read_file("ann.vcd") == dump
+  })
+}
+
 test "feedback is printed even if the excerpt can't be written" with scenarios {
   with_files(each(blink_sheet, pinless_sheet), long_pulse, () => {
     outcome = run_command("lab ann.vcd --excerpt nowhere/a.vcd")
     expect outcome.exit_code == 3 and outcome.stdout.ends_with("0 of 1 requirement met.\n")
     expect outcome.stderr.starts_with("pinmark: no excerpt was written: nowhere/a.vcd")
+  })
+}
+
+test "a blank excerpt that can't be written loses only its own line of feedback" with scenarios {
+  with_files(pinless_sheet, dump_of("1us", "#0 0! 1% #100"), () => {
+    outcome = run_command("lab ann.vcd --excerpt nowhere/out.vcd")
+    expect outcome.exit_code == 3 and outcome.stderr.contains("no excerpt was written")
+    expect outcome.stdout == """
+      buzzer: nothing is named buzzer
+      The recording has led, button.
+
+      FAIL  buzzer is always low
+            No pin was matched to buzzer.
+
+      0 of 1 requirement met.
+
+      """
   })
 }
 

@@ -44,3 +44,33 @@ test "an edge that comes too early is told apart from the bounces" with scenario
 
     """)
 }
+
+test "one delay counts presses that are hidden, early, late and unanswered" with scenarios {
+  sheet = """
+    signal led
+    signal button
+    delay button falling led rising 2us to 10us
+    """
+  changes = """
+    #0 z! 1% #5 0% #8 1% #20 0!
+    #100 0% #101 1! #110 1% 0!
+    #200 0% #202 1% #204 0% #206 1! #220 1% 0!
+    #300 0% #330 1! #340 1% 0!
+    #400 0% #420 1%
+    #495 0% #500
+    """
+  expect_output(sheet, dump_of("1us", changes), 1, """
+    led: recorded as led
+    button: recorded as button
+
+    FAIL  led rises 2us to 10us after button falls
+          Measured 3 delays, from 1us to 30us.
+          Left out 1 delay that the recording cuts off.
+          Left out 1 bounce or repeat of the button.
+          First of 4 failures, at 5us: led is floating (z) when it should answer the press.
+
+    0 of 1 requirement met.
+    excerpt.vcd shows the first failure, from 0s to 26us.
+
+    """)
+}

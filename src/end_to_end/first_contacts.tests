@@ -1,6 +1,6 @@
 // Boards that act on a button's first contact, while it's still bouncing in glitches.
 import server/scenarios
-import ../dumps { dump_of }
+import ../dumps { dump_of, led_and_button }
 import ../main { expect_output }
 
 test "a board that answers a bouncing button's first contact passes with `glitch`" with scenarios {
@@ -213,6 +213,35 @@ test "a stretch isn't ended by a burst of the pin that's checked" with scenarios
 
     0 of 1 requirement met.
     excerpt.vcd shows the first failure, from 96us to 103us.
+
+    """)
+}
+
+test "a press is timed from its own button's burst, and not from another's" with scenarios {
+  sheet = """
+    signal spare
+    signal led
+    signal button
+    glitch button 5us
+    delay spare falling led rising 0s to 10us
+    delay button falling led rising 2us to 10us
+    """
+  changes = "#0 0! 1% 1& #20 0% #50 1% #100 0% 0& #101 1! #102 1% 1& #104 0% 0& #200"
+  dump = dump_of("1us", changes, "{led_and_button} $var wire 1 & spare $end")
+  expect_output(sheet, dump, 1, """
+    spare: recorded as spare
+    led: recorded as led
+    button: recorded as button, ignoring 2 glitches shorter than 5us
+
+    FAIL  led rises 0s to 10us after spare falls
+          Measured 1 delay of 1us.
+          Failure at 104us: led has no rising edge within 10us of the press.
+    FAIL  led rises 2us to 10us after button falls
+          Measured 1 delay of 1us.
+          First of 2 failures, at 20us: led has no rising edge within 10us of the press.
+
+    0 of 2 requirements met.
+    excerpt.vcd shows the first failure, from 0s to 51us.
 
     """)
 }
