@@ -1,7 +1,22 @@
+import ./dumps { dump_of }
+
+const key_and_led = "$var wire 1 k key $end $var wire 1 l led $end"
+
 fn report_on(sheet_text: Str, variables: Str, changes: Str) -> Text {
   sheet = sheets.parse(sheet_text)
-  dump = "$timescale 1ms $end {variables} $enddefinitions $end {changes}"
-  report(sheet, submissions.mark_dump(sheet, dump.bytes))
+  report(sheet, submissions.mark_dump(sheet, dump_of("1ms", changes, variables).bytes))
+}
+
+// The heading and the details of one requirement on a key and a led.
+fn said_of(requirement: Str, changes: Str) -> List<Text> {
+  whole = report_on("signal key\nsignal led\n{requirement}", key_and_led, changes)
+  [_signals, said, _total] = whole.split_text("\n\n").list() else panic("a report has three parts")
+  said.lines().map(line => copy line.trim())
+}
+
+// The same without the heading.
+fn details_of(requirement: Str, changes: Str) -> List<Text> {
+  copy said_of(requirement, changes)[1..]
 }
 
 test "each signal that has no pin is explained, and fails only its own requirements" {
@@ -46,7 +61,9 @@ test "each signal that has no pin is explained, and fails only its own requireme
 
 fn names_listed_of(count: Size) -> Text {
   variables = List.filled_by(count, index => "$var wire 1 {index} {index} $end").join(" ")
-  report_on("signal led\nwidth led low 0s to 1s", variables, "#0").lines()[1]
+  whole = report_on("signal led\nwidth led low 0s to 1s", variables, "#0")
+  [_led, listing, ..] = whole.lines() else panic("the names come after the signal's own line")
+  listing
 }
 
 test "a missing signal lists no more than 12 of the recording's names" {
@@ -55,14 +72,10 @@ test "a missing signal lists no more than 12 of the recording's names" {
   expect names_listed_of(13) == "The recording has 0, 1, 2, 3, 4, 5, 6, 7, 8, 9, 10, 11 and 1 more."
 }
 
-fn period_details(changes: Str) -> List<Text> {
-  sheet = "signal led\nperiod led rising 2ms to 3ms"
-  lines = report_on(sheet, "$var wire 1 l led $end", changes).lines()
-  lines[3..lines.size - 2].map(line => copy line.trim())
-}
+const every_2_or_3_ms = "period led rising 2ms to 3ms"
 
 test "a period that fails also says where its edges stop" {
-  expect period_details("#0 0l #1 1l #2 xl #8 1l #9") == [
+  expect details_of(every_2_or_3_ms, "#0 0l #1 1l #2 xl #8 1l #9") == [
     "Measured 0 periods.",
     "led has no rising edge after 1ms, though the recording runs to 9ms.",
     "Needs at least 1 period.",
@@ -71,15 +84,8 @@ test "a period that fails also says where its edges stop" {
 }
 
 test "a signal with no such edge isn't said to stop" {
-  expect period_details("#0 xl #1 1l #2 0l #9")
+  expect details_of(every_2_or_3_ms, "#0 xl #1 1l #2 0l #9")
     == ["Measured 0 periods.", "Needs at least 1 period."]
-}
-
-// The heading and the details of one requirement.
-fn said_of(requirement: Str, changes: Str) -> List<Text> {
-  sheet = "signal key\nsignal led\n{requirement}"
-  lines = report_on(sheet, "$var wire 1 k key $end $var wire 1 l led $end", changes).lines()
-  lines[3..lines.size - 2].map(line => copy line.trim())
 }
 
 const three_blinks = "#0 0l 1k #1 1l #2 0l 0k #3 1l #4 0l #5 1l #9"
@@ -112,15 +118,10 @@ test "a level that turns unknown in a stretch fails twice, and first as a wrong 
     == "First of 2 failures, at 3ms: led is unknown (x) when it should be low."
 }
 
-// What's said of a led that has 2ms to rise after the key falls.
-fn delay_details(changes: Str) -> List<Text> {
-  sheet = "signal key\nsignal led\ndelay key falling led rising 1ms to 2ms"
-  lines = report_on(sheet, "$var wire 1 k key $end $var wire 1 l led $end", changes).lines()
-  lines[4..lines.size - 2].map(line => copy line.trim())
-}
+const answer_in_1_or_2_ms = "delay key falling led rising 1ms to 2ms"
 
 test "an output that has no value yet fails a press" {
-  expect delay_details("#0 1k #1 0k #2 0l #3 1l") == [
+  expect details_of(answer_in_1_or_2_ms, "#0 1k #1 0k #2 0l #3 1l") == [
     "Measured 0 delays.",
     "Needs at least 1 delay.",
     "Failure at 1ms: led is unknown (x) when it should answer the press.",
@@ -128,19 +129,20 @@ test "an output that has no value yet fails a press" {
 }
 
 test "presses that share an answer are counted as repeats" {
-  expect delay_details("#0 1k 0l #1 0k #2 1k #3 0k 1l")
+  expect details_of(answer_in_1_or_2_ms, "#0 1k 0l #1 0k #2 1k #3 0k 1l")
     == ["Measured 1 delay of 2ms.", "Left out 1 bounce or repeat of the button."]
 }
 
 test "several bounces are counted in the plural" {
-  expect delay_details("#0 1k 0l #1 0k #2 1k #3 0k 1l #4 1k 0l #5 0k #6 1k #7 0k 1l").last()
+  changes = "#0 1k 0l #1 0k #2 1k #3 0k 1l #4 1k 0l #5 0k #6 1k #7 0k 1l"
+  expect details_of(answer_in_1_or_2_ms, changes).last()
     == "Left out 2 bounces or repeats of the button."
 }
 
 // What's said of a led that has 0 to 6ms to rise, when the key's levels under 5ms are glitches.
 fn after_bounces(changes: Str) -> Text {
   lines = "glitch key 5ms\nglitch led 2ms\ndelay key falling led rising 0s to 6ms"
-  said_of(lines, "#0 1k {changes} #400")[1..].join(" ")
+  details_of(lines, "#0 1k {changes} #400").join(" ")
 }
 
 test "a burst includes its first tick, but not the press's" {
@@ -177,21 +179,20 @@ test "an answer in a burst isn't also a late one to the press before" {
 
 test "a clean press near the start isn't called a bounce" {
   sheet = "signal key\nsignal led\ndelay key falling debounce 20ms led rising 0s to 50ms"
-  variables = "$var wire 1 k key $end $var wire 1 l led $end"
   time = each(5, 19, 20)
-  report = report_on(sheet, variables, "#0 1k 0l #{time} 0k #30 1l")
+  report = report_on(sheet, key_and_led, "#0 1k 0l #{time} 0k #30 1l")
   expect report.contains("too early to tell from a bounce") == (time < 20)
   expect not report.contains("bounce or repeat")
 }
 
 test "the signal that never moves, or goes unknown, is the one that's named" {
-  expect delay_details("#0 1k 0l #4 1l").last() == "key stays high."
-  expect delay_details("#0 1k 0l #1 0k #2 1l #3 xk #7").last()
+  expect details_of(answer_in_1_or_2_ms, "#0 1k 0l #4 1l").last() == "key stays high."
+  expect details_of(answer_in_1_or_2_ms, "#0 1k 0l #1 0k #2 1l #3 xk #7").last()
     == "Failure at 3ms: key is unknown (x) for 4ms."
 }
 
 test "an output whose only value comes late isn't said to stay at it" {
-  expect delay_details("#0 1k #1 0k #8 0l #9") == [
+  expect details_of(answer_in_1_or_2_ms, "#0 1k #1 0k #8 0l #9") == [
     "Measured 0 delays.",
     "Needs at least 1 delay.",
     "Failure at 1ms: led is unknown (x) when it should answer the press.",
