@@ -3,11 +3,15 @@ import ./drawings { drawing_of }
 import ./excerpts
 import ./feedback
 
-// The feedback, the verdict and the excerpt.
-pub fn results_of(sheet: Sheet, dump: Str) -> (Text, Bool, Text?) {
+pub data Results { report: Text, passes: Bool, excerpt: Text? }
+
+pub fn results_of(sheet: Sheet, dump: Str) -> Results {
   submission = mark_dump(sheet, dump.bytes)
-  excerpt = excerpts.of_first_failure(sheet, submission)
-  (feedback.report(sheet, submission), submission.passes(), excerpt?.dump())
+  Results {
+    report: feedback.report(sheet, submission),
+    passes: submission.passes(),
+    excerpt: excerpts.of_first_failure(sheet, submission)?.dump(),
+  }
 }
 
 // The feedback without the signals' lines.
@@ -51,7 +55,7 @@ test "the longest settle time leaves no stretch, even at the last timestamp that
     "signal led\nsignal key\nlevel led low {each("", "while key low")} settle {longest}fs"
   )
   header = "$timescale 1fs $end $var wire 1 ! led $end $var wire 1 ? key $end $enddefinitions $end"
-  (report, passes, excerpt) = results_of(sheet, "{header} #0 0! 1? #{Int.max_value()} 0?")
+  Results { report, passes, excerpt } = results_of(sheet, "{header} #0 0! 1? #{Int.max_value()} 0?")
   expect report.contains("Needs at least 1 stretch.") and not passes and excerpt is not none
 }
 

@@ -3,12 +3,40 @@ import random
 import ../excerpts
 import ../feedback
 import ../marking { Mark }
-import ../sheets
+import ../sheets { Sheet }
 import ../submissions { Submission, mark_dump, requirements_in, results_of }
-import ./generators {
-  dump_of, line_of, random_exercises, random_levels, sheet_with_glitches, units,
+import ./generators { random_dump, random_exercises, random_levels, sheet_of, units }
+import ./model { Cleaned, Exercise, Verdict, model, model_first_failure, model_glitches }
+
+// What was drawn, and what the model and the program each made of it.
+data Trial {
+  exercises: List<Exercise>,
+  drawings: List<Text>,  // of the led and the key, as they're recorded
+  thresholds: List<Int?>,
+  start: Int,  // the first timestamp
+  unit: Text,
+  cleaned: List<Cleaned>,
+  verdicts: List<Verdict>,
+  sheet: Sheet,
+  submission: Submission,
 }
-import ./model { Exercise, Verdict, model, model_first_failure, model_glitches }
+
+// Marks the drawings both ways, in a random unit and from a random first timestamp.
+fn random_trial(
+  edit rng: random.Rng,
+  exercises: [Exercise],
+  drawings: [Text],
+  thresholds: [Int?],
+) -> Trial {
+  start = [0, 7, Int.max_value() - drawings[0].size + 1][rng.below(3)]
+  unit = units[rng.below(units.size)]
+  cleaned = List.filled_by(2, signal => model_glitches(drawings[signal], thresholds[signal] else 0))
+  verdicts = exercises.map(exercise => model(exercise, cleaned))
+
+  sheet = sheet_of(exercises, unit, thresholds)
+  submission = mark_dump(sheet, random_dump(edit rng, drawings, start, unit).bytes)
+  Trial { exercises, drawings, thresholds, start, unit, cleaned, verdicts, sheet, submission }
+}
 
 fn verdict_of(mark: Mark, start: Int) -> Verdict {
   Verdict {
@@ -26,6 +54,17 @@ fn verdict_of(mark: Mark, start: Int) -> Verdict {
   }
 }
 
+fn expect_agreement(trial: Trial) {
+  Trial { verdicts, submission, .. } = trial
+  expect submission.marks.map(mark => verdict_of(mark, trial.start)) == verdicts
+  expect submission.passes() == verdicts.all(verdict => verdict.passes)
+
+  report = feedback.report(trial.sheet, submission)
+  expect_verdicts_in(report, verdicts)
+  expect_glitch_counts_in(report, trial)
+  expect_excerpt_of_first_failure(trial)
+}
+
 fn expect_verdicts_in(report: Str, verdicts: [Verdict]) {
   shown = report.lines().map(line => line.first_bytes(4)).filter(word => word is "PASS" | "FAIL")
   expect shown == verdicts.map(verdict => if verdict.passes { "PASS" } else { "FAIL" })
@@ -34,6 +73,39 @@ fn expect_verdicts_in(report: Str, verdicts: [Verdict]) {
   expect report.ends_with(
     "\n{met} of {verdicts.size} requirement{if verdicts.size > 1 { "s" } else { "" }} met.\n"
   )
+}
+
+// A report with no title starts with a line for each signal.
+fn expect_glitch_counts_in(report: Str, trial: Trial) {
+  for signal, cleaned in trial.cleaned {
+    line = report.lines()[signal]
+    has_threshold = trial.thresholds[signal] is not none
+    expect line.contains("ignoring") == has_threshold
+    expect line.contains(", ignoring {cleaned.glitches} glitch") == has_threshold
+  }
+}
+
+fn expect_excerpt_of_first_failure(trial: Trial) {
+  Trial { drawings, start, verdicts, sheet, submission, .. } = trial
+  found = excerpts.of_first_failure(sheet, submission)
+  expect (found is none) == submission.passes()
+  excerpt = found else return
+
+  (index, tick) = model_first_failure(verdicts, drawings[0].size) else panic("a requirement failed")
+  dump = excerpt.dump()
+  expect excerpt.culprit.index == index
+  expect dump.starts_with("$comment The first failure is from #{start + tick} to ")
+
+  again = mark_dump(sheet, dump.bytes)
+  expect again.recording.scale == submission.recording.scale
+  expect again.recording.span == excerpt.window
+  expect_same_levels(again, trial.exercises[index], drawings, start)
+
+  // An excerpt's first and last levels are never glitches, so under `glitch` it may fail otherwise.
+  is_unfiltered = trial.thresholds.all(threshold => threshold is none)
+  if is_unfiltered and not verdicts[index].failure_starts.is_empty() {
+    expect verdict_of(again.marks[index], start).failure_starts.has(tick)
+  }
 }
 
 // The excerpt has this requirement's signals, as they were drawn, and no other.
@@ -50,6 +122,16 @@ fn expect_same_levels(excerpt: Submission, exercise: Exercise, drawings: [Text],
   }
 }
 
+// Unless a burst times a press or ends a stretch, it's as if no glitch had been recorded.
+fn expect_feedback_as_without_glitches(edit rng: random.Rng, trial: Trial) {
+  never_noisy = trial.cleaned.map(signal => Cleaned { levels: signal.levels })
+  if trial.verdicts != trial.exercises.map(exercise => model(exercise, never_noisy)) { return }
+
+  dump = random_dump(edit rng, never_noisy.map(signal => signal.levels), trial.start, trial.unit)
+  expect requirements_in(feedback.report(trial.sheet, trial.submission))
+    == requirements_in(results_of(sheet_of(trial.exercises, trial.unit), dump).report)
+}
+
 test "marks, feedback and excerpts agree with the model" (seed: u64) {
   var rng = random.new(seed)
   for round in 0..40 {
@@ -59,31 +141,7 @@ test "marks, feedback and excerpts agree with the model" (seed: u64) {
     // A slow signal makes stretches that are long enough to hold several periods.
     drawings =
       List.filled_by(2, signal => random_levels(edit rng, size, round >= 30 and signal == 1))
-    start = [0, 7, Int.max_value() - size + 1][rng.below(3)]
-    unit = units[rng.below(units.size)]
-    verdicts = exercises.map(exercise => model(exercise, drawings))
-
-    lines = exercises.map(exercise => line_of(exercise, unit)).join("")
-    sheet = sheets.parse("signal led port[1]\nsignal key\n{lines}")
-    submission = mark_dump(sheet, dump_of(edit rng, drawings, start, unit).bytes)
-    expect submission.marks.map(mark => verdict_of(mark, start)) == verdicts
-    expect submission.passes() == verdicts.all(verdict => verdict.passes)
-    expect_verdicts_in(feedback.report(sheet, submission), verdicts)
-
-    excerpt = excerpts.of_first_failure(sheet, submission)
-    expect (excerpt is none) == submission.passes()
-    dump = excerpt?.dump() else continue
-    (index, tick) = model_first_failure(verdicts, size) else panic("a requirement failed")
-    expect excerpt?.culprit.index == index
-    expect dump.starts_with("$comment The first failure is from #{start + tick} to ")
-
-    again = mark_dump(sheet, dump.bytes)
-    expect again.recording.scale == submission.recording.scale
-    expect again.recording.span == excerpt?.window
-    expect_same_levels(again, exercises[index], drawings, start)
-    if not verdicts[index].failure_starts.is_empty() {
-      expect verdict_of(again.marks[index], start).failure_starts.has(tick)
-    }
+    expect_agreement(random_trial(edit rng, exercises, drawings, thresholds: [none, none]))
   }
 }
 
@@ -94,36 +152,9 @@ test "with glitches, marks follow the model and excerpts show the recording" (se
     size = 1 + rng.below(40)
     drawings = List.filled_by(2, _ => random_levels(edit rng, size))
     thresholds = List.filled_by(2, _ => if rng.below(4) > 0 { some(rng.below(11)) } else { none })
-    start = [0, 7, Int.max_value() - size + 1][rng.below(3)]
-    unit = units[rng.below(units.size)]
-    modeled = List.filled_by(2, at => model_glitches(drawings[at], thresholds[at] else 0))
-    clean = modeled.map(((levels, _, _)) => levels)
-    noisy = modeled.map(((_, _, ticks)) => ticks)
-    verdicts = exercises.map(exercise => model(exercise, clean, noisy))
 
-    sheet = sheet_with_glitches(exercises, thresholds, unit)
-    submission = mark_dump(sheet, dump_of(edit rng, drawings, start, unit).bytes)
-    expect submission.marks.map(mark => verdict_of(mark, start)) == verdicts
-
-    report = feedback.report(sheet, submission)
-    for signal, (_, count, _) in modeled {
-      line = report.lines()[signal]
-      expect line.contains("ignoring") == (thresholds[signal] is not none)
-      expect line.contains(", ignoring {count} glitch") == (thresholds[signal] is not none)
-    }
-
-    // Unless a burst times a press or ends a stretch, it's as if no glitch had been recorded.
-    if verdicts == exercises.map(exercise => model(exercise, clean)) {
-      plain_sheet = sheet_with_glitches(exercises, [], unit)
-      (clean_report, _, _) = results_of(plain_sheet, dump_of(edit rng, clean, start, unit))
-      expect requirements_in(report) == requirements_in(clean_report)
-    }
-
-    excerpt = excerpts.of_first_failure(sheet, submission)
-    expect (excerpt is none) == verdicts.all(verdict => verdict.passes)
-    dump = excerpt?.dump() else continue
-    (index, tick) = model_first_failure(verdicts, size) else panic("a requirement failed")
-    expect dump.starts_with("$comment The first failure is from #{start + tick} to ")
-    expect_same_levels(mark_dump(sheet, dump.bytes), exercises[index], drawings, start)
+    trial = random_trial(edit rng, exercises, drawings, thresholds)
+    expect_agreement(trial)
+    expect_feedback_as_without_glitches(edit rng, trial)
   }
 }

@@ -3,7 +3,7 @@
 import random
 import ../sheets
 import ../submissions { mark_dump }
-import ./generators { dump_of }
+import ./generators { random_dump }
 
 // From its first contact, a key bounces for up to 12 ticks, and then rests at the level `to`.
 fn bouncing(edit rng: random.Rng, from: Str, to: Str, size: Int) -> Text {
@@ -48,7 +48,7 @@ test "however a button bounces, a prompt board passes and a slow or deaf one fai
       drawings[1].add(key)
     }
 
-    expect mark_dump(sheet, dump_of(edit rng, drawings, 0, "us").bytes).passes() == is_prompt
+    expect mark_dump(sheet, random_dump(edit rng, drawings, 0, "us").bytes).passes() == is_prompt
   }
 }
 
@@ -95,6 +95,6 @@ test "however a button bounces, a doorbell passes exactly if it's correct" (seed
       drawings[1].add(key)
     }
 
-    expect mark_dump(sheet, dump_of(edit rng, drawings, 0, "us").bytes).passes() == is_correct
+    expect mark_dump(sheet, random_dump(edit rng, drawings, 0, "us").bytes).passes() == is_correct
   }
 }

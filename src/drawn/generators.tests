@@ -52,7 +52,7 @@ fn word_for(is_high: Bool) -> Str {
   if is_high { "high" } else { "low" }
 }
 
-pub fn line_of(exercise: Exercise, unit: Str) -> Text {
+fn line_of(exercise: Exercise, unit: Str) -> Text {
   output = names[exercise.output]
   button = "{names[1 - exercise.output]} {exercise.press} debounce {exercise.debounce}{unit}"
   limits = "{exercise.shortest}{unit} to {exercise.longest}{unit} count {exercise.count}"
@@ -73,7 +73,7 @@ pub fn line_of(exercise: Exercise, unit: Str) -> Text {
 }
 
 // The led is one bit of a bus. Each tick is written in one of the ways that mean the same.
-pub fn dump_of(edit rng: random.Rng, drawings: [Text], start: Int, unit: Str) -> Text {
+pub fn random_dump(edit rng: random.Rng, drawings: [Text], start: Int, unit: Str) -> Text {
   var dump =
     "$timescale 3 {unit} $end $var wire 3 ! port $end $var wire 1 ? key $end $enddefinitions $end"
   for tick in 0..drawings[0].size {
@@ -89,14 +89,15 @@ pub fn dump_of(edit rng: random.Rng, drawings: [Text], start: Int, unit: Str) ->
       3 => "{values} $comment 0? b0 ! #0 $end"
       4 => "1? #{start + tick}\r\n{values.upper_ascii()}"
       5 => values
-      else => "x? {values}"  // This glitch lasts for no time.
+      else => "x? {values}"  // Of a timestamp's values, only the last counts.
     })
   }
 
   dump
 }
 
-pub fn sheet_with_glitches(exercises: [Exercise], thresholds: [Int?], unit: Str) -> Sheet {
+// A signal that has a threshold gets a `glitch` line.
+pub fn sheet_of(exercises: [Exercise], unit: Str, thresholds: [Int?] = []) -> Sheet {
   var text = "signal led port[1]\nsignal key\n"
   for exercise in exercises { text.add(line_of(exercise, unit)) }
   for signal, threshold in thresholds {

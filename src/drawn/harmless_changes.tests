@@ -1,8 +1,7 @@
 // Changes to a random recording that must make no difference to its marks.
 import random
-import ../sheets
 import ../submissions { requirements_in, results_of }
-import ./generators { dump_of, line_of, random_exercises, random_levels, sheet_with_glitches }
+import ./generators { random_dump, random_exercises, random_levels, sheet_of }
 
 test "a short spike on a steady high or low changes no requirement's feedback" (seed: u64) {
   var rng = random.new(seed)
@@ -11,7 +10,7 @@ test "a short spike on a steady high or low changes no requirement's feedback" (
     margin = threshold.ceil_div(3)
     width = 1 + rng.below(margin - 1)
     exercises = random_exercises(edit rng, says_when: round >= 10)
-    sheet = sheet_with_glitches(exercises, [threshold, threshold], "us")
+    sheet = sheet_of(exercises, "us", thresholds: [threshold, threshold])
 
     before = random_levels(edit rng, rng.below(15))
     after = random_levels(edit rng, rng.below(15))
@@ -22,9 +21,9 @@ test "a short spike on a steady high or low changes no requirement's feedback" (
 
     var drawings = List.filled(2, random_levels(edit rng, steady.size))
     drawings[round % 2] = steady
-    (steady_report, _, _) = results_of(sheet, dump_of(edit rng, drawings, 0, "us"))
+    steady_report = results_of(sheet, random_dump(edit rng, drawings, 0, "us")).report
     drawings[round % 2] = spiked
-    (spiked_report, _, _) = results_of(sheet, dump_of(edit rng, drawings, 0, "us"))
+    spiked_report = results_of(sheet, random_dump(edit rng, drawings, 0, "us")).report
     expect requirements_in(spiked_report) == requirements_in(steady_report)
   }
 }
@@ -33,11 +32,10 @@ test "adding a closing $dumpoff changes no feedback, verdict or excerpt" (seed: 
   var rng = random.new(seed)
   values = ["bx !", "b0 !", "b111 !", "x?", "z?", "0?", "1?"]
   for round in 0..20 {
-    lines = random_exercises(edit rng, says_when: round >= 10).map(each => line_of(each, "ms"))
-    sheet = sheets.parse("signal led port[1]\nsignal key\n{lines.join("")}")
+    sheet = sheet_of(random_exercises(edit rng, says_when: round >= 10), "ms")
     size = 1 + rng.below(30)
     drawings = List.filled_by(2, _ => random_levels(edit rng, size))
-    dump = dump_of(edit rng, drawings, 0, "ms")
+    dump = random_dump(edit rng, drawings, 0, "ms")
     if dump.contains("#{size - 1} $dumpoff") { continue }  // It has one there already.
 
     inside = List.filled_by(rng.below(4), _ => values[rng.below(values.size)]).join(" ")
@@ -50,10 +48,10 @@ test "feedback, verdict and excerpt are the same whichever way the end is given"
   pauses = ["", "$dumpoff $end", "$dumpoff x?"]
   for round in 0..20 {
     exercises = random_exercises(edit rng, says_when: round >= 10)
-    sheet = sheet_with_glitches(exercises, [rng.below(8), rng.below(8)], "ms")
+    sheet = sheet_of(exercises, "ms", thresholds: [rng.below(8), rng.below(8)])
     size = 1 + rng.below(30)
     drawings = List.filled_by(2, _ => random_levels(edit rng, size))
-    dump = "{dump_of(edit rng, drawings, 0, "ms")} {pauses[rng.below(pauses.size)]}"
+    dump = "{random_dump(edit rng, drawings, 0, "ms")} {pauses[rng.below(pauses.size)]}"
     end = size - 1 + [0, 1, rng.below(20)][rng.below(3)]
     expect results_of(sheet, "{dump} $vcdclose #{end} $end") == results_of(sheet, "{dump} #{end}")
   }

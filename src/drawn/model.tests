@@ -32,6 +32,9 @@ pub data Verdict {
   bad_parts: List<(Int, Int)> = [],  // of stretches, under `nonstop` or `level`
 }
 
+// A drawing without its glitches, how many it had, and their ticks.
+pub data Cleaned { levels: Text, glitches: Int = 0, glitch_ticks: List<Int> = [] }
+
 data Stretch { ticks: List<Int>, end: Int }
 
 fn is_known(level: u8) -> Bool { level is '0' | '1' }
@@ -87,10 +90,10 @@ fn ends_first_level(key: Str, tick: Int) -> Bool {
   before[before.skip(0, ascii_set("xz"))..].all(level => level == key[tick - 1])
 }
 
-// The tick that a press is timed from. `noisy` has the ticks of the key's glitches.
-fn model_press_time(exercise: Exercise, led: Str, press: Int, noisy: [Int]) -> Int {
+// The tick that a press is timed from.
+fn model_press_time(exercise: Exercise, led: Str, key: Cleaned, press: Int) -> Int {
   var tick = press, is_answered = false
-  while noisy.has(tick - 1) {
+  while key.glitch_ticks.has(tick - 1) {
     tick -= 1
     if has_edge(led, tick, exercise.answer) { is_answered = true }
   }
@@ -98,15 +101,17 @@ fn model_press_time(exercise: Exercise, led: Str, press: Int, noisy: [Int]) -> I
   if is_answered { tick } else { press }
 }
 
-fn model_delays(exercise: Exercise, led: Str, key: Str, noisy: [Int]) -> Verdict {
-  ticks = List.filled_by(key.size, tick => tick)
-  edges = ticks.filter(tick => is_press(key, tick, exercise))
-  presses = edges.map(tick => model_press_time(exercise, led, tick, noisy))
-  others = ticks.filter(tick => has_edge(key, tick, exercise.press) and not edges.has(tick))
-  has_early_edge = others.any(tick => ends_first_level(key, tick))
-  var bounces = others.count(tick => not ends_first_level(key, tick))
-  var measured = List<(Int, Int)>(), passes = not goes_unknown(key), last_in_time: Int? = none
-  var failure_starts = lapse_starts(key)
+fn model_delays(exercise: Exercise, led: Str, key: Cleaned) -> Verdict {
+  ticks = List.filled_by(key.levels.size, tick => tick)
+  edges = ticks.filter(tick => is_press(key.levels, tick, exercise))
+  presses = edges.map(tick => model_press_time(exercise, led, key, tick))
+  others = ticks.filter(tick => has_edge(key.levels, tick, exercise.press) and not edges.has(tick))
+  has_early_edge = others.any(tick => ends_first_level(key.levels, tick))
+  var bounces = others.count(tick => not ends_first_level(key.levels, tick))
+  var measured = List<(Int, Int)>()
+  var passes = not goes_unknown(key.levels)
+  var last_in_time: Int? = none
+  var failure_starts = lapse_starts(key.levels)
   for press in presses {
     deadline = press + exercise.longest / 3
     answer = next_edge(led, press, exercise.answer)
@@ -137,13 +142,12 @@ fn level_of(is_high: Bool) -> u8 {
   if is_high { '1' } else { '0' }
 }
 
-// `noisy` has the ticks of the key's glitches.
-fn model_stretches(exercise: Exercise, key: Str, noisy: [Int]) -> List<Stretch> {
+fn model_stretches(exercise: Exercise, key: Cleaned) -> List<Stretch> {
   var found = List<Stretch>(), ticks = List<Int>(), waited = 0
-  for tick in 0..key.size {
-    if exercise.while_high is some(is_high) and key[tick] != level_of(is_high) {
+  for tick in 0..key.levels.size {
+    if exercise.while_high is some(is_high) and key.levels[tick] != level_of(is_high) {
       var end = tick
-      while noisy.has(end - 1) { end -= 1 }
+      while key.glitch_ticks.has(end - 1) { end -= 1 }
       found.push(Stretch { ticks: ticks.filter(each => each < end), end })
       ticks.clear()
       waited = 0
@@ -154,7 +158,7 @@ fn model_stretches(exercise: Exercise, key: Str, noisy: [Int]) -> List<Stretch> 
     }
   }
 
-  found.push(Stretch { ticks, end: key.size - 1 })
+  found.push(Stretch { ticks, end: key.levels.size - 1 })
   found.filter(stretch => not stretch.ticks.is_empty())
 }
 
@@ -177,10 +181,10 @@ fn model_bad_parts(exercise: Exercise, led: Str, stretch: Stretch) -> List<(Int,
 }
 
 // What's left of a verdict on the whole recording, and what's added, once it has its stretches.
-fn in_stretches(whole: Verdict, exercise: Exercise, led: Str, key: Str, noisy: [Int]) -> Verdict {
+fn in_stretches(whole: Verdict, exercise: Exercise, led: Str, key: Cleaned) -> Verdict {
   if exercise.kind is :delay { return whole }
 
-  stretches = model_stretches(exercise, key, noisy)
+  stretches = model_stretches(exercise, key)
   measured = whole.measured.filter(((from, to)) => {
     stretches.any(stretch => stretch.ticks.has(from) and stretch.ticks.has(to))
   })
@@ -189,8 +193,8 @@ fn in_stretches(whole: Verdict, exercise: Exercise, led: Str, key: Str, noisy: [
   Verdict {
     ..whole,
     measured,
-    passes: not (uses_key and goes_unknown(key)),
-    failure_starts: if uses_key { lapse_starts(key) } else { [] },
+    passes: not (uses_key and goes_unknown(key.levels)),
+    failure_starts: if uses_key { lapse_starts(key.levels) } else { [] },
     stopped_at: if uses_key or exercise.is_nonstop { none } else { whole.stopped_at },
     stretches: stretches.size,
     unheld: whole.measured.size - measured.size,
@@ -211,26 +215,24 @@ fn is_brief(levels: Str, tick: Int, threshold: Int) -> Bool {
   from > 0 and to < levels.size and (to - from) * 3 < threshold
 }
 
-// The drawing without its glitches, how many it had, and their ticks.
-pub fn model_glitches(levels: Str, threshold: Int) -> (Text, Int, List<Int>) {
-  var kept = "", count = 0, noisy = List<Int>()
+pub fn model_glitches(levels: Str, threshold: Int) -> Cleaned {
+  var kept = "", glitches = 0, glitch_ticks = List<Int>()
   for tick in 0..levels.size {
     var before_burst = tick
     while is_brief(levels, before_burst, threshold) { before_burst -= 1 }
     would_hide_unknown = not is_known(levels[tick]) and is_known(levels[before_burst])
     is_glitch = is_brief(levels, tick, threshold) and not would_hide_unknown
-    if is_glitch and levels[tick] != levels[tick - 1] { count += 1 }
-    if is_glitch { noisy.push(tick) }
+    if is_glitch and levels[tick] != levels[tick - 1] { glitches += 1 }
+    if is_glitch { glitch_ticks.push(tick) }
     kept.add("{Char(if is_glitch { kept[tick - 1] } else { levels[tick] })}")
   }
 
-  (kept, count, noisy)
+  Cleaned { levels: kept, glitches, glitch_ticks }
 }
 
-// `noisy` has the ticks at which each drawing had a glitch.
-pub fn model(exercise: Exercise, drawings: [Text], noisy: List<List<Int>> = [[], []]) -> Verdict {
-  led = drawings[exercise.output]
-  key = drawings[1 - exercise.output]
+pub fn model(exercise: Exercise, signals: [Cleaned]) -> Verdict {
+  led = signals[exercise.output].levels
+  key = signals[1 - exercise.output]
   whole = match exercise.kind {
     :width if exercise.is_high => Verdict {
       measured: between_edges(led, :rising, :falling),
@@ -242,11 +244,11 @@ pub fn model(exercise: Exercise, drawings: [Text], noisy: List<List<Int>> = [[],
       passes: true,
       stopped_at: model_stop(exercise, led),
     }
-    :delay => model_delays(exercise, led, key, noisy[1 - exercise.output])
+    :delay => model_delays(exercise, led, key)
     :level => Verdict { measured: [], passes: true }
   }
 
-  found = in_stretches(whole, exercise, led, key, noisy[1 - exercise.output])
+  found = in_stretches(whole, exercise, led, key)
   Verdict { measured, passes, failure_starts, bad_parts, .. } = found
   has_enough = if exercise.kind is :level {
     found.stretches > 0
