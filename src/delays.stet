@@ -1,7 +1,8 @@
 // Measurements from a press of a button to the edge with which an output answers it.
+import ./glitches { Filtered }
 import ./pulses { stays_known }
 import ./times { Ticks }
-import ./waves { Edge, Level, Span, Wave, end_in_order }
+import ./waves { Edge, Level, Span, Wave }
 
 // An edge is a press if the button was seen to rest for `debounce` ticks before it. That leaves out
 // the bounces of a release as well as those of a press.
@@ -42,17 +43,16 @@ pub fn presses(button: Wave, edge: Edge, debounce: i128) -> List<Ticks> {
 // A board may answer a button's first contact, before the bounces are over. So a press is timed
 // from the start of the burst that it comes out of, if the output has such an edge during that
 // burst.
-pub fn timed_from(press: Ticks, bursts: [Span], output: Wave, edge: Edge) -> Ticks {
-  proved require end_in_order(bursts)
-  claim every burst in bursts {
+pub fn timed_from(press: Ticks, button: Filtered, output: Wave, edge: Edge) -> Ticks {
+  claim every burst in button.bursts {
     if burst.to == press and output.has_edge_during(burst, edge) { result == burst.from }
   }
 
-  claim result == press or any burst in bursts {
+  claim result == press or any burst in button.bursts {
     burst.from == result and burst.to == press and output.has_edge_during(burst, edge)
   }
 
-  burst = waves.burst_into(press, bursts) else return press
+  burst = waves.burst_into(press, button.bursts) else return press
   if output.has_edge_during(burst, edge) { burst.from } else { press }
 }
 

@@ -1,5 +1,5 @@
 // Lets a test draw a wave, with one letter for each tick, as in "xx0011z".
-import ./vcd_changes { Recording }
+import ./glitches { Filtered, FilteredRecording }
 import ./waves { Level, Span, Wave }
 
 pub fn drawn(drawing: Str) -> Wave {
@@ -17,8 +17,11 @@ pub fn drawing_of(wave: Wave, end: Size) -> Text {
   List.filled_by(end + 1, time => wave.level_at(time).letter).join("")
 }
 
+// A signal that has no `glitch` line.
+pub fn signal_of(drawing: Str) -> Filtered { glitches.unfiltered(Frozen.of(drawn(drawing))) }
+
 // A recording in milliseconds. The drawings have to be the same size.
-pub fn recording_of(drawings: [Str]) -> Recording {
+pub fn recording_of(drawings: [Str]) -> FilteredRecording {
   span = Span { from: 0, to: drawings[0].size - 1 }
-  Recording { scale: 10.pow(12), span, waves: drawings.map(drawing => drawn(drawing)) }
+  FilteredRecording { scale: 10.pow(12), span, signals: drawings.map(each => signal_of(each)) }
 }

@@ -45,10 +45,8 @@ fn signal_lines(sheet: Sheet, submission: Submission) -> List<Text> {
   var lines = List<Text>()
   for index, signal in sheet.signals {
     var line = "{signal.name}: {describe_match(submission.matches[index], signal)}"
-    if submission.matches[index] is :found(_)
-        and signal.glitch_threshold is some(threshold)
-        and submission.filtered is some(filtered) {
-      ignored = filtered.glitches[index].with_noun("glitch", "glitches")
+    if submission.matches[index] is :found(_) and signal.glitch_threshold is some(threshold) {
+      ignored = submission.filtered.signals[index].glitches.with_noun("glitch", "glitches")
       line.add(", ignoring {ignored} shorter than {times.show(threshold)}")
     }
 
@@ -171,7 +169,7 @@ fn details(mark: Mark, sheet: Sheet, submission: Submission) -> List<Text> {
 
   if not mark.has_enough() { lines.push("Needs at least {counted(count, quantity)}.") }
   for signal in mark.requirement.signals() {
-    wave = submission.as_marked().waves[signal]
+    wave = submission.filtered.signals[signal].wave
     level = wave.level_at(submission.recording.span.from)
     if wave.changes.all(change => change.level == level) {
       lines.push("{sheet.signals[signal].name} stays {level.description}.")

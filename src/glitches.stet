@@ -4,9 +4,17 @@ import ./times { Femtoseconds, Scale, Ticks }
 import ./vcd_changes { Recording }
 import ./waves { Change, Span, Wave, end_in_order, has_level }
 
-// A wave without its glitches, how many it had, and the bursts of them that ran straight into one
-// of its changes. A burst's span ends at that change.
-pub data Filtered { wave: Wave, glitches: Size, bursts: List<Span> }
+// A signal as it's marked: its wave without its glitches, how many it had, and the bursts of them
+// that ran straight into one of its changes. A burst's span ends at that change.
+pub type Filtered {
+  pub readonly wave: Frozen<Wave>,
+  pub readonly glitches: Size,
+  pub readonly bursts: List<Span>,
+}
+  claim @wave.is_steady_through(@bursts)
+
+// A recording as it's marked.
+pub data FilteredRecording { scale: Scale, span: Span, signals: List<Filtered> }
 
 // The level that starts at this change is neither the first nor the last, and is over too soon.
 spec fn is_brief(changes: [Change], index: Int, threshold: Int, scale: Int) -> Bool {
@@ -122,8 +130,6 @@ pub fn filter(recorded: Wave, threshold: Femtoseconds, scale: Scale) -> Filtered
     result.bursts.has(span) == leads_in(all, all.size, span, threshold, scale)
   }
 
-  claim result.wave.is_steady_through(result.bursts)
-
   changes = recorded.changes
   fewest = times.ticks_to_cover(threshold, scale)
   var wave = Wave(), glitches: Size = 0
@@ -199,42 +205,38 @@ pub fn filter(recorded: Wave, threshold: Femtoseconds, scale: Scale) -> Filtered
     if not is_short { was_known = change.level.is_known }
   }
 
-  Filtered { wave, glitches, bursts }
+  Filtered { wave: Frozen.of(wave), glitches, bursts }
 }
 
-// A recording without its glitches, and each of its waves' count and bursts of them.
-pub data FilteredRecording { recording: Recording, glitches: List<Size>, bursts: List<List<Span>> }
+// A signal that has no `glitch` line shares its wave with the recording.
+pub fn unfiltered(recorded: Frozen<Wave>) -> Filtered {
+  claim result.wave == recorded and result.glitches == 0 and result.bursts.is_empty()
+  claim never allocates
 
-// Returns none if no signal has a threshold, to save a copy of a large recording.
-pub fn filter_signals(signals: [Signal], recorded: Recording) -> FilteredRecording? {
+  Filtered { wave: recorded, glitches: 0, bursts: [] }
+}
+
+pub fn filter_signals(signals: [Signal], recorded: Recording) -> FilteredRecording {
   require signals.size == recorded.waves.size
-  claim (result is none) == every signal in signals { signal.glitch_threshold is none }
+  claim result.scale == recorded.scale and result.span == recorded.span
 
   // Each wave is filtered by its own signal's threshold, if it has one.
-  claim if result is some(found) {
-    found.recording.scale == recorded.scale
-      and found.recording.span == recorded.span
-      and found.recording.waves.size == found.glitches.size == found.bursts.size == signals.size
-      and every i in 0..signals.size {
-        own = filter(recorded.waves[i], signals[i].glitch_threshold else 0, recorded.scale)
-        found.recording.waves[i] == own.wave
-          and found.glitches[i] == own.glitches
-          and found.bursts[i] == own.bursts
-      }
+  claim result.signals.size == signals.size and every i in 0..signals.size {
+    result.signals[i] == match signals[i].glitch_threshold {
+      some(threshold) => filter(recorded.waves[i], threshold, recorded.scale)
+      none => unfiltered(recorded.waves[i])
+    }
   }
 
-  if signals.all(signal => signal.glitch_threshold is none) { return none }
-
-  var waves = List<Wave>(), glitches = List<Size>(), bursts = List<List<Span>>()
-  for index, signal in signals {
-    filtered = filter(recorded.waves[index], signal.glitch_threshold else 0, recorded.scale)
-    glitches.push(filtered.glitches)
-    waves.push(take filtered.wave)
-    bursts.push(take filtered.bursts)
+  var filtered = List<Filtered>()
+  for index, wave in recorded.waves {
+    filtered.push(match signals[index].glitch_threshold {
+      some(threshold) => filter(wave, threshold, recorded.scale)
+      none => unfiltered(wave)
+    })
   }
 
-  recording = Recording { scale: recorded.scale, span: recorded.span, waves }
-  FilteredRecording { recording, glitches, bursts }
+  FilteredRecording { scale: recorded.scale, span: recorded.span, signals: filtered }
 }
 
 // A short spike on a high or a low, with the threshold's time left on each side, leaves no trace.

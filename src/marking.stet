@@ -1,10 +1,10 @@
 // Decides whether a recording meets a requirement.
 import ./delays { Responder, has_own_answer, has_started, is_first_edge }
+import ./glitches { FilteredRecording }
 import ./pulses { is_whole_pulse, stays_known }
 import ./sheets { Delay, Requirement }
 import ./stretches { Stretches, is_held, never_pauses, stays_at }
 import ./times { Femtoseconds, Limits, Scale, Ticks }
-import ./vcd_changes { Recording }
 import ./waves { Edge, Level, Span, Wave }
 
 pub type Fault =
@@ -55,49 +55,45 @@ spec fn have_short_waits(checked: Stretches, wave: Wave, edge: Edge, most: Int) 
   every stretch in checked.all { stretch.has_short_waits(wave, edge, most) }
 }
 
-// `bursts` has the bursts of glitches that led into each wave's changes. It's empty if the
-// recording wasn't filtered.
-pub fn mark(requirement: Requirement, recording: Recording, bursts: [List<Span>]) -> Mark {
-  require requirement.signals().all(signal => signal < recording.waves.size)
-  require recording.waves.all(
-    wave => wave.changes.all(change => recording.span.from <= change.time <= recording.span.to)
-  )
-  proved require every i in 0..bursts.size {
-    i < recording.waves.size and recording.waves[i].is_steady_through(bursts[i])
-  }
+pub fn mark(requirement: Requirement, recording: FilteredRecording) -> Mark {
+  require requirement.signals().all(signal => signal < recording.signals.size)
+  require recording.signals.all(signal => {
+    signal.wave.changes.all(change => recording.span.from <= change.time <= recording.span.to)
+  })
 
-  spec waves = recording.waves
+  spec signals = recording.signals
   spec is_in_order = result.measured.size >= requirement.count
     and requirement.quantity.limits() is some(limits)
     and result.measured.all(span => is_within(limits, span.to - span.from, recording.scale))
 
-  spec inside = stretches_of(requirement, recording, bursts)
-  spec are_known = every signal in requirement.signals() { stays_known(waves[signal].changes) }
+  spec inside = stretches_of(requirement, recording)
+  spec are_known = every signal in requirement.signals() {
+    stays_known(signals[signal].wave.changes)
+  }
 
   claim match requirement.quantity {
     :width(signal, level, _) => result.passes() == (is_in_order and are_known)
-      and result.measured == inside.held(pulses.widths(waves[signal], level))
+      and result.measured == inside.held(pulses.widths(signals[signal].wave, level))
     :period(signal, edge, limits) => {
       keeps_going = if requirement.is_nonstop {
-        have_short_waits(inside, waves[signal], edge, limits.in_ticks(recording.scale).most)
+        have_short_waits(inside, signals[signal].wave, edge, limits.in_ticks(recording.scale).most)
       }
 
       result.passes() == (is_in_order and are_known and keeps_going)
-        and result.measured == inside.held(pulses.periods(waves[signal], edge))
+        and result.measured == inside.held(pulses.periods(signals[signal].wave, edge))
     }
-    :delay(delay, limits) =>
-      result == mark_delay(requirement, delay, limits, recording, bursts.get(delay.button) else [])
+    :delay(delay, limits) => result == mark_delay(requirement, delay, limits, recording)
     :level(signal, level) => result.passes()
       == (are_known and not inside.all.is_empty() and every stretch in inside.all {
-        stays_at(waves[signal], level, stretch.first, stretch.last)
+        stays_at(signals[signal].wave, level, stretch.first, stretch.last)
       })
   }
 
   // Unless the sheet says when, every whole pulse or period is measured.
   claim if not requirement.says_when() {
     match requirement.quantity {
-      :width(signal, level, _) => result.measured == pulses.widths(waves[signal], level)
-      :period(signal, edge, _) => result.measured == pulses.periods(waves[signal], edge)
+      :width(signal, level, _) => result.measured == pulses.widths(signals[signal].wave, level)
+      :period(signal, edge, _) => result.measured == pulses.periods(signals[signal].wave, edge)
       else => true
     }
   }
@@ -106,11 +102,11 @@ pub fn mark(requirement: Requirement, recording: Recording, bursts: [List<Span>]
   claim if result.passes()
       and not requirement.says_when()
       and requirement.quantity is :width(signal, level, limits) {
-    every i in 0..waves[signal].changes.size {
-      if is_whole_pulse(waves[signal].changes, i, level) {
+    every i in 0..signals[signal].wave.changes.size {
+      if is_whole_pulse(signals[signal].wave.changes, i, level) {
         is_within(
           limits,
-          waves[signal].changes[i + 1].time - waves[signal].changes[i].time,
+          signals[signal].wave.changes[i + 1].time - signals[signal].wave.changes[i].time,
           recording.scale,
         )
       }
@@ -122,22 +118,22 @@ pub fn mark(requirement: Requirement, recording: Recording, bursts: [List<Span>]
   claim match requirement.quantity {
     :period(signal, edge, limits) if may_stop => every time: Ticks {
       (result.stopped_at == time)
-        == (is_last_edge(waves[signal], edge, time)
+        == (is_last_edge(signals[signal].wave, edge, time)
           and (recording.span.to - time) * recording.scale > limits.longest)
     }
     else => result.stopped_at is none
   }
 
-  checked = stretches_of(requirement, recording, bursts)
+  checked = stretches_of(requirement, recording)
   var outcome = Mark { requirement, measured: [], failures: [], stretches: checked.all.size }
   match requirement.quantity {
     :width(signal, level, limits) => {
-      wave = recording.waves[signal]
+      wave = recording.signals[signal].wave
       outcome.measure(pulses.widths(wave, level), checked, limits, recording.scale)
       outcome.cut_off = pulses.count_cut_off(wave, level)
     }
     :period(signal, edge, limits) => {
-      wave = recording.waves[signal]
+      wave = recording.signals[signal].wave
       outcome.measure(pulses.periods(wave, edge), checked, limits, recording.scale)
       if requirement.is_nonstop {
         outcome.failures.append(overdue_edges(recording, signal, edge, limits, checked))
@@ -145,8 +141,7 @@ pub fn mark(requirement: Requirement, recording: Recording, bursts: [List<Span>]
         outcome.stopped_at = time_of_stop(wave, edge, limits, recording)
       }
     }
-    :delay(delay, limits) =>
-      return mark_delay(requirement, delay, limits, recording, bursts.get(delay.button) else [])
+    :delay(delay, limits) => return mark_delay(requirement, delay, limits, recording)
     :level(signal, level) => outcome.failures = wrong_levels(recording, signal, level, checked)
   }
 
@@ -161,23 +156,18 @@ pub proof fn no_pause_passes(
   signal: Size,
   edge: Edge,
   limits: Limits,
-  recording: Recording,
-  bursts: [List<Span>],
+  recording: FilteredRecording,
 ) {
   require requirement.quantity == :period(signal, edge, limits) and requirement.is_nonstop
-  require every i in 0..bursts.size {
-    i < recording.waves.size and recording.waves[i].is_steady_through(bursts[i])
-  }
+  require mark(requirement, recording).passes()
 
-  require mark(requirement, recording, bursts).passes()
-
-  spec wave = recording.waves[signal]
+  spec wave = recording.signals[signal].wave
   spec most = limits.in_ticks(recording.scale).most
-  spec inside = stretches_of(requirement, recording, bursts)
+  spec inside = stretches_of(requirement, recording)
   claim every stretch in inside.all { never_pauses(stretch, wave, edge, most) }
 
   prove stays_known(wave.changes)
-  spec measured = mark(requirement, recording, bursts).measured
+  spec measured = mark(requirement, recording).measured
   prove measured == inside.held(pulses.periods(wave, edge))
   prove every span in measured { span.length() <= most }
   prove every span in pulses.periods(wave, edge) {
@@ -193,8 +183,7 @@ pub proof fn no_pause_passes(
 // before then to the span's end, without starting the burst by which it leaves.
 spec fn applies_throughout(
   requirement: Requirement,
-  recording: Recording,
-  bursts: [List<Span>],
+  recording: FilteredRecording,
   span: Span,
 ) -> Bool {
   settle = requirement.settle else 0
@@ -202,33 +191,31 @@ spec fn applies_throughout(
     else return (span.from - recording.span.from) * recording.scale >= settle
       and span.to <= recording.span.to
 
-  changes = recording.waves[condition.signal].changes
+  changes = recording.signals[condition.signal].wave.changes
   any i in 0..changes.size {
     changes[i].level == condition.level
       and (span.from - changes[i].time) * recording.scale >= settle
       and match changes.get(i + 1) {
-        some(next) => span.to < next.time and every burst in bursts.get(condition.signal) else [] {
-          if burst.to == next.time { span.to < burst.from }
-        }
+        some(next) => span.to < next.time
+          and every burst in recording.signals[condition.signal].bursts {
+            if burst.to == next.time { span.to < burst.from }
+          }
         none => span.to <= recording.span.to
       }
   }
 }
 
-fn stretches_of(requirement: Requirement, recording: Recording, bursts: [List<Span>]) -> Stretches {
-  require if requirement.condition is some(other) { other.signal < recording.waves.size }
-  proved require every i in 0..bursts.size {
-    i < recording.waves.size and recording.waves[i].is_steady_through(bursts[i])
-  }
+fn stretches_of(requirement: Requirement, recording: FilteredRecording) -> Stretches {
+  require if requirement.condition is some(other) { other.signal < recording.signals.size }
 
   claim every span: Span {
-    is_held(result.all, span) == applies_throughout(requirement, recording, bursts, span)
+    is_held(result.all, span) == applies_throughout(requirement, recording, span)
   }
 
   // No board is judged while the other signal is bouncing from one level to the next.
   claim if requirement.condition is some(other) {
-    every burst in bursts.get(other.signal) else [] {
-      if recording.waves[other.signal].changes.any(change => change.time == burst.to) {
+    every burst in recording.signals[other.signal].bursts {
+      if recording.signals[other.signal].wave.changes.any(change => change.time == burst.to) {
         every tick in burst.from..burst.to {
           every stretch in result.all { not (stretch.first <= tick <= stretch.last) }
         }
@@ -236,21 +223,15 @@ fn stretches_of(requirement: Requirement, recording: Recording, bursts: [List<Sp
     }
   }
 
-  claim if recording.waves.all(
-    wave => wave.changes.all(change => change.time <= recording.span.to)
+  claim if recording.signals.all(
+    signal => signal.wave.changes.all(change => change.time <= recording.span.to)
   ) {
     every stretch in result.all { stretch.end == min(stretch.last + 1, recording.span.to) }
   }
 
   settle = times.ticks_to_cover(requirement.settle else 0, recording.scale)
   condition = requirement.condition else return stretches.throughout(recording.span, settle)
-  stretches.while_at(
-    recording.waves[condition.signal],
-    bursts.get(condition.signal) else [],
-    condition.level,
-    recording.span,
-    settle,
-  )
+  stretches.while_at(recording.signals[condition.signal], condition.level, recording.span, settle)
 }
 
 // Measures those of the whole pulses or periods that a stretch holds.
@@ -267,7 +248,7 @@ fn Mark.measure(
   @failures = out_of_limits(@measured, limits, scale)
 }
 
-fn time_of_stop(wave: Wave, edge: Edge, limits: Limits, recording: Recording) -> Ticks? {
+fn time_of_stop(wave: Wave, edge: Edge, limits: Limits, recording: FilteredRecording) -> Ticks? {
   claim every time: Ticks {
     (result == time)
       == (is_last_edge(wave, edge, time)
@@ -279,8 +260,8 @@ fn time_of_stop(wave: Wave, edge: Edge, limits: Limits, recording: Recording) ->
 }
 
 // The output has its edge in time, or the recording stops while there's still a tick left for it.
-spec fn is_excused(press: Int, delay: Delay, limits: Limits, recording: Recording) -> Bool {
-  output = recording.waves[delay.output]
+spec fn is_excused(press: Int, delay: Delay, limits: Limits, recording: FilteredRecording) -> Bool {
+  output = recording.signals[delay.output].wave
   (recording.span.to + 1 - press) * recording.scale <= limits.longest
     or any i in 0..output.changes.size {
       output.has_edge(i, delay.answer)
@@ -294,56 +275,61 @@ proof fn excused_in_ticks(
   responder: Responder,
   delay: Delay,
   limits: Limits,
-  recording: Recording,
+  recording: FilteredRecording,
 ) {
-  require delay.output < recording.waves.size
-  require responder.output == recording.waves[delay.output] and responder.edge == delay.answer
+  require delay.output < recording.signals.size
+  require responder.output == recording.signals[delay.output].wave
+    and responder.edge == delay.answer
   require responder.patience == limits.in_ticks(recording.scale).most
   claim is_excused(press, delay, limits, recording)
     == (responder.answers_in_time(press) or recording.span.to - press < responder.patience)
 }
 
 // The button's edges that come after a long enough rest.
-fn presses_of(delay: Delay, recording: Recording) -> List<Ticks> {
-  spec changes = recording.waves[delay.button].changes
+fn presses_of(delay: Delay, recording: FilteredRecording) -> List<Ticks> {
+  spec changes = recording.signals[delay.button].wave.changes
   claim every time: Ticks {
     result.has(time) == any i in 1..changes.size {
       changes[i].time == time
-        and recording.waves[delay.button].has_edge(i, delay.press)
+        and recording.signals[delay.button].wave.has_edge(i, delay.press)
         and (changes[i].time - changes[i - 1].time) * recording.scale >= delay.debounce
     }
   }
 
   debounce = times.ticks_to_cover(delay.debounce, recording.scale)
-  delays.presses(recording.waves[delay.button], delay.press, debounce)
+  delays.presses(recording.signals[delay.button].wave, delay.press, debounce)
 }
 
 // The time that each of those presses is timed from.
-fn press_times(delay: Delay, recording: Recording, bursts: [Span]) -> List<Ticks> {
-  proved require recording.waves[delay.button].is_steady_through(bursts)
-
+fn press_times(delay: Delay, recording: FilteredRecording) -> List<Ticks> {
   spec edges = presses_of(delay, recording)
   claim result.size == edges.size and every k in 0..edges.size {
-    result[k] == delays.timed_from(edges[k], bursts, recording.waves[delay.output], delay.answer)
+    result[k] == delays.timed_from(
+      edges[k],
+      recording.signals[delay.button],
+      recording.signals[delay.output].wave,
+      delay.answer,
+    )
   }
 
   claim delays.are_in_order(result)
 
-  output = recording.waves[delay.output]
-  presses_of(delay, recording).map(press => delays.timed_from(press, bursts, output, delay.answer))
+  button = recording.signals[delay.button]
+  output = recording.signals[delay.output].wave
+  presses_of(delay, recording).map(press => delays.timed_from(press, button, output, delay.answer))
 }
 
 // Whether the button's first known level ends in an edge that would be a press, if the recording
 // showed a longer rest before it.
-fn starts_too_early(delay: Delay, recording: Recording) -> Bool {
-  spec changes = recording.waves[delay.button].changes
+fn starts_too_early(delay: Delay, recording: FilteredRecording) -> Bool {
+  spec changes = recording.signals[delay.button].wave.changes
   claim result == any i in 1..changes.size {
-    recording.waves[delay.button].has_edge(i, delay.press)
+    recording.signals[delay.button].wave.has_edge(i, delay.press)
       and not presses_of(delay, recording).has(changes[i].time)
       and every j in 0..i - 1 { changes[j].level is :unknown | :floating }
   }
 
-  button = recording.waves[delay.button]
+  button = recording.signals[delay.button].wave
   first = button.changes.find_where(change => change.level.is_known) else return false
   if not button.has_edge(first + 1, delay.press) { return false }
   rest = button.changes[first + 1].time - button.changes[first].time
@@ -354,15 +340,13 @@ fn mark_delay(
   requirement: Requirement,
   delay: Delay,
   limits: Limits,
-  recording: Recording,
-  bursts: [Span],
+  recording: FilteredRecording,
 ) -> Mark {
   require requirement.quantity == :delay(delay, limits)
-  proved require recording.waves[delay.button].is_steady_through(bursts)
 
-  spec changes = recording.waves[delay.button].changes
-  spec output = recording.waves[delay.output]
-  spec all_presses = press_times(delay, recording, bursts)
+  spec changes = recording.signals[delay.button].wave.changes
+  spec output = recording.signals[delay.output].wave
+  spec all_presses = press_times(delay, recording)
   spec is_attentive = stays_known(output.changes) and every press in all_presses {
     has_started(output, press) and is_excused(press, delay, limits, recording)
   }
@@ -395,21 +379,22 @@ fn mark_delay(
   // Nobody passes with a press that the board ignored, both during its burst and after it.
   claim if result.passes() {
     every i in 1..changes.size {
-      if recording.waves[delay.button].has_edge(i, delay.press)
+      if recording.signals[delay.button].wave.has_edge(i, delay.press)
           and (changes[i].time - changes[i - 1].time) * recording.scale >= delay.debounce {
-        is_excused(changes[i].time, delay, limits, recording) or any burst in bursts {
-          burst.to == changes[i].time
-            and output.has_edge_during(burst, delay.answer)
-            and is_excused(burst.from, delay, limits, recording)
-        }
+        is_excused(changes[i].time, delay, limits, recording)
+          or any burst in recording.signals[delay.button].bursts {
+            burst.to == changes[i].time
+              and output.has_edge_during(burst, delay.answer)
+              and is_excused(burst.from, delay, limits, recording)
+          }
       }
     }
   }
 
-  presses = press_times(delay, recording, bursts)
+  presses = press_times(delay, recording)
   patience = limits.in_ticks(recording.scale).most
   responder = Responder {
-    output: recording.waves[delay.output],
+    output: recording.signals[delay.output].wave,
     edge: delay.answer,
     patience,
     end: recording.span.to,
@@ -418,7 +403,8 @@ fn mark_delay(
   reactions = responder.reactions(presses)
 
   var measured = List<Span>(), missed = List<Failure>(), cut_off = 0
-  var bounces = delays.presses(recording.waves[delay.button], delay.press, 0).size - presses.size
+  var bounces =
+    delays.presses(recording.signals[delay.button].wave, delay.press, 0).size - presses.size
   has_early_edge = starts_too_early(delay, recording)
   if has_early_edge { bounces -= 1 }
   for index, reaction in reactions {
@@ -496,47 +482,47 @@ fn out_of_limits(measured: [Span], limits: Limits, scale: Scale) -> List<Failure
 }
 
 fn overdue_edges(
-  recording: Recording,
+  recording: FilteredRecording,
   signal: Size,
   edge: Edge,
   limits: Limits,
   checked: Stretches,
 ) -> List<Failure> {
-  require signal < recording.waves.size
+  require signal < recording.signals.size
   claim result.is_empty() == have_short_waits(
     checked,
-    recording.waves[signal],
+    recording.signals[signal].wave,
     edge,
     limits.in_ticks(recording.scale).most,
   )
 
   longest = limits.in_ticks(recording.scale).most
   checked.all
-    .flat_map(stretch => stretch.waits(recording.waves[signal], edge))
+    .flat_map(stretch => stretch.waits(recording.signals[signal].wave, edge))
     .filter(wait => wait.length() > longest)
     .map(wait => Failure { span: wait, fault: :overdue(signal, edge) })
 }
 
 fn wrong_levels(
-  recording: Recording,
+  recording: FilteredRecording,
   signal: Size,
   level: Level,
   checked: Stretches,
 ) -> List<Failure> {
   claim result.is_empty() == every stretch in checked.all {
-    stays_at(recording.waves[signal], level, stretch.first, stretch.last)
+    stays_at(recording.signals[signal].wave, level, stretch.first, stretch.last)
   }
 
   checked.all.filter_map(stretch => {
-    wrong = try stretch.first_wrong(recording.waves[signal], level)
+    wrong = try stretch.first_wrong(recording.signals[signal].wave, level)
     span = Span { from: wrong.time, to: stretch.end }
     some(Failure { span, fault: :wrong_level(signal, wrong.level, level) })
   })
 }
 
-fn unknown_levels(recording: Recording, signal: Size) -> List<Failure> {
-  claim result.is_empty() == stays_known(recording.waves[signal].changes)
+fn unknown_levels(recording: FilteredRecording, signal: Size) -> List<Failure> {
+  claim result.is_empty() == stays_known(recording.signals[signal].wave.changes)
 
-  pulses.lapses(recording.waves[signal], recording.span.to)
+  pulses.lapses(recording.signals[signal].wave, recording.span.to)
     .map(lapse => Failure { span: lapse.span, fault: :unknown(signal, lapse.level) })
 }

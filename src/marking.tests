@@ -2,7 +2,7 @@ import ./drawings { recording_of }
 
 fn summary(requirement: Str, drawings: [Str]) -> Text {
   sheet = sheets.parse("signal led\nsignal button\n{requirement}") catch e { panic("{e.message}") }
-  outcome = mark(sheet.requirements[0], recording_of(drawings), bursts: [])
+  outcome = mark(sheet.requirements[0], recording_of(drawings))
   if outcome.passes() { return "passes" }
   first = outcome.first_failure() else return "too few"
   fault = match first.fault {

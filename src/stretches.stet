@@ -1,7 +1,8 @@
 // The parts of a recording in which a requirement applies.
+import ./glitches { Filtered }
 import ./pulses { stays_known }
 import ./times { Ticks }
-import ./waves { Change, Edge, Level, Span, Wave, end_in_order, has_level }
+import ./waves { Change, Edge, Level, Span, Wave, has_level }
 
 // It has the ticks from `first` to `last`. It ends at the tick after those if its signal starts to
 // leave the level there, and otherwise at `last`, where the recording does.
@@ -26,56 +27,45 @@ pub fn throughout(recorded: Span, settle: i128) -> Stretches {
   Stretches { all: [Stretch { first, last: recorded.to, end: recorded.to }] }
 }
 
-// When the wave starts to leave the level of this change. A board may follow a button's first
+// When the signal starts to leave the level of this change. A board may follow a button's first
 // contact, so that's the start of any burst that runs straight into the next change.
-fn time_of_leaving(wave: Wave, bursts: [Span], index: Size) -> Ticks? {
-  proved require end_in_order(bursts)
-
-  next = try wave.changes.get(index + 1)
-  waves.burst_into(next.time, bursts)?.from else next.time
+fn time_of_leaving(signal: Filtered, index: Size) -> Ticks? {
+  next = try signal.wave.changes.get(index + 1)
+  waves.burst_into(next.time, signal.bursts)?.from else next.time
 }
 
 // The last tick before that, or else the recording's.
-spec fn last_tick(wave: Wave, bursts: [Span], index: Size, recorded: Span) -> Int {
-  if time_of_leaving(wave, bursts, index) is some(time) { time - 1 } else { recorded.to }
+spec fn last_tick(signal: Filtered, index: Size, recorded: Span) -> Int {
+  if time_of_leaving(signal, index) is some(time) { time - 1 } else { recorded.to }
 }
 
-// Each time that the wave is at the level, but for its first `settle` ticks, if that leaves any.
-pub fn while_at(
-  wave: Wave,
-  bursts: [Span],
-  level: Level,
-  recorded: Span,
-  settle: i128,
-) -> Stretches {
+// Each time that the signal is at the level, but for its first `settle` ticks, if that leaves any.
+pub fn while_at(signal: Filtered, level: Level, recorded: Span, settle: i128) -> Stretches {
   require settle >= 0
-  proved require end_in_order(bursts)
 
-  spec changes = wave.changes
+  spec changes = signal.wave.changes
   claim every stretch in result.all {
     any i in 0..changes.size {
       changes[i].level == level
         and stretch.first == changes[i].time + settle
-        and stretch.last == last_tick(wave, bursts, i, recorded)
-        and stretch.end == (time_of_leaving(wave, bursts, i) else recorded.to)
+        and stretch.last == last_tick(signal, i, recorded)
+        and stretch.end == (time_of_leaving(signal, i) else recorded.to)
     }
   }
 
   claim every i in 0..changes.size {
-    if changes[i].level == level
-        and changes[i].time + settle <= last_tick(wave, bursts, i, recorded) {
+    if changes[i].level == level and changes[i].time + settle <= last_tick(signal, i, recorded) {
       any stretch in result.all {
-        stretch.first == changes[i].time + settle
-          and stretch.last == last_tick(wave, bursts, i, recorded)
+        stretch.first == changes[i].time + settle and stretch.last == last_tick(signal, i, recorded)
       }
     }
   }
 
   var all = List<Stretch>()
-  for index, change in wave.changes {
+  for index, change in signal.wave.changes {
     if change.level != level { continue }
 
-    left_at = time_of_leaving(wave, bursts, index)
+    left_at = time_of_leaving(signal, index)
     last = if left_at is some(time) { time - 1 } else { recorded.to }
     if settle <= last - change.time {
       all.push(Stretch { first: Int(change.time + settle), last, end: left_at else recorded.to })

@@ -1,4 +1,4 @@
-import ./drawings { drawn }
+import ./drawings { drawn, signal_of }
 import ./glitches
 
 // A square bracket is an end that's inside its stretch.
@@ -7,7 +7,7 @@ fn listed(found: Stretches) -> Text {
 }
 
 fn lows_of(drawing: Str, settle: i128) -> Stretches {
-  while_at(drawn(drawing), [], :low, Span { from: 0, to: drawing.size - 1 }, settle)
+  while_at(signal_of(drawing), :low, Span { from: 0, to: drawing.size - 1 }, settle)
 }
 
 fn while_low(drawing: Str, settle: i128) -> Text { listed(lows_of(drawing, settle)) }
@@ -25,7 +25,7 @@ test while_low {
 fn while_low_with_glitches_under_3_ticks(drawing: Str, settle: i128) -> Text {
   filtered = glitches.filter(drawn(drawing), threshold: 30, scale: 10)
   recorded = Span { from: 0, to: drawing.size - 1 }
-  listed(while_at(filtered.wave, filtered.bursts, :low, recorded, settle))
+  listed(while_at(filtered, :low, recorded, settle))
 }
 
 test while_low_with_glitches_under_3_ticks {

@@ -9,21 +9,16 @@ import ./vcd_tokens { Tokens }
 
 pub data Submission {
   variables: List<Variable>,
-  matches: List<Match>,          // one for each of the sheet's signals
-  recording: Recording,          // with a wave for each of them
-  filtered: FilteredRecording?,  // none if the sheet has no `glitch` line
-  marks: List<Mark>,             // one for each requirement
+  matches: List<Match>,         // one for each of the sheet's signals
+  recording: Recording,         // with a wave for each of them
+  filtered: FilteredRecording,  // what the marks are of
+  marks: List<Mark>,            // one for each requirement
 }
-
-// The recording that the marks are of, which has no glitches.
-pub fn Submission.as_marked(self) -> read Recording { @filtered?.recording else @recording }
 
 // A signal that has no pin is never known, so its requirements fail with nothing measured.
 pub fn mark_dump(sheet: Sheet, dump: [u8]) -> Submission {
   claim if succeeds {
-    result.marks == sheet.requirements.map(
-      each => marking.mark(each, result.as_marked(), result.filtered?.bursts else [])
-    )
+    result.marks == sheet.requirements.map(each => marking.mark(each, result.filtered))
   }
 
   // Only the sheet's glitches are left out of what's marked, and none out of what was recorded.
@@ -35,7 +30,7 @@ pub fn mark_dump(sheet: Sheet, dump: [u8]) -> Submission {
   // The marks are at the scale that the dump declares.
   claim if succeeds {
     any vcd_header.read(_) returned header {
-      result.recording.scale == result.as_marked().scale == header.scale
+      result.recording.scale == result.filtered.scale == header.scale
     }
   }
 
@@ -44,9 +39,7 @@ pub fn mark_dump(sheet: Sheet, dump: [u8]) -> Submission {
   matches = matching.match_signals(sheet.signals, header.variables)
   recording = vcd_changes.read(edit tokens, header, matches.map(each => each.pin()))
   filtered = glitches.filter_signals(sheet.signals, recording)
-  marks = sheet.requirements.map(
-    each => marking.mark(each, filtered?.recording else recording, filtered?.bursts else [])
-  )
+  marks = sheet.requirements.map(each => marking.mark(each, filtered))
   Submission { variables: header.variables, matches, recording, filtered, marks }
 }
 

@@ -7,7 +7,8 @@ import ./waves { Level, Span, Wave }
 // One bit of a variable, counted from the right of its value.
 pub data Pin { code: Text, width: Width, bit: Size } where bit < width
 
-pub data Recording { scale: Scale, span: Span, waves: List<Wave> }
+// The waves are frozen so that marking can share them, and needn't copy millions of changes.
+pub data Recording { scale: Scale, span: Span, waves: List<Frozen<Wave>> }
 
 // Reads the rest of the dump, and keeps a wave for each of these pins, in their order. The wave of
 // a pin that's none is never known.
@@ -21,7 +22,9 @@ pub fn read(edit tokens: Tokens, header: Header, pins: [Pin?]) -> Recording {
   reader.apply_open_dumpoff()
 
   span = reader.span else fail tokens.damaged("nothing was recorded")
-  Recording { scale: header.scale, span, waves: take reader.waves }
+  var waves = List<Frozen<Wave>>()
+  for wave in take reader.waves { waves.push(Frozen.of(wave)) }
+  Recording { scale: header.scale, span, waves }
 }
 
 data Probe { pin: Pin, wave_index: Size }
