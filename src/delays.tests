@@ -1,7 +1,7 @@
 import ./drawings { drawn }
 
 fn presses_in(button: Str, debounce: Int) -> List<Ticks> {
-  presses(drawn(button), :falling, debounce)
+  find_presses(drawn(button), :falling, debounce)
 }
 
 test presses_in {

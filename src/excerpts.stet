@@ -1,5 +1,5 @@
 // A small dump of the signals that failed first, around that failure.
-import ./marking { Mark }
+import ./marks { Mark }
 import ./sheets { Requirement, Sheet }
 import ./submissions { Submission }
 import ./times { Scale, Ticks }

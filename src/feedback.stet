@@ -1,6 +1,6 @@
 // The words that a student reads.
 import printf
-import ./marking { Failure, Mark }
+import ./marks { Failure, Mark }
 import ./matching { Match }
 import ./sheets { Quantity, Requirement, Sheet, Signal }
 import ./submissions { Submission }

@@ -1,6 +1,7 @@
 // The parts of a recording in which a requirement applies.
-import ./glitches { Filtered }
+import ./glitches { Filtered, FilteredRecording }
 import ./pulses { stays_known }
+import ./sheets { Requirement }
 import ./times { Ticks }
 import ./waves { Change, Edge, Level, Span, Wave, has_level }
 
@@ -15,7 +16,7 @@ pub type Stretches { pub readonly all: List<Stretch> }
   }
 
 // All of a recording but its first `settle` ticks, if that leaves any.
-pub fn throughout(recorded: Span, settle: i128) -> Stretches {
+fn throughout(recorded: Span, settle: i128) -> Stretches {
   require settle >= 0
   claim result.all.size == if settle <= recorded.to - recorded.from { 1 } else { 0 }
   claim every stretch in result.all {
@@ -40,7 +41,7 @@ spec fn last_tick(signal: Filtered, index: Size, recorded: Span) -> Int {
 }
 
 // Each time that the signal is at the level, but for its first `settle` ticks, if that leaves any.
-pub fn while_at(signal: Filtered, level: Level, recorded: Span, settle: i128) -> Stretches {
+fn while_at(signal: Filtered, level: Level, recorded: Span, settle: i128) -> Stretches {
   require settle >= 0
 
   spec changes = signal.wave.changes
@@ -73,6 +74,61 @@ pub fn while_at(signal: Filtered, level: Level, recorded: Span, settle: i128) ->
   }
 
   Stretches { all }
+}
+
+// The requirement has settled by the span's start, and any other signal stays at its level from
+// before then to the span's end, without starting the burst by which it leaves.
+spec fn applies_throughout(
+  requirement: Requirement,
+  recording: FilteredRecording,
+  span: Span,
+) -> Bool {
+  settle = requirement.settle else 0
+  condition = requirement.condition
+    else return (span.from - recording.span.from) * recording.scale >= settle
+      and span.to <= recording.span.to
+
+  changes = recording.signals[condition.signal].wave.changes
+  any i in 0..changes.size {
+    changes[i].level == condition.level
+      and (span.from - changes[i].time) * recording.scale >= settle
+      and match changes.get(i + 1) {
+        some(next) => span.to < next.time
+          and every burst in recording.signals[condition.signal].bursts {
+            if burst.to == next.time { span.to < burst.from }
+          }
+        none => span.to <= recording.span.to
+      }
+  }
+}
+
+pub fn of_requirement(requirement: Requirement, recording: FilteredRecording) -> Stretches {
+  require if requirement.condition is some(other) { other.signal < recording.signals.size }
+
+  claim every span: Span {
+    is_held(result.all, span) == applies_throughout(requirement, recording, span)
+  }
+
+  // No board is judged while the other signal is bouncing from one level to the next.
+  claim if requirement.condition is some(other) {
+    every burst in recording.signals[other.signal].bursts {
+      if recording.signals[other.signal].wave.changes.any(change => change.time == burst.to) {
+        every tick in burst.from..burst.to {
+          every stretch in result.all { not (stretch.first <= tick <= stretch.last) }
+        }
+      }
+    }
+  }
+
+  claim if recording.signals.all(
+    signal => signal.wave.changes.all(change => change.time <= recording.span.to)
+  ) {
+    every stretch in result.all { stretch.end == min(stretch.last + 1, recording.span.to) }
+  }
+
+  settle = times.ticks_to_cover(requirement.settle else 0, recording.scale)
+  condition = requirement.condition else return throughout(recording.span, settle)
+  while_at(recording.signals[condition.signal], condition.level, recording.span, settle)
 }
 
 // Both ends of the span are inside one stretch.

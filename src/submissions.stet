@@ -1,6 +1,7 @@
 // One student's dump, marked against a whole sheet.
 import ./glitches { FilteredRecording }
-import ./marking { Mark }
+import ./marking
+import ./marks { Mark }
 import ./matching { Match }
 import ./sheets { Sheet }
 import ./vcd_changes { Recording }

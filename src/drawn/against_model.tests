@@ -2,7 +2,7 @@
 import random
 import ../excerpts
 import ../feedback
-import ../marking { Mark }
+import ../marks { Mark }
 import ../sheets { Sheet }
 import ../submissions { Submission, mark_dump, requirements_in, results_of }
 import ./generators { random_dump, random_exercises, random_levels, sheet_of, units }
