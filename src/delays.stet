@@ -1,6 +1,6 @@
 // Measurements from a press of a button to the edge with which an output answers it.
 import ./glitches { Filtered, FilteredRecording }
-import ./marks { Failure, Fault, Mark, is_within, out_of_limits, unknown_levels }
+import ./marks { Failure, Fault, Mark, is_within, out_of_limits }
 import ./pulses { stays_known }
 import ./sheets { Delay, Requirement }
 import ./times { Limits, Ticks }
@@ -124,7 +124,7 @@ type Reaction =
   | cut_off                             // the recording ended before its time was up
 
 // An output that has `patience` ticks to answer each press, in a recording that stops at `end`.
-data Responder { output: Wave, edge: Edge, patience: i128, end: Ticks } where patience >= 0
+data Responder { output: Frozen<Wave>, edge: Edge, patience: i128, end: Ticks } where patience >= 0
 
 spec fn Responder.answers_in_time(self, press: Int) -> Bool {
   any i in 0..@output.changes.size {
@@ -252,6 +252,22 @@ fn starts_too_early(delay: Delay, recording: FilteredRecording) -> Bool {
   times.length(rest, recording.scale) < delay.debounce
 }
 
+// The edges of the pressing kind that follow too short a rest to be presses. The one that ends the
+// button's first known level is left to `starts_too_early`, as that rest may have been longer.
+fn count_bounces(delay: Delay, recording: FilteredRecording) -> Size {
+  button = recording.signals[delay.button].wave
+  first = button.changes.find_where(change => change.level.is_known) else return 0
+  debounce = times.ticks_to_cover(delay.debounce, recording.scale)
+
+  var count: Size = 0
+  for index in first + 2..button.changes.size {
+    rest = button.changes[index].time - button.changes[index - 1].time
+    if button.has_edge(index, delay.press) and rest < debounce { count += 1 }
+  }
+
+  count
+}
+
 // The output has its edge in time, or the recording stops while there's still a tick left for it.
 spec fn is_excused(press: Int, delay: Delay, limits: Limits, recording: FilteredRecording) -> Bool {
   output = recording.signals[delay.output].wave
@@ -278,6 +294,8 @@ proof fn excused_in_ticks(
     == (responder.answers_in_time(press) or recording.span.to - press < responder.patience)
 }
 
+// Marks the presses and their answers. `marking.mark` adds a failure for a signal that turns
+// unknown, as it does for every kind of requirement.
 pub fn mark_delay(
   requirement: Requirement,
   delay: Delay,
@@ -293,11 +311,12 @@ pub fn mark_delay(
     has_started(output, press) and is_excused(press, delay, limits, recording)
   }
 
-  claim result.passes()
-    == (is_attentive
-      and stays_known(changes)
-      and result.measured.size >= requirement.count
-      and result.measured.all(span => is_within(limits, span.to - span.from, recording.scale)))
+  claim if stays_known(output.changes) {
+    result.passes()
+      == (is_attentive
+        and result.measured.size >= requirement.count
+        and result.measured.all(span => is_within(limits, span.to - span.from, recording.scale)))
+  }
 
   claim result.stopped_at is none
 
@@ -344,11 +363,7 @@ pub fn mark_delay(
 
   reactions = responder.reactions(presses)
 
-  var measured = List<Span>(), missed = List<Failure>(), cut_off = 0
-  var bounces =
-    find_presses(recording.signals[delay.button].wave, delay.press, 0).size - presses.size
-  has_early_edge = starts_too_early(delay, recording)
-  if has_early_edge { bounces -= 1 }
+  var measured = List<Span>(), missed = List<Failure>(), cut_off = 0, repeats = 0
   for index, reaction in reactions {
     invariant if missed.is_empty() and measured.all(span => span.to - span.from <= patience) {
       every k in 0..index {
@@ -372,7 +387,7 @@ pub fn mark_delay(
 
     match reaction {
       :answered(span) => measured.push(span)
-      :repeated => bounces += 1
+      :repeated => repeats += 1
       :unanswered(span) => {
         fault = Fault.unanswered(delay.output, delay.answer, limits.longest)
         missed.push(Failure { span, fault })
@@ -391,9 +406,8 @@ pub fn mark_delay(
 
   prove if is_attentive { presses.all(press => responder.heeds(press)) }
 
-  failures = out_of_limits(measured, limits, recording.scale)
-    + missed
-    + unknown_levels(recording, delay.button)
-    + unknown_levels(recording, delay.output)
+  failures = out_of_limits(measured, limits, recording.scale) + missed
+  bounces = count_bounces(delay, recording) + repeats
+  has_early_edge = starts_too_early(delay, recording)
   Mark { requirement, measured, failures, cut_off, bounces, has_early_edge }
 }

@@ -14,7 +14,8 @@ test presses_in {
 
 // The led has 3 ticks to rise after the button falls.
 fn reactions_to(button: Str, led: Str) -> Text {
-  responder = Responder { output: drawn(led), edge: :rising, patience: 3, end: led.size - 1 }
+  output = Frozen.of(drawn(led))
+  responder = Responder { output, edge: :rising, patience: 3, end: led.size - 1 }
   responder.reactions(presses_in(button, 0))
     .map(reaction => match reaction {
       :answered(delay) => "answered {delay.from}-{delay.to}"

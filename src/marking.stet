@@ -1,7 +1,7 @@
 // Decides whether a recording meets a requirement.
 import ./delays { mark_delay }
 import ./glitches { FilteredRecording }
-import ./marks { Failure, Mark, is_within, out_of_limits, unknown_levels }
+import ./marks { Failure, Mark, is_within, out_of_limits }
 import ./pulses { is_whole_pulse, stays_known }
 import ./sheets { Requirement }
 import ./stretches { Stretches, is_held, never_pauses, stays_at }
@@ -36,19 +36,28 @@ pub fn mark(requirement: Requirement, recording: FilteredRecording) -> Mark {
     stays_known(signals[signal].wave.changes)
   }
 
-  claim match requirement.quantity {
-    :width(signal, level, _) => result.passes() == (is_in_order and are_known)
+  claim if requirement.quantity is :width(signal, level, _) {
+    result.passes() == (is_in_order and are_known)
       and result.measured == inside.held(pulses.widths(signals[signal].wave, level))
-    :period(signal, edge, limits) => {
-      keeps_going = if requirement.is_nonstop {
-        have_short_waits(inside, signals[signal].wave, edge, limits.in_ticks(recording.scale).most)
-      }
+  }
 
-      result.passes() == (is_in_order and are_known and keeps_going)
-        and result.measured == inside.held(pulses.periods(signals[signal].wave, edge))
+  claim if requirement.quantity is :period(signal, edge, limits) {
+    keeps_going = if requirement.is_nonstop {
+      have_short_waits(inside, signals[signal].wave, edge, limits.in_ticks(recording.scale).most)
     }
-    :delay(delay, limits) => result == mark_delay(requirement, delay, limits, recording)
-    :level(signal, level) => result.passes()
+
+    result.passes() == (is_in_order and are_known and keeps_going)
+      and result.measured == inside.held(pulses.periods(signals[signal].wave, edge))
+  }
+
+  claim if requirement.quantity is :delay(delay, limits) {
+    timed = mark_delay(requirement, delay, limits, recording)
+    result.passes() == (timed.passes() and are_known)
+      and result == Mark { ..timed, failures: result.failures }
+  }
+
+  claim if requirement.quantity is :level(signal, level) {
+    result.passes()
       == (are_known and not inside.all.is_empty() and every stretch in inside.all {
         stays_at(signals[signal].wave, level, stretch.first, stretch.last)
       })
@@ -89,73 +98,76 @@ pub fn mark(requirement: Requirement, recording: FilteredRecording) -> Mark {
     else => result.stopped_at is none
   }
 
-  checked = stretches.of_requirement(requirement, recording)
-  var outcome = Mark { requirement, measured: [], failures: [], stretches: checked.all.size }
-  match requirement.quantity {
-    :width(signal, level, limits) => {
-      wave = recording.signals[signal].wave
-      measure(edit outcome, pulses.widths(wave, level), checked, limits, recording.scale)
-      outcome.cut_off = pulses.count_cut_off(wave, level)
-    }
-    :period(signal, edge, limits) => {
-      wave = recording.signals[signal].wave
-      measure(edit outcome, pulses.periods(wave, edge), checked, limits, recording.scale)
-      if requirement.is_nonstop {
-        outcome.failures.append(overdue_edges(recording, signal, edge, limits, checked))
-      } else if requirement.condition is none {
-        outcome.stopped_at = time_of_stop(wave, edge, limits, recording)
-      }
-    }
-    :delay(delay, limits) => return mark_delay(requirement, delay, limits, recording)
-    :level(signal, level) => outcome.failures = wrong_levels(recording, signal, level, checked)
+  var outcome = match requirement.quantity {
+    :width(signal, level, limits) => mark_width(requirement, signal, level, limits, recording)
+    :period(signal, edge, limits) => mark_period(requirement, signal, edge, limits, recording)
+    :delay(delay, limits) => mark_delay(requirement, delay, limits, recording)
+    :level(signal, level) => mark_level(requirement, signal, level, recording)
   }
 
-  // These come last, since a tie for the first failure goes to the earlier one in the list.
+  // A signal that turns unknown fails every kind of requirement. These failures come last, since a
+  // tie for the first goes to the earlier one in the list.
   for signal in requirement.signals() { outcome.failures.append(unknown_levels(recording, signal)) }
   outcome
 }
 
-// Nobody passes `nonstop` with a pause beyond the longer limit, anywhere in a stretch.
-pub proof fn no_pause_passes(
+fn mark_width(
+  requirement: Requirement,
+  signal: Size,
+  level: Level,
+  limits: Limits,
+  recording: FilteredRecording,
+) -> Mark {
+  wave = recording.signals[signal].wave
+  checked = stretches.of_requirement(requirement, recording)
+  var outcome = measure(requirement, pulses.widths(wave, level), checked, limits, recording.scale)
+  outcome.cut_off = pulses.count_cut_off(wave, level)
+  outcome
+}
+
+fn mark_period(
   requirement: Requirement,
   signal: Size,
   edge: Edge,
   limits: Limits,
   recording: FilteredRecording,
-) {
-  require requirement.quantity == :period(signal, edge, limits) and requirement.is_nonstop
-  require mark(requirement, recording).passes()
-
-  spec wave = recording.signals[signal].wave
-  spec most = limits.in_ticks(recording.scale).most
-  spec inside = stretches.of_requirement(requirement, recording)
-  claim every stretch in inside.all { never_pauses(stretch, wave, edge, most) }
-
-  prove stays_known(wave.changes)
-  spec measured = mark(requirement, recording).measured
-  prove measured == inside.held(pulses.periods(wave, edge))
-  prove every span in measured { span.length() <= most }
-  prove every span in pulses.periods(wave, edge) {
-    if is_held(inside.all, span) { span.to - span.from <= most }
+) -> Mark {
+  wave = recording.signals[signal].wave
+  checked = stretches.of_requirement(requirement, recording)
+  var outcome = measure(requirement, pulses.periods(wave, edge), checked, limits, recording.scale)
+  if requirement.is_nonstop {
+    outcome.failures.append(overdue_edges(recording, signal, edge, limits, checked))
+  } else if requirement.condition is none {
+    outcome.stopped_at = time_of_stop(wave, edge, limits, recording)
   }
 
-  prove every stretch in inside.all { never_pauses(stretch, wave, edge, most) } by {
-    stretches.short_gaps_leave_no_pause(stretch, wave, edge, most)
-  }
+  outcome
+}
+
+fn mark_level(
+  requirement: Requirement,
+  signal: Size,
+  level: Level,
+  recording: FilteredRecording,
+) -> Mark {
+  checked = stretches.of_requirement(requirement, recording)
+  failures = wrong_levels(recording, signal, level, checked)
+  Mark { requirement, measured: [], failures, stretches: checked.all.size }
 }
 
 // Measures those of the whole pulses or periods that a stretch holds.
 fn measure(
-  edit outcome: Mark,
+  requirement: Requirement,
   take whole: List<Span>,
   checked: Stretches,
   limits: Limits,
   scale: Scale,
-) {
+) -> Mark {
   count = whole.size
-  outcome.measured = checked.held(whole)
-  outcome.unheld = count - outcome.measured.size
-  outcome.failures = out_of_limits(outcome.measured, limits, scale)
+  measured = checked.held(whole)
+  unheld = count - measured.size
+  failures = out_of_limits(measured, limits, scale)
+  Mark { requirement, measured, failures, stretches: checked.all.size, unheld }
 }
 
 fn time_of_stop(wave: Wave, edge: Edge, limits: Limits, recording: FilteredRecording) -> Ticks? {
@@ -206,4 +218,40 @@ fn wrong_levels(
     span = Span { from: wrong.time, to: stretch.end }
     some(Failure { span, fault: :wrong_level(signal, wrong.level, level) })
   })
+}
+
+fn unknown_levels(recording: FilteredRecording, signal: Size) -> List<Failure> {
+  claim result.is_empty() == stays_known(recording.signals[signal].wave.changes)
+
+  pulses.lapses(recording.signals[signal].wave, recording.span.to)
+    .map(lapse => Failure { span: lapse.span, fault: :unknown(signal, lapse.level) })
+}
+
+// Nobody passes `nonstop` with a pause beyond the longer limit, anywhere in a stretch.
+pub proof fn no_pause_passes(
+  requirement: Requirement,
+  signal: Size,
+  edge: Edge,
+  limits: Limits,
+  recording: FilteredRecording,
+) {
+  require requirement.quantity == :period(signal, edge, limits) and requirement.is_nonstop
+  require mark(requirement, recording).passes()
+
+  spec wave = recording.signals[signal].wave
+  spec most = limits.in_ticks(recording.scale).most
+  spec inside = stretches.of_requirement(requirement, recording)
+  claim every stretch in inside.all { never_pauses(stretch, wave, edge, most) }
+
+  prove stays_known(wave.changes)
+  spec measured = mark(requirement, recording).measured
+  prove measured == inside.held(pulses.periods(wave, edge))
+  prove every span in measured { span.length() <= most }
+  prove every span in pulses.periods(wave, edge) {
+    if is_held(inside.all, span) { span.to - span.from <= most }
+  }
+
+  prove every stretch in inside.all { never_pauses(stretch, wave, edge, most) } by {
+    stretches.short_gaps_leave_no_pause(stretch, wave, edge, most)
+  }
 }

@@ -1,6 +1,4 @@
 // What's found when one requirement is marked.
-import ./glitches { FilteredRecording }
-import ./pulses { stays_known }
 import ./sheets { Requirement }
 import ./times { Femtoseconds, Limits, Scale, Ticks }
 import ./waves { Edge, Level, Span }
@@ -64,11 +62,4 @@ pub fn out_of_limits(measured: [Span], limits: Limits, scale: Scale) -> List<Fai
     fault: Fault = if is_short { :too_short(limits.shortest) } else { :too_long(limits.longest) }
     Failure { span, fault }
   })
-}
-
-pub fn unknown_levels(recording: FilteredRecording, signal: Size) -> List<Failure> {
-  claim result.is_empty() == stays_known(recording.signals[signal].wave.changes)
-
-  pulses.lapses(recording.signals[signal].wave, recording.span.to)
-    .map(lapse => Failure { span: lapse.span, fault: :unknown(signal, lapse.level) })
 }
