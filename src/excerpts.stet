@@ -10,16 +10,21 @@ import ./waves { Change, Span, Wave, has_level }
 const max_changes_before = 20
 const max_changes_after = 100
 
-// What takes an older excerpt's place when a marking fails with nothing to show.
-pub const blank: Text = "$comment There is no failure to show. $end\n"
+const blank_dump: Text = "$comment There is no failure to show. $end\n"
+
+// Every marking that fails has one, so that nobody is left with an older student's.
+pub type Excerpt =
+  | clip(Clip)
+  | blank  // Nothing failed but for signals that have no pin, which leave nothing to show.
 
 // A requirement that isn't met, by its place on the sheet, and where it goes wrong.
 pub data Culprit { index: Size, span: Span }
 
-// A signal's level at the start of an excerpt's window, and then its changes.
+// A signal's level at the start of a clip's window, and then its changes.
 pub data Trace { name: Text, changes: List<Change> }
 
-pub type Excerpt {
+// The signals of the requirement that failed first, in a window around that failure.
+pub type Clip {
   pub readonly culprit: Culprit,
   pub readonly window: Span,
   pub readonly scale: Scale,
@@ -72,29 +77,41 @@ pub spec fn are_traces_of(
   }
 }
 
-// Returns none if nothing failed but for signals that have no pin, which leave nothing to show.
+// Returns none if the submission passes.
 pub fn of_first_failure(sheet: Sheet, submission: Submission) -> Excerpt? {
+  claim (result is none) == submission.passes()
   claim match result {
-    some(excerpt) => is_first(excerpt.culprit, submission)
-    none => every mark in submission.marks { not can_be_shown(submission, mark) }
+    some(:clip(clip)) => is_first(clip.culprit, submission)
+    some(:blank) | none => every mark in submission.marks { not can_be_shown(submission, mark) }
   }
 
-  claim if result is some(excerpt) {
-    signals = submission.marks[excerpt.culprit.index].requirement.signals()
-    excerpt.scale == submission.recording.scale
-      and frames(excerpt.window, excerpt.culprit.span, signals, submission.recording)
-      and are_traces_of(excerpt.traces, signals, excerpt.window, sheet, submission.recording)
+  claim if result is some(:clip(clip)) {
+    signals = submission.marks[clip.culprit.index].requirement.signals()
+    clip.scale == submission.recording.scale
+      and frames(clip.window, clip.culprit.span, signals, submission.recording)
+      and are_traces_of(clip.traces, signals, clip.window, sheet, submission.recording)
   }
+
+  if submission.passes() { return none }
 
   recording = submission.recording
-  culprit = try first_failure(submission)
+  culprit = first_failure(submission) else return Excerpt.blank
   requirement = submission.marks[culprit.index].requirement
   window = window_around(culprit.span, requirement, recording)
   traces = traces_of(requirement.signals(), window, sheet, recording)
-  Excerpt { culprit, window, scale: recording.scale, traces }
+  Excerpt.clip(Clip { culprit, window, scale: recording.scale, traces })
 }
 
 pub fn Excerpt.dump(self) -> Text {
+  claim if self is :clip(clip) { result == clip.dump() } else { result == blank_dump }
+
+  match self {
+    :clip(clip) => clip.dump()
+    :blank => blank_dump
+  }
+}
+
+fn Clip.dump(self) -> Text {
   claim result.size <= 7000 + @traces.sum(trace => trace.name.size)
 
   failure = @culprit.span

@@ -1,18 +1,23 @@
+import ./dumps { dump_of }
+
 // A dump with a tick for each letter of the drawings.
-fn dump_of(led: Str, key: Str) -> Text {
-  var dump =
-    "$timescale 12.5ns $end $var wire 1 ! D13 $end $var wire 1 ? key $end $enddefinitions $end"
-  for time in 0..led.size { dump.add(" #{time} {Char(led[time])}! {Char(key[time])}?") }
-  dump
+fn drawn_dump(led: Str, key: Str) -> Text {
+  ticks = List.filled_by(led.size, time => "#{time} {Char(led[time])}! {Char(key[time])}?")
+  dump_of("12.5ns", ticks.join(" "), "$var wire 1 ! D13 $end $var wire 1 ? key $end")
 }
 
 fn excerpt_of(requirements: Str, led: Str, key: Str) -> Excerpt? {
   sheet = sheets.parse("signal led D13\nsignal key\nsignal absent\n{requirements}")
-  of_first_failure(sheet, submissions.mark_dump(sheet, dump_of(led, key).bytes))
+  of_first_failure(sheet, submissions.mark_dump(sheet, drawn_dump(led, key).bytes))
 }
 
-fn window_of(requirements: Str, led: Str, key: Str) -> (Int, Int)? {
-  window = (try excerpt_of(requirements, led, key)).window
+fn clip_of(requirements: Str, led: Str, key: Str) -> Clip {
+  some(:clip(clip)) = excerpt_of(requirements, led, key) else panic("there's no failure to show")
+  clip
+}
+
+fn window_of(requirements: Str, led: Str, key: Str) -> (Int, Int) {
+  window = clip_of(requirements, led, key).window
   (window.from, window.to)
 }
 
@@ -71,9 +76,14 @@ test "too few measurements show the recording from its start" {
   expect window_of("width led high 0s to 1s", "0001", "0000") == (0, 3)
 }
 
-test "a pass or a missing signal has no excerpt" {
-  expect window_of("width led high 0s to 1s", "010", "000") is none
-  expect window_of("delay absent rising led rising 0s to 1s", "01x", "000") is none
+test "a pass has no excerpt" {
+  expect excerpt_of("width led high 0s to 1s", "010", "000") is none
+}
+
+test "a failure only for want of a pin has a blank excerpt" {
+  requirement =
+    each("delay absent rising led rising 0s to 1s", "width led high 0s to 1s while absent low")
+  expect excerpt_of(requirement, "01x", "000") is some(:blank)
 }
 
 test "an excerpt of a busy signal stays small" {
@@ -85,12 +95,11 @@ test "an excerpt of a delay stays small, whichever of its signals is busy" {
   busy = "01".repeat(200) + "x" + "01".repeat(200)
   quiet = "1".repeat(busy.size)
   (led, key) = each((busy, quiet), (quiet, busy))
-  excerpt = excerpt_of("delay key changing debounce 1s led rising 0s to 1s", led, key)
-    else panic("an unknown level fails")
-  expect excerpt.window == Span { from: 380, to: 500 }
+  clip = clip_of("delay key changing debounce 1s led rising 0s to 1s", led, key)
+  expect clip.window == Span { from: 380, to: 500 }
 
   // That's 7 lines of declarations, 121 timestamps, and 121 values and 1 of the two signals.
-  expect excerpt.dump().lines().size == 250
+  expect clip.dump().lines().size == 250
 }
 
 test "a settle time widens the margins if it's longer than the limit" {
@@ -100,8 +109,6 @@ test "a settle time widens the margins if it's longer than the limit" {
 }
 
 test "the signal of a `while` is an excerpt's second" {
-  excerpt = excerpt_of("width key high 0s to 0s while led low", "000", "010")
-    else panic("the pulse is too long")
-  expect excerpt.traces.map(trace => trace.name) == ["key", "led"]
-  expect window_of("width led high 0s to 1s while absent low", "01x", "000") is none
+  clip = clip_of("width key high 0s to 0s while led low", "000", "010")
+  expect clip.traces.map(trace => trace.name) == ["key", "led"]
 }

@@ -1,11 +1,11 @@
 // The words that a student reads.
 import printf
+import ./excerpts { Excerpt }
 import ./marks { Failure, Mark }
 import ./matching { Match }
 import ./sheets { Quantity, Requirement, Sheet, Signal }
 import ./submissions { Submission }
 import ./times { Limits, Scale, Ticks }
-import ./waves { Span }
 
 const max_listed_names = 12
 
@@ -31,14 +31,16 @@ pub fn report(sheet: Sheet, submission: Submission) -> Text {
   lines.map(line => printf.replace_control_chars(line) + "\n").join("")
 }
 
-pub fn excerpt_line(file_name: Str, window: Span, scale: Scale) -> Text {
-  times_shown = "{show_ticks(window.from, scale)} to {show_ticks(window.to, scale)}"
-  "{printf.replace_control_chars(file_name)} shows the first failure, from {times_shown}.\n"
-}
-
-pub fn blank_excerpt_line(file_name: Str) -> Text {
+pub fn excerpt_line(file_name: Str, excerpt: Excerpt) -> Text {
   shown_name = printf.replace_control_chars(file_name)
-  "{shown_name} is blank, since the only failures are for want of a pin.\n"
+  match excerpt {
+    :clip(clip) => {
+      from = show_ticks(clip.window.from, clip.scale)
+      to = show_ticks(clip.window.to, clip.scale)
+      "{shown_name} shows the first failure, from {from} to {to}.\n"
+    }
+    :blank => "{shown_name} is blank, since the only failures are for want of a pin.\n"
+  }
 }
 
 fn signal_lines(sheet: Sheet, submission: Submission) -> List<Text> {

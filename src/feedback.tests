@@ -223,7 +223,10 @@ test "a pin is said to stay at a level exactly when it has that level at every t
 }
 
 test "an excerpt's name is shown safely" {
-  expect excerpt_line("\u{1b}[2J", Span { from: 1, to: 2 }, 1000)
+  sheet = sheets.parse("signal led\nlevel led low")
+  submission = submissions.mark_dump(sheet, dump_of("1ps", "#1 1! #2").bytes)
+  excerpt = excerpts.of_first_failure(sheet, submission) else panic("the led is high")
+  expect excerpt_line("\u{1b}[2J", excerpt)
     == "\u{fffd}[2J shows the first failure, from 1ps to 2ps.\n"
-  expect blank_excerpt_line("\u{1b}[2J").starts_with("\u{fffd}[2J is blank")
+  expect excerpt_line("\u{1b}[2J", :blank).starts_with("\u{fffd}[2J is blank")
 }

@@ -25,6 +25,17 @@ Options is cli.Cli {
   sheet as "SHEET", recording as "RECORDING", excerpt as "--excerpt FILE"
 }
 
+const default_excerpt = "excerpt.vcd"
+
+// Where the excerpt goes, and what the feedback calls that file.
+fn Options.excerpt_file(self) -> (Path, Text) {
+  if @excerpt is some(file) {
+    (file.path(), file.text())
+  } else {
+    (default_excerpt, default_excerpt)
+  }
+}
+
 data Stop { exit_code: u8, message: Text } where exit_code is 2 | 3
 
 fn bad_input(message: Str) -> Stop { Stop { exit_code: 2, message } }
@@ -99,13 +110,11 @@ fn run(options: Options) -> Bool {
 
   claim never uses files except [files.read, io.save]
 
-  // What's written is the excerpt of this submission, or a blank if it has none.
+  // What's written is the excerpt of this submission.
   claim before io.save(_, contents, _) {
     any mark_file(sheet, _) returned submission {
-      match excerpts.of_first_failure(sheet, submission) {
-        some(excerpt) => contents == excerpt.dump().bytes
-        none => contents == excerpts.blank.bytes
-      }
+      excerpts.of_first_failure(sheet, submission) is some(excerpt)
+        and contents == excerpt.dump().bytes
     }
   }
 
@@ -131,7 +140,7 @@ fn run(options: Options) -> Bool {
     any mark_file(_, _) returned submission { result == submission.passes() }
   }
 
-  excerpt_path: Path = if options.excerpt is some(file) { file.path() } else { "excerpt.vcd" }
+  (excerpt_path, excerpt_name) = options.excerpt_file()
 
   // A file that can't be looked at is reported when it's read or written, and may never be.
   refuse_to_overwrite(options, excerpt_path) catch io.Error(_) {}
@@ -139,17 +148,13 @@ fn run(options: Options) -> Bool {
   sheet = read_sheet(options.sheet)
   submission = mark_file(sheet, options.recording)
   print(feedback.report(sheet, submission))
-  if submission.passes() { return true }
 
-  file_name = options.excerpt?.text() else "excerpt.vcd"
-  (dump, last_line) = match excerpts.of_first_failure(sheet, submission) {
-    some(excerpt) =>
-      (excerpt.dump(), feedback.excerpt_line(file_name, excerpt.window, excerpt.scale))
-    none => (excerpts.blank, feedback.blank_excerpt_line(file_name))
+  excerpt = excerpts.of_first_failure(sheet, submission) else return true
+  save_excerpt(options, excerpt_path, excerpt.dump()) catch io.Error(e) {
+    fail no_excerpt(e.unquoted())
   }
 
-  save_excerpt(options, excerpt_path, dump) catch io.Error(e) { fail no_excerpt(e.unquoted()) }
-  print(last_line)
+  print(feedback.excerpt_line(excerpt_name, excerpt))
   false
 }
 

@@ -90,15 +90,16 @@ fn expect_excerpt_of_first_failure(trial: Trial) {
   found = excerpts.of_first_failure(sheet, submission)
   expect (found is none) == submission.passes()
   excerpt = found else return
+  :clip(clip) = excerpt else panic("both signals have pins")
 
   (index, tick) = model_first_failure(verdicts, drawings[0].size) else panic("a requirement failed")
   dump = excerpt.dump()
-  expect excerpt.culprit.index == index
+  expect clip.culprit.index == index
   expect dump.starts_with("$comment The first failure is from #{start + tick} to ")
 
   again = mark_dump(sheet, dump.bytes)
   expect again.recording.scale == submission.recording.scale
-  expect again.recording.span == excerpt.window
+  expect again.recording.span == clip.window
   expect_same_levels(again, trial.exercises[index], drawings, start)
 
   // An excerpt's first and last levels are never glitches, so under `glitch` it may fail otherwise.
