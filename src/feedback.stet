@@ -1,6 +1,7 @@
 // The words that a student reads.
 import printf
 import ./excerpts { Excerpt }
+import ./glitches { FilteredRecording }
 import ./marks { Failure, Mark }
 import ./matching { Match }
 import ./sheets { Quantity, Requirement, Sheet, Signal }
@@ -130,27 +131,61 @@ fn counted(count: Int, quantity: Quantity) -> Text {
 
 fn show_ticks(ticks: Ticks, scale: Scale) -> Text { times.show(times.length(ticks, scale)) }
 
+// The lines under a requirement's heading, in the order that they're shown.
 fn details(mark: Mark, sheet: Sheet, submission: Submission) -> List<Text> {
-  Requirement { quantity, count, .. } = mark.requirement
-  unmatched =
-    mark.requirement.signals().filter(signal => submission.matches[signal] is not :found(_))
-  if not unmatched.is_empty() {
-    return unmatched.map(signal => "No pin was matched to {sheet.signals[signal].name}.")
-  }
+  // Whatever else could be said of a signal that has no pin would only mislead.
+  pinless = missing_pins(mark.requirement, sheet, submission)
+  if not pinless.is_empty() { return pinless }
 
-  scale = submission.recording.scale
+  recording = submission.filtered
+  what_was_checked(mark, recording.scale)
+    + stopped_signal(mark, sheet, recording)
+    + what_was_left_out(mark)
+    + shortfall(mark)
+    + still_signals(mark.requirement, sheet, recording)
+    + first_failure(mark, sheet, recording.scale)
+    + coarse_ticks(mark.requirement, recording.scale)
+}
+
+fn missing_pins(requirement: Requirement, sheet: Sheet, submission: Submission) -> List<Text> {
+  requirement.signals()
+    .filter(signal => submission.matches[signal] is not :found(_))
+    .map(signal => "No pin was matched to {sheet.signals[signal].name}.")
+}
+
+fn what_was_checked(mark: Mark, scale: Scale) -> List<Text> {
   var lines = List<Text>()
   if mark.requirement.says_when() {
     lines.push("Checked {mark.stretches.with_noun("stretch", "stretches")}.")
   }
 
-  if quantity is not :level(_, _) { lines.push(measurements(mark, scale)) }
-  if quantity is :period(signal, edge, _) and mark.stopped_at is some(time) {
-    lack = "{sheet.signals[signal].name} has no {edge.name} edge after {show_ticks(time, scale)}"
-    end = show_ticks(submission.recording.span.to, scale)
-    lines.push("{lack}, though the recording runs to {end}.")
-  }
+  if mark.requirement.quantity is not :level(_, _) { lines.push(measurements(mark, scale)) }
+  lines
+}
 
+fn measurements(mark: Mark, scale: Scale) -> Text {
+  amount = "Measured {counted(mark.measured.size, mark.requirement.quantity)}"
+  lengths = mark.measured.map(span => span.length())
+  (some(least), some(most)) = (lengths.min(), lengths.max()) else return "{amount}."
+  if least == most { return "{amount} of {show_ticks(least, scale)}." }
+  "{amount}, from {show_ticks(least, scale)} to {show_ticks(most, scale)}."
+}
+
+// A period can pass though its signal died long before the end, so the student is told.
+fn stopped_signal(mark: Mark, sheet: Sheet, recording: FilteredRecording) -> List<Text> {
+  :period(signal, edge, _) = mark.requirement.quantity else return []
+  time = mark.stopped_at else return []
+
+  last = show_ticks(time, recording.scale)
+  end = show_ticks(recording.span.to, recording.scale)
+  lack = "{sheet.signals[signal].name} has no {edge.name} edge after {last}"
+  ["{lack}, though the recording runs to {end}."]
+}
+
+// What a student can see in the recording, and won't find among the measurements.
+fn what_was_left_out(mark: Mark) -> List<Text> {
+  quantity = mark.requirement.quantity
+  var lines = List<Text>()
   if mark.unheld > 0 {
     lines.push("Left out {counted(mark.unheld, quantity)} that no stretch holds.")
   }
@@ -169,39 +204,42 @@ fn details(mark: Mark, sheet: Sheet, submission: Submission) -> List<Text> {
     )
   }
 
-  if not mark.has_enough() { lines.push("Needs at least {counted(count, quantity)}.") }
-  for signal in mark.requirement.signals() {
-    wave = submission.filtered.signals[signal].wave
-    level = wave.level_at(submission.recording.span.from)
+  lines
+}
+
+fn shortfall(mark: Mark) -> List<Text> {
+  if mark.has_enough() { return [] }
+  ["Needs at least {counted(mark.requirement.count, mark.requirement.quantity)}."]
+}
+
+// A signal that never moves is the likeliest reason for having nothing to measure.
+fn still_signals(
+  requirement: Requirement,
+  sheet: Sheet,
+  recording: FilteredRecording,
+) -> List<Text> {
+  var lines = List<Text>()
+  for signal in requirement.signals() {
+    wave = recording.signals[signal].wave
+    level = wave.level_at(recording.span.from)
     if wave.changes.all(change => change.level == level) {
       lines.push("{sheet.signals[signal].name} stays {level.description}.")
     }
   }
 
-  if mark.first_failure() is some(failure) {
-    which = if mark.failures.size == 1 {
-      "Failure"
-    } else {
-      "First of {mark.failures.size.with_commas()} failures,"
-    }
-
-    what = describe_failure(failure, mark.requirement, sheet, scale)
-    lines.push("{which} at {show_ticks(failure.span.from, scale)}: {what}.")
-  }
-
-  if quantity.limits()?.in_ticks(scale) is some(allowed) and allowed.fewest > allowed.most {
-    lines.push("The recording's ticks of {show_ticks(1, scale)} are too coarse for these limits.")
-  }
-
   lines
 }
 
-fn measurements(mark: Mark, scale: Scale) -> Text {
-  amount = "Measured {counted(mark.measured.size, mark.requirement.quantity)}"
-  lengths = mark.measured.map(span => span.length())
-  (some(least), some(most)) = (lengths.min(), lengths.max()) else return "{amount}."
-  if least == most { return "{amount} of {show_ticks(least, scale)}." }
-  "{amount}, from {show_ticks(least, scale)} to {show_ticks(most, scale)}."
+fn first_failure(mark: Mark, sheet: Sheet, scale: Scale) -> List<Text> {
+  failure = mark.first_failure() else return []
+  which = if mark.failures.size == 1 {
+    "Failure"
+  } else {
+    "First of {mark.failures.size.with_commas()} failures,"
+  }
+
+  what = describe_failure(failure, mark.requirement, sheet, scale)
+  ["{which} at {show_ticks(failure.span.from, scale)}: {what}."]
 }
 
 fn describe_failure(
@@ -232,4 +270,11 @@ fn describe_failure(
       "{sheet.signals[signal].name} is {level.description} when it should answer the press"
     }
   }
+}
+
+// If no whole number of ticks is within the limits, no board could have passed.
+fn coarse_ticks(requirement: Requirement, scale: Scale) -> List<Text> {
+  allowed = requirement.quantity.limits()?.in_ticks(scale) else return []
+  if allowed.fewest <= allowed.most { return [] }
+  ["The recording's ticks of {show_ticks(1, scale)} are too coarse for these limits."]
 }
