@@ -10,6 +10,15 @@ import ./waves { Change, Span, Wave, has_level }
 const max_changes_before = 20
 const max_changes_after = 100
 
+// A trace also has the level that its window starts with.
+const max_trace_size = 1 + max_changes_before + max_changes_after
+
+// No part of a dump's text is longer than these, from which `Clip.dump` proves its limit.
+const max_heading_bytes = 200   // its first three lines, with the largest times and scale
+const declaration_bytes = 20    // "$var wire 1 a NAME $end\n", besides the name
+const max_timestamp_bytes = 22  // "#", an Int of up to 20 characters, and "\n"
+const value_bytes = 3           // as in "1a\n"
+
 const blank_dump: Text = "$comment There is no failure to show. $end\n"
 
 // Every marking that fails has one, so that nobody is left with an older student's.
@@ -30,7 +39,7 @@ pub type Clip {
   pub readonly scale: Scale,
   pub readonly traces: List<Trace>,
 }
-  claim @traces.size <= 2 and every trace in @traces { trace.changes.size <= 121 }
+  claim @traces.size <= 2 and every trace in @traces { trace.changes.size <= max_trace_size }
 
 // The trace has the wave's level at the window's start, each of its changes from there to the
 // window's end, and nothing else.
@@ -41,7 +50,8 @@ pub spec fn is_faithful(trace: [Change], wave: Wave, window: Span) -> Bool {
     and trace[1..] == wave.changes[wave.count_until(window.from)..wave.count_until(window.to)]
 }
 
-// The window has at most 20 of the wave's changes up to the failure's start, and 100 after it.
+// The window has at most 20 of the wave's changes up to the failure's start, and 100 after it. This
+// and `is_full` spell out those numbers, so that a slip in the constants can't change both.
 pub spec fn has_few_changes(wave: Wave, window: Span, start: Ticks) -> Bool {
   wave.count_until(start) - wave.count_until(window.from) <= 20
     and wave.count_until(window.to) - wave.count_until(start) <= 100
@@ -112,6 +122,7 @@ pub fn Excerpt.dump(self) -> Text {
 }
 
 fn Clip.dump(self) -> Text {
+  // This is the limit that README.md gives.
   claim result.size <= 7000 + @traces.sum(trace => trace.name.size)
 
   failure = @culprit.span
@@ -119,8 +130,12 @@ fn Clip.dump(self) -> Text {
   dump.add("$timescale {times.show_whole(@scale)} $end\n$scope module excerpt $end\n")
   var values = List<(Ticks, Text)>()
   for index, trace in @traces {
-    invariant dump.size <= 200 + 20 * index + @traces[..index].sum(each => each.name.size)
-    invariant values.size <= 121 * index and values.all(each => each.1.size <= 3)
+    invariant dump.size
+      <= max_heading_bytes
+        + declaration_bytes * index
+        + @traces[..index].sum(each => each.name.size)
+    invariant values.size <= max_trace_size * index
+      and values.all(each => each.1.size <= value_bytes)
 
     code = Char(u8('a' + index))
     dump.add("$var wire 1 {code} {trace.name} $end\n")
@@ -133,8 +148,10 @@ fn Clip.dump(self) -> Text {
 }
 
 fn add_values(edit dump: Text, values: [(Ticks, Text)], end: Ticks) {
-  claim if values.all(each => each.1.size <= 3) {
-    dump.size <= (old dump).size + 25 * values.size + 22
+  // At worst each value has a timestamp of its own, and one more gives the end.
+  claim if values.all(each => each.1.size <= value_bytes) {
+    dump.size
+      <= (old dump).size + (max_timestamp_bytes + value_bytes) * values.size + max_timestamp_bytes
   }
 
   var now: Ticks? = none
@@ -220,7 +237,11 @@ fn surroundings(failure: Span, requirement: Requirement, recording: Recording) -
   rest = if requirement.quantity is :delay(delay, _) { delay.debounce } else { settle }
   longest = requirement.quantity.limits()?.longest else 0
   expected = times.ticks_to_cover(max(longest, rest), recording.scale)
-  margin = min(max(expected, failure.length()), recording.span.length()) * 2 + 1
+  longest_span = min(max(expected, failure.length()), recording.span.length())
+
+  // Twice that leaves room for a whole measurement, even one that doesn't adjoin the failure. The
+  // extra tick shows the level before the failure's first edge, even if `longest_span` is 0.
+  margin = longest_span * 2 + 1
   from = max(failure.from - margin, recording.span.from)
   to = min(failure.to + margin, recording.span.to)
   Span { from: Int(from), to: Int(to) }

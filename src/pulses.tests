@@ -19,11 +19,11 @@ test high_pulses {
 
 expect pairs(widths(drawn("0100110"), :low)) == "2-4"
 
-fn unknown_stretches(drawing: Str) -> Text {
+fn lapses_in(drawing: Str) -> Text {
   pairs(lapses(drawn(drawing), drawing.size - 1).map(lapse => lapse.span))
 }
 
-test unknown_stretches {
+test lapses_in {
   "xz0101"   => ""
   "x0xx1zzz" => "2-4 5-7"
   "01x"      => "2-2"
