@@ -252,20 +252,12 @@ fn starts_too_early(delay: Delay, recording: FilteredRecording) -> Bool {
   times.length(rest, recording.scale) < delay.debounce
 }
 
-// The edges of the pressing kind that follow too short a rest to be presses. The one that ends the
-// button's first known level is left to `starts_too_early`, as that rest may have been longer.
-fn count_bounces(delay: Delay, recording: FilteredRecording) -> Size {
-  button = recording.signals[delay.button].wave
-  first = button.changes.find_where(change => change.level.is_known) else return 0
-  debounce = times.ticks_to_cover(delay.debounce, recording.scale)
-
-  var count: Size = 0
-  for index in first + 2..button.changes.size {
-    rest = button.changes[index].time - button.changes[index - 1].time
-    if button.has_edge(index, delay.press) and rest < debounce { count += 1 }
-  }
-
-  count
+// Each edge of the pressing kind is a press, the one edge that comes too early to tell, or else a
+// bounce. So the bounces are what's left of those edges without the other two.
+fn count_bounces(delay: Delay, recording: FilteredRecording, press_count: Size) -> Size {
+  edges = find_presses(recording.signals[delay.button].wave, delay.press, debounce: 0)
+  early_edges = if starts_too_early(delay, recording) { 1 } else { 0 }
+  edges.size - press_count - early_edges
 }
 
 // The output has its edge in time, or the recording stops while there's still a tick left for it.
@@ -362,6 +354,7 @@ pub fn mark_delay(
   }
 
   reactions = responder.reactions(presses)
+  bounces = count_bounces(delay, recording, presses.size)
 
   var measured = List<Span>(), missed = List<Failure>(), cut_off = 0, repeats = 0
   for index, reaction in reactions {
@@ -407,7 +400,6 @@ pub fn mark_delay(
   prove if is_attentive { presses.all(press => responder.heeds(press)) }
 
   failures = out_of_limits(measured, limits, recording.scale) + missed
-  bounces = count_bounces(delay, recording) + repeats
   has_early_edge = starts_too_early(delay, recording)
-  Mark { requirement, measured, failures, cut_off, bounces, has_early_edge }
+  Mark { requirement, measured, failures, cut_off, bounces: bounces + repeats, has_early_edge }
 }
