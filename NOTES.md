@@ -47,7 +47,6 @@ Recordings
 - A dump gets no mark if it has no `$timescale`, goes back in time, uses an undeclared code or is
   otherwise damaged. The digits of a bus that the sheet doesn't use aren't checked.
 - Only line feeds count in the line number of a dump's damage.
-- A dump needs no closing mark, so one that's cut short may be marked as a shorter recording.
 
 Names
 - A signal has no pin if none of its names fits a wire, if the first that does fits two different

@@ -35,6 +35,12 @@ With exit code 1, the excerpt is always from that run. If the only failures are 
 it's blank but for `$comment There is no failure to show. $end`, and the feedback's last line says
 so. A pass leaves an older excerpt alone.
 
+Two command lines can mislead a script that marks a whole class:
+- **Put `./` before a recording that's named `-h` or `--help`.** Otherwise pinmark prints its usage
+  and exits with 0, as it does for a pass.
+- **Don't send the excerpt to the file that takes the feedback.** With `--excerpt out > out`, the
+  excerpt replaces the feedback, and there's no warning.
+
 ## The sheet
 [example/lab3.sheet](example/lab3.sheet) is a whole one. A line that starts with `#` is a comment.
 A line ends with a line feed, a carriage return, or a carriage return and then a line feed.
@@ -55,7 +61,11 @@ A line ends with a line feed, a carriage return, or a carriage return and then a
 - An EDGE is `rising`, `falling` or `changing`, which is either.
 - WHEN is `[while OTHER LEVEL] [settle TIME]`, where OTHER is a different signal.
 - With `debounce`, an edge is a press only if the button was seen to rest that long before it.
+- A button that goes from floating straight to its pressed level hasn't been pressed, so the board
+  needn't answer it.
 - Names ignore ASCII case, and may leave out outer scopes. `PORTB[5]` is one bit of a bus.
+- **Give a remark a line of its own.** After a signal, one that doesn't start with `#` is read as
+  more names for its pin, so `signal led D13 // was D2` can be marked on D2.
 
 ### When a pin must run or rest
 This doorbell has to sound for as long as its button is held, and be silent otherwise.
@@ -109,6 +119,9 @@ contact. The feedback counts them:
 ## The recording
 - Record with ticks that are much finer than the sheet's limits. Ticks are taken as exact however
   coarse they are, so with ticks of 1s, an edge at the same tick as the press passes `0s to 50ms`.
+- Anything before a dump's first keyword is passed over, even values.
+- A dump needs no closing mark, so one that's cut short may be marked as a shorter recording. One
+  that's cut inside a word can gain an edge, as when `1!!` becomes `1!`, which is another wire's.
 - A `$dumpoff` makes every level unknown, unless it's at the last timestamp and no value follows its
   `$end`. Then it only ends the recording.
 - Among the values, `$vcdclose #9000 $end` means just what `#9000` would there, so a time that goes
