@@ -1,11 +1,20 @@
 # pinmark
 
-Marks a student's recording of their board's pins, a value change dump (VCD), against the timing
-requirements on an exercise sheet. It prints feedback for each requirement, and writes a small dump
-around the first failure, for a waveform viewer.
+pinmark is a command for teachers who mark microcontroller labs. A student hands in a recording of
+their board's pins, as a value change dump (VCD) from a logic analyzer or a simulator. You write an
+exercise sheet, which says how long the pulses, the periods and the delays after a button's press
+may be. pinmark measures the recording against the sheet, and prints feedback on each requirement.
+If one fails, it also writes an *excerpt*, which is a small dump around the first failure that the
+student can open in a waveform viewer.
+
+## Marking a recording
+From the top of this project, build the program, and then give it a sheet and a recording.
 
     stet build
     tmp/main example/lab3.sheet example/student.vcd
+
+That prints this feedback. It first says which wire it took for each of the sheet's signals. This
+student's heartbeat is right, but their buzzer answered one press too late.
 
 ```text feedback
 Lab 3: heartbeat and doorbell
@@ -42,18 +51,19 @@ Two command lines can mislead a script that marks a whole class:
   excerpt replaces the feedback, and there's no warning.
 
 ## The sheet
+A sheet is a text file that names its signals, and then has a line for each requirement.
 [example/lab3.sheet](example/lab3.sheet) is a whole one. A line that starts with `#` is a comment.
 A line ends with a line feed, a carriage return, or a carriage return and then a line feed.
 
 | Line | Meaning |
 |-|-|
-| `title TEXT` | The heading of the feedback |
-| `signal NAME OTHER...` | A pin. The first of its names that fits a wire of the recording is used |
-| `glitch SIGNAL TIME` | Ignores the pin's levels that are shorter than TIME. Not a requirement |
-| `width SIGNAL LEVEL LIMITS [WHEN]` | How long each `high` or `low` pulse lasts |
-| `period SIGNAL EDGE LIMITS [nonstop] [WHEN]` | The time from each such edge to the next |
-| `level SIGNAL LEVEL [WHEN]` | The pin is `high`, or `low`, at every tick |
-| `delay BUTTON EDGE [debounce TIME] OUTPUT EDGE LIMITS` | The time from each press to the output's next such edge |
+| `title TEXT` | This is the heading of the feedback. |
+| `signal NAME OTHER...` | This names a pin. The first of its names that fits a wire of the recording is used. |
+| `glitch SIGNAL TIME` | The pin's levels that are shorter than TIME are ignored. This isn't a requirement. |
+| `width SIGNAL LEVEL LIMITS [WHEN]` | Each `high`, or `low`, pulse lasts this long. |
+| `period SIGNAL EDGE LIMITS [nonstop] [WHEN]` | It takes this long from each such edge to the next. |
+| `level SIGNAL LEVEL [WHEN]` | The pin is `high`, or `low`, at every tick. |
+| `delay BUTTON EDGE [debounce TIME] OUTPUT EDGE LIMITS` | It takes this long from each press to the output's next such edge. |
 
 - A TIME is a number and a unit, as in `62.5ns`. The units are s, ms, us, ns, ps and fs.
 - LIMITS is `TIME to TIME [count N]`, and includes both ends. Every measurement has to be within
@@ -117,6 +127,10 @@ contact. The feedback counts them:
   that looks still.
 
 ## The recording
+A recording counts time in *ticks*, whose length its `$timescale` gives. At each tick a pin is high,
+low or unknown, and one that's floating is unknown too. Once a pin has been high or low, an unknown
+level fails every requirement that uses it, since it could hide a pulse or a press.
+
 - Record with ticks that are much finer than the sheet's limits. Ticks are taken as exact however
   coarse they are, so with ticks of 1s, an edge at the same tick as the press passes `0s to 50ms`.
 - Anything before a dump's first keyword is passed over, even values.
@@ -133,11 +147,30 @@ contact. The feedback counts them:
 
 [NOTES.md](NOTES.md) has the finer rules.
 
-## What's proved, and what's tested
-These are proved for any run that finishes. They start from the levels and times that were read, so
-they don't show that a dump or a sheet was read rightly.
+## Time and memory
+The whole dump is held in memory. For one of 220 MB, with 20 million changes, allow a few seconds
+and 1 GB. Each further requirement that all of its pulses fail takes about 0.8 GB more, and a
+`glitch` line adds a second copy of its signal's levels.
 
-Glitches
+## What's proved, and what's tested
+A rule that's *proved* has been checked by the compiler for every possible input. One that's only
+*tested* has been tried on examples, and often on random recordings too.
+
+- **The verdicts are proved,** once the sheet and the recording have been read. Times are compared
+  exactly, and a pulse that's cut off is never measured. Nobody passes with a measurement outside
+  the limits, with too few measurements, or with a pin that turns unknown. A `glitch` line drops
+  only levels that are shorter than its time.
+- **The exit code is proved** to agree with the verdicts, and the excerpt to hold the recorded
+  levels around the earliest failure that was found. Each run checks that its excerpt won't
+  overwrite the sheet or the recording.
+- **Reading the two files, fitting names to wires, and writing out the feedback and the excerpt are
+  only tested.** So if a mark surprises you, check the "recorded as" lines, and look at the
+  recording in a viewer.
+
+The rest of this part is the fine print. The proofs hold for any run that finishes. They start from
+the levels and times that were read, so they don't show that a dump or a sheet was read rightly.
+
+### Proved of glitches
 - A signal with a `glitch` line keeps its earlier level through each glitch, and each is counted.
   Nothing else in it changes. Any other signal is marked as it was recorded.
 - A level that lasts TIME or longer is never dropped, at any scale.
@@ -149,7 +182,8 @@ Glitches
   output has the answering kind of edge during it. Below, it's taken to come at that time.
 - No stretch has a tick of a burst that takes its OTHER from one level to another.
 
-Marks, which are of the signals without their glitches
+### Proved of the marks
+The marks are of the signals without their glitches.
 - A dump is marked at the scale that was read from it, and turning a sheet's limits into its ticks
   changes no comparison.
 - A stretch has exactly the ticks at which OTHER has been at its level for the `settle` time, and
@@ -182,7 +216,7 @@ Marks, which are of the signals without their glitches
 - Every sheet has a requirement. The exit code of a marking is 0 if every requirement is met, 1 if
   not, 2 if an input can't be used or is the excerpt's file, and 3 if it stops for anything else.
 
-The excerpt
+### Proved of the excerpt
 - Every run with exit code 1 has written it, and no pass has. It's the blank one exactly when no
   requirement that has all of its pins fails. The next three points are about any other.
 - Of the failures that were found, it's of the one that starts first, and a tie goes to the earlier
@@ -198,23 +232,25 @@ The excerpt
   followed, and so is a link that's made after the check. So don't save it in a folder that
   students can change.
 
-These are only tested:
-- Reading the text of dumps and sheets, including where a recording ends.
-- Fitting names to wires, the reason that's given for having no pin, and that such a signal fails.
-- That a closing `$dumpoff` changes no feedback, exit code or excerpt, and nor does giving the end
-  by `$vcdclose`.
-- The feedback, including its counts. A test compares the first example above with a real run, and
-  others use the doorbell's sheet.
-- That a doorbell which follows each first contact passes, however its button bounces in glitches.
-- Which of a requirement's failures is reported if they start together, and the excerpt's margins.
-- That a crash or a failing disk leaves the older excerpt or the new one, and never a part.
+### Only tested
+- The text of dumps and sheets is read rightly, including where a recording ends.
+- Names are fitted to the right wires. A signal with no pin fails, and is given the right reason.
+- A closing `$dumpoff` changes no feedback, exit code or excerpt, and nor does giving the end by
+  `$vcdclose`.
+- The feedback has the right words and counts. A test compares the first example above with a real
+  run, and others use the doorbell's sheet.
+- A doorbell which follows each first contact passes, however its button bounces in glitches.
+- The right one of a requirement's failures is reported if they start together, and the excerpt has
+  the right margins.
+- A crash or a failing disk leaves the older excerpt or the new one, and never a part.
 
 The marks, the times of failures, the feedback's verdicts and the excerpts are also compared with a
 tick-by-tick model, on random recordings in every unit and sheets of up to three requirements.
 
-The dump is held in memory. One of 220 MB, with 20 million changes, took 3.5 s and 1 GB. Each
-further requirement that all of its pulses fail takes about 0.8 GB more. Ten million changes with a
-million stretches took under 2 s and 0.4 GB, for a width, a `nonstop` period and a level. A
-`glitch` line adds a second copy of the signals' levels, which took 0.1 GB more there. A million
-bouncing presses, in ten million changes, took about 1 s and 0.3 GB. A million rings that bounce at
-both ends, in twelve million changes, took about 2.3 s and 0.5 GB.
+## Changing the program
+Start at `mark_dump` in [src/submissions.stet](src/submissions.stet), which takes a dump through
+each step of a marking. Only src/main.stet reads or writes files. A module's own tests are beside
+it, src/end_to_end/ runs the whole command, and src/drawn/ has the model and the tests on random
+recordings. The tests find this page's examples by the names on their opening fences.
+
+Before you commit, run `stet prove --thorough`, and then `stet test --thorough --scripts`.
