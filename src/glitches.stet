@@ -161,6 +161,7 @@ pub fn filter(recorded: Wave, threshold: Femtoseconds, scale: Scale) -> Filtered
       }
     }
 
+    // So an unknown level is only ever dropped where the wave is unknown already.
     invariant if index > 0 and not was_known {
       wave.changes.last() is some(last) and not last.level.is_known
     }
