@@ -149,7 +149,7 @@ level fails every requirement that uses it, since it could hide a pulse or a pre
 
 ## Time and memory
 The whole dump is held in memory. For one of 220 MB, with 20 million changes, allow a few seconds
-and 1 GB. Each further requirement that all of its pulses fail takes about 0.8 GB more, and a
+and about 1 GB. Each further requirement that all of its pulses fail takes about 0.8 GB more, and a
 `glitch` line adds a second copy of its signal's levels.
 
 ## What's proved, and what's tested
